@@ -1,0 +1,108 @@
+// The columns that one kind of line is cut into.
+import json { Json }
+import ./printout { Line, text_of }
+
+pub table Kind | label: Str {
+  text         | "Text"
+  number       | "Number"
+  left_out     | "Left out"
+}
+
+// A column runs from its `start` to the next one's, and the last runs to the end of the line.
+pub data Column { start: Size, name: Text = "", kind: Kind = :text }
+
+pub type Layout { pub readonly columns: List<Column> }
+  // The columns begin at the margin and never cross, so every position is in just one.
+  claim @columns.size >= 1 and @columns[0].start == 0
+  // allow(slow-guard): a printed line has room for only a few dozen columns.
+  claim every right in 0..@columns.size {
+    every left in 0..right { @columns[left].start < @columns[right].start }
+  }
+
+pub Layout is Json
+
+pub fn Layout.new() -> Layout { Layout { columns: [Column { start: 0 }] } }
+
+pub fn Layout.with_edges(positions: [Int]) -> Layout {
+  var layout = Layout()
+  for position in positions { layout.add_edge(position) }
+
+  layout
+}
+
+// An edge is known by the column on its right, so the first column has none.
+pub fn Layout.edges(self) -> List<Int> { @columns[1..].map(column => Int(column.start)) }
+
+pub fn Layout.column_at(self, position: Int) -> Int {
+  @columns[1..].count(column => column.start <= position)
+}
+
+// Where a column ends, on paper that's `width` characters wide.
+pub fn Layout.end_of(self, column: Int, width: Int) -> Int {
+  @columns.get(column + 1)?.start else max(width, @columns[column].start)
+}
+
+// The columns that aren't left out.
+pub fn Layout.kept(self) -> List<Int> {
+  List.filled_by(@columns.size, i => Int(i)).filter(i => @columns[i].kind != :left_out)
+}
+
+// Splits the column that has `position`, unless there's an edge there already.
+pub fn Layout.add_edge(edit self, position: Int) {
+  start = Size.of(position) else return
+  if @columns.any(column => column.start == start) { return }
+  place = @columns.find_where(column => column.start > start) else @columns.size
+  @columns.insert(place, Column { start })
+}
+
+// Joins a column to the one on its left. If just one of the two was left out, their text is kept.
+pub fn Layout.remove_edge(edit self, column: Int) {
+  if not 1 <= column < @columns.size { return }
+  removed = @columns.remove(column)
+  if @columns[column - 1].kind == :left_out {
+    @columns[column - 1] = Column { ..removed, start: @columns[column - 1].start }
+  }
+}
+
+// Moves an edge as near to `position` as its neighbors allow.
+pub fn Layout.move_edge(edit self, column: Int, position: Size) {
+  claim @columns.size == old @columns.size
+  claim every i in 0..@columns.size { i == column or @columns[i] == old @columns[i] }
+
+  if not 1 <= column < @columns.size { return }
+  var start = max(position, @columns[column - 1].start + 1)
+  if column + 1 < @columns.size { start = min(start, @columns[column + 1].start - 1) }
+  @columns[column].start = start
+}
+
+pub fn Layout.rename(edit self, column: Int, name: Str) {
+  if 0 <= column < @columns.size { @columns[column].name = name }
+}
+
+pub fn Layout.set_kind(edit self, column: Int, kind: Kind) {
+  if 0 <= column < @columns.size { @columns[column].kind = kind }
+}
+
+// Cuts a line at the edges, into a piece for each column.
+pub fn Layout.cut(self, chars: [Char]) -> List<List<Char>> {
+  claim result.size == @columns.size
+
+  // No character is lost or repeated, wherever the edges are.
+  claim result.flat_map(piece => piece) == chars
+
+  var pieces = List<List<Char>>(), done = 0
+  for next in 1..@columns.size {
+    invariant pieces.flat_map(piece => piece) == chars[..done]
+
+    edge = min(@columns[next].start, chars.size)
+    pieces.push(chars[done..edge])
+    done = edge
+  }
+
+  pieces.push(chars[done..])
+  pieces
+}
+
+pub fn Layout.cells(self, line: Line) -> List<Text> {
+  @cut(line.chars).map(piece => text_of(piece).trim().text())
+}
