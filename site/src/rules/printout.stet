@@ -1,4 +1,5 @@
 // Turns pasted text into lines as the printer laid them out, with one character to a position.
+import unicode
 
 const tab_stop = 8
 const form_feed = "\u{c}"
@@ -59,3 +60,7 @@ fn split_at_form_feeds(raw: Str) -> List<Line> {
 }
 
 pub fn width_of(lines: [Line]) -> Int { lines.map(line => line.chars.size).max() else 0 }
+
+pub fn is_letter(c: Char) -> Bool {
+  if c <= '\u{7f}' { c is 'A'..='Z' | 'a'..='z' } else { unicode.is_letter(c) }
+}

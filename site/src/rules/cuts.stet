@@ -1,0 +1,67 @@
+// Finds the column edges that run through a number or a word.
+import ./printout { Line, is_letter }
+
+pub type Through = number | word
+pub data Cut { edge: Int, through: Through }
+
+pub fn in_line(line: Line, edges: [Int]) -> List<Cut> {
+  claim every edge in edges {
+    if is_inside_digits(line, edge) { result.has(Cut { edge, through: :number }) }
+  }
+
+  // An edge that has a space on either side is never said to cut a number.
+  claim every cut in result {
+    if cut.through == :number {
+      line.chars[cut.edge - 1] != ' ' and line.chars[cut.edge] != ' '
+    }
+  }
+
+  var found = List<Cut>()
+  for edge in edges {
+    if not 0 < edge < line.chars.size { continue }
+    if splits_number(line, edge) {
+      found.push(Cut { edge, through: :number })
+    } else if is_letter(line.at(edge - 1)) and is_letter(line.at(edge)) {
+      found.push(Cut { edge, through: :word })
+    }
+  }
+
+  found
+}
+
+// Whether an edge is between two digits, which may have a comma or a point between them.
+pub spec fn is_inside_digits(line: Line, edge: Int) -> Bool {
+  any first in edge - 2..edge {
+    any last in edge..=first + 2 {
+      0 <= first
+        and last < line.chars.size
+        and line.chars[first] is '0'..='9'
+        and line.chars[last] is '0'..='9'
+        and (last == first + 1 or line.chars[first + 1] is ',' | '.')
+    }
+  }
+}
+
+// A number includes its sign, since a credit that's parted from its minus reads as a debit.
+fn splits_number(line: Line, edge: Int) -> Bool {
+  (before, left) = (line.at(edge - 2), line.at(edge - 1))
+  (right, after) = (line.at(edge), line.at(edge + 1))
+  if left.is_digit() {
+    return right.is_digit()
+      or right is '-' | ')' | '%'
+      or (is_separator(right) and after.is_digit())
+      or (right == 'C' and after == 'R')
+  }
+
+  if before.is_digit() {
+    return (is_separator(left) and right.is_digit()) or (left == 'C' and right == 'R')
+  }
+
+  // After a letter, a dash or a point is part of a code such as HB-1001, and isn't a sign.
+  is_prefix(left)
+    and not is_letter(before)
+    and (right.is_digit() or (is_prefix(right) and after.is_digit()))
+}
+
+fn is_separator(c: Char) -> Bool { c is ',' | '.' | '/' | ':' | '-' }
+fn is_prefix(c: Char) -> Bool { c is '-' | '+' | '(' | '.' | '$' | '£' | '€' }
