@@ -1,0 +1,155 @@
+// The shape of a line: where its fields lie, what they're made of, and the words that it uses.
+import unicode
+import ./printout { Line, is_letter }
+
+// A code mixes letters and digits, and a rule is a run of marks such as ---- or ***.
+pub type Texture = number | letters | code | rule
+
+// Numbers line up by their last digit, whatever sign follows it, and `digits_end` is just past
+// that.
+pub data Word { start: Int, end: Int, digits_end: Int, texture: Texture }
+
+pub type Shape {
+  pub readonly indent: Int,
+  // A field is a run of words with single spaces between them.
+  pub readonly fields: List<List<Word>>,
+  // What stays the same from page to page, and from month to month.
+  pub readonly wording: List<Text>,
+}
+
+const total_words: List<Text> = ["TOTAL", "TOTALS", "SUBTOTAL", "SUBTOTALS"]
+
+const calendar_words = Set.of(
+  (
+    "JANUARY FEBRUARY MARCH APRIL MAY JUNE JULY AUGUST SEPTEMBER OCTOBER NOVEMBER DECEMBER "
+      + "MONDAY TUESDAY WEDNESDAY THURSDAY FRIDAY SATURDAY SUNDAY AM PM"
+  ).split_text(" ").flat_map(name => [name.text(), name.first_bytes(3).text()])
+)
+
+pub fn Shape.new(line: Line) -> Shape {
+  words = words_of(line)
+  Shape {
+    indent: words.first()?.start else 0,
+    fields: fields_of(words),
+    wording: wording_of(line, words),
+  }
+}
+
+pub fn words_of(line: Line) -> List<Word> {
+  var words = List<Word>(), start = 0
+  for end in 0..=line.chars.size {
+    if line.at(end) != ' ' { continue }
+    if end > start { words.push(word_between(line, start, end)) }
+    start = end + 1
+  }
+
+  words
+}
+
+fn word_between(line: Line, start: Int, end: Int) -> Word {
+  var letters = 0, digits_end = start
+  for at in start..end {
+    if line.chars[at].is_digit() { digits_end = at + 1 }
+    if is_letter(line.chars[at]) { letters += 1 }
+  }
+
+  is_credit = letters == 2 and line.at(digits_end) == 'C' and line.at(digits_end + 1) == 'R'
+  texture: Texture = if digits_end > start {
+    if letters == 0 or is_credit { :number } else { :code }
+  } else {
+    if letters == 0 and end - start > 1 { :rule } else { :letters }
+  }
+
+  Word { start, end, digits_end, texture }
+}
+
+pub fn fields_of(words: [Word]) -> List<List<Word>> {
+  var fields = List<List<Word>>()
+  for i, word in words {
+    if i == 0 or word.start - words[i - 1].end > 1 { fields.push([]) }
+    fields[fields.size - 1].push(word)
+  }
+
+  fields
+}
+
+// A line with no plain words, such as a rule or "- 2 -", is known by its marks instead.
+fn wording_of(line: Line, words: [Word]) -> List<Text> {
+  var wording = List<Text>()
+  for word in words {
+    if word.texture != :letters { continue }
+    letters = unicode.upper(printout.text_of(line.chars[word.start..word.end].filter(is_letter)))
+    if not letters.is_empty() and not calendar_words.has(letters) { wording.push(letters) }
+  }
+
+  if wording.is_empty() { words.map(word => outline(line, word)) } else { wording }
+}
+
+fn outline(line: Line, word: Word) -> Text {
+  if word.texture == :rule { "{line.at(word.start)}" } else { word.texture.name }
+}
+
+pub fn Shape.has_digits(self) -> Bool {
+  @fields.any(field => field.any(word => word.texture is :number | :code))
+}
+
+// Whether it has a word such as TOTAL, and a figure that stands apart.
+pub fn Shape.says_total(self) -> Bool {
+  @wording.any(word => total_words.has(word))
+    and @fields.any(field => field[0].start > @indent and field[0].texture == :number)
+}
+
+// The percentage of this line's fields that line up with something in the other.
+pub fn Shape.alignment_with(self, other: Shape) -> Int {
+  if @fields.is_empty() { 0 } else { @fields.sum(field => other.fit_of(field)) / @fields.size }
+}
+
+// Text lines up on the left and numbers on the right. Any word will do, and not just a field's
+// first, since a long description can run up against the next field.
+fn Shape.fit_of(self, field: [Word]) -> Int {
+  var best = 0
+  for own in @fields {
+    for word in own {
+      if word.start == field[0].start { best = max(best, likeness(word.texture, field[0].texture)) }
+      if word.texture == :number
+          and field.any(other => other.texture == :number and other.digits_end == word.digits_end) {
+        return 100
+      }
+    }
+  }
+
+  best
+}
+
+fn likeness(a: Texture, b: Texture) -> Int {
+  if a == b { 100 } else if a == :rule or b == :rule { 0 } else { 70 }
+}
+
+// The percentage of the two lines' words that both of them have.
+pub fn Shape.shared_wording(self, other: Shape) -> Int {
+  shared = @wording.count(word => other.wording.has(word))
+    + other.wording.count(word => @wording.has(word))
+  if shared == 0 { 0 } else { 100 * shared / (@wording.size + other.wording.size) }
+}
+
+// Where a field's label ends, if it begins with one such as "RUN DATE:".
+pub fn colon_label_end(line: Line, field: [Word]) -> Int? {
+  for at in field[0].start..field[field.size - 1].end {
+    if line.at(at).is_digit() { return none }
+    if line.at(at) == ':' { return at + 1 }
+  }
+
+  none
+}
+
+// A heading's label may also be a word before a number, as in "WAREHOUSE 01 NORTH".
+pub fn heading_label_end(line: Line, field: [Word]) -> Int? {
+  if colon_label_end(line, field) is some(end) { return end }
+  first = try field.find_where(word => word.texture != :rule)
+  next = try field.get(first + 1)
+  if field[first].texture == :letters and next.texture is :number | :code {
+    field[first].end
+  } else {
+    none
+  }
+}
