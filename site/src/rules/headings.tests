@@ -1,0 +1,34 @@
+fn heading(name: Str) -> Title? { Title { level: :heading, cells: [name] } }
+fn continued(name: Str) -> Title? { Title { level: :heading, cells: [name], is_continued: true } }
+fn subheading(name: Str) -> Title? { Title { level: :subheading, cells: [name] } }
+fn section_after(titles: [Title?]) -> Section { carry_down(titles)[titles.size - 1] }
+
+expect section_after([none]) == Section {}
+
+test "a new heading clears the subheading" {
+  expect section_after([heading("North"), subheading("Bolts"), heading("South"), none])
+    == Section { heading: 2 }
+}
+
+test "a heading that's repeated on a new page changes nothing" {
+  again = each(heading("01 North"), continued("01 North"), continued("01"))
+  expect section_after([heading("01 North"), subheading("Bolts"), again, none])
+    == Section { heading: 0, subheading: 1 }
+}
+
+test "another heading is new, even if it says that it's continued" {
+  expect section_after([heading("10 North"), each(continued("1"), heading("10"))])
+    == Section { heading: 1 }
+}
+
+fn plain(text: Str) -> Text { without_continued(Line(text)).text }
+
+test "the marker is taken off a heading" {
+  expect plain("DEPOT (OLD)" + each(" (CONTINUED)", " - cont'd", "(Cont.)", "  ** CONTINUED **"))
+    == "DEPOT (OLD)"
+}
+
+expect plain("É (CONT)  BAY: 4") == "É         BAY: 4"
+expect plain("PARTS DISCONTINUED") == "PARTS DISCONTINUED"
+expect plain("PEST CONT") == "PEST CONT"
+expect plain("  (CONTINUED)") == "  (CONTINUED)"
