@@ -1,0 +1,159 @@
+// Gives each line the role of the example that it's most like, or says that it can't.
+import ./headings { without_continued }
+import ./printout { Line }
+import ./role { Example, Role }
+import ./shape { Shape }
+
+// A line that lines up with an example scores up to 100, and one that shares its words scores more.
+const least_score = 60
+const same_words = 30
+
+// Two roles that score as near as this are too close to call.
+const too_close = 5
+
+// A centered title moves a little when its date gets longer.
+const drift = 4
+
+// `example` is a position in the list of examples.
+pub type Verdict = blank | known(role: Role, example: Int) | unlike_any | torn(Role, Role)
+
+pub fn Verdict.role(self) -> Role? {
+  if self is :known(role, _) { role } else { none }
+}
+
+pub fn Verdict.is_unrecognized(self) -> Bool { self is :unlike_any | :torn(_, _) }
+
+type Outline { shape: Shape, text: Text, colon_label: Text, heading_label: Text }
+
+fn Outline.new(printed: Line) -> Outline {
+  line = without_continued(printed)
+  found = Shape(line)
+  var colon_label = "", heading_label = ""
+  if found.fields.first() is some(field) {
+    colon_label = line.between(0, shape.colon_label_end(line, field) else 0)
+    heading_label = line.between(0, shape.heading_label_end(line, field) else 0)
+  }
+
+  Outline { shape: found, text: line.text.trim(), colon_label, heading_label }
+}
+
+pub fn classify(lines: [Line], examples: [Example]) -> List<Verdict> {
+  claim result.size == lines.size
+  claim every i in 0..lines.size { is_fair(result[i], lines[i], examples) }
+
+  outlines = examples.map(example => Outline(Line(example.text)))
+  lines.map(line => verdict_for(line, examples, outlines))
+}
+
+// Only an empty line is called blank, a role always comes from an example, and a line that was
+// marked has the role that it was marked with.
+pub spec fn is_fair(verdict: Verdict, line: Line, examples: [Example]) -> Bool {
+  was_marked = any example in examples { example.text == line.text }
+  match verdict {
+    :blank => line.chars.size == 0
+    :known(role, at) => 0 <= at < examples.size
+      and examples[at].role == role
+      and (examples[at].text == line.text or not was_marked)
+    :unlike_any | :torn(_, _) => not was_marked
+  }
+}
+
+fn verdict_for(line: Line, examples: [Example], outlines: [Outline]) -> Verdict {
+  claim is_fair(result, line, examples)
+
+  if line.is_blank() { return :blank }
+  if examples.find_where(example => example.text == line.text) is some(marked) {
+    return :known(examples[marked].role, marked)
+  }
+
+  outline = Outline(line)
+  scores = List.filled_by(examples.size, i => score(outline, outlines[i], examples[i].role))
+  best = scores.find_max_by(points => points) else return :unlike_any
+  if scores[best] < least_score { return :unlike_any }
+  for i, rival in examples {
+    if rival.role != examples[best].role and scores[i] >= scores[best] - too_close {
+      return :torn(examples[best].role, rival.role)
+    }
+  }
+
+  :known(examples[best].role, best)
+}
+
+fn score(line: Outline, example: Outline, role: Role) -> Int {
+  match role {
+    :header | :footer | :note => boilerplate_score(line, example)
+    :heading | :subheading => heading_score(line, example)
+    :detail => detail_score(line.shape, example.shape)
+    :wrap => wrap_score(line.shape, example.shape)
+    :total => total_score(line.shape, example.shape)
+  }
+}
+
+// These lines stay out of the table, so lining up is never enough. They have to say the same thing.
+fn boilerplate_score(line: Outline, example: Outline) -> Int {
+  if (line.shape.indent - example.shape.indent).abs() > drift { return 0 }
+  if (line.shape.fields.size - example.shape.fields.size).abs() > 1 { return 0 }
+
+  shared = line.shape.shared_wording(example.shape)
+  has_label = not example.colon_label.is_empty() and line.colon_label == example.colon_label
+  if shared < least_score and not has_label { return 0 }
+
+  // The layout counts too, so that a detail that happens to use a banner's words is still a detail.
+  same_words + (max(shared, least_score) + layout_score(line.shape, example.shape)) / 2
+}
+
+fn heading_score(line: Outline, example: Outline) -> Int {
+  if line.shape.says_total() and not example.shape.says_total() { return 0 }
+  shift = (line.shape.indent - example.shape.indent).abs()
+  if example.heading_label.is_empty() {
+    return if shift == 0 and line.colon_label.is_empty() {
+      layout_score(line.shape, example.shape)
+    } else {
+      0
+    }
+  }
+
+  // A detail may begin with the same word, but it has more fields.
+  has_label =
+    line.heading_label == example.heading_label or line.text.starts_with("{example.heading_label} ")
+  if shift > drift or not has_label or line.shape.fields.size > example.shape.fields.size + 1 {
+    return 0
+  }
+
+  same_words + (100 + layout_score(line.shape, example.shape)) / 2
+}
+
+// Column titles and totals line up with details too, and neither should become a row.
+fn detail_score(line: Shape, example: Shape) -> Int {
+  if example.has_digits() and not line.has_digits() { return 0 }
+  if line.says_total() and not example.says_total() and example.alignment_with(line) < 100 {
+    return 0
+  }
+
+  if example.alignment_with(line) <= 50 { return 0 }
+
+  layout_score(line, example)
+}
+
+// A detail whose figures are blank has a field that no wrap has, and mustn't be joined to another.
+fn wrap_score(line: Shape, example: Shape) -> Int {
+  if line.says_total() or line.indent < example.indent or line.alignment_with(example) < 70 {
+    return 0
+  }
+
+  layout_score(line, example)
+}
+
+fn total_score(line: Shape, example: Shape) -> Int {
+  is_named_alike =
+    (line.says_total() and example.says_total()) or line.wording.first() == example.wording.first()
+  if not is_named_alike { return 0 }
+
+  // Its label may start anywhere, so the name makes up for one field that doesn't line up.
+  min(layout_score(line, example) + 15, 100)
+}
+
+// A stray field counts for more than a missing one, since reports often leave a value blank.
+fn layout_score(line: Shape, example: Shape) -> Int {
+  (2 * line.alignment_with(example) + example.alignment_with(line)) / 3
+}
