@@ -1,0 +1,162 @@
+// Proposes columns, so that there are edges to adjust and not a blank ruler to fill.
+import unicode
+import ./amount
+import ./layout { Layout }
+import ./printout { Line, is_letter }
+import ./shape { Shape, Word }
+
+// With fewer lines than this, spaces between words may line up by chance.
+const enough_lines = 8
+
+// `above` is the text over the first detail, where the columns' titles may be.
+pub fn detail_layout(details: [Line], wraps: [Line], above: [Line]) -> Layout {
+  ink = ink_of(details.list() + wraps.list())
+  var found = Layout.with_edges(edges_between(blocks_of(ink), details))
+  rows = details.map(line => found.cells(line))
+  for column, name in titles_of(found, ink, above) {
+    found.rename(column, name)
+    if are_amounts(rows.map(cells => cells[column])) { found.set_kind(column, :number) }
+  }
+
+  found
+}
+
+// Whether any of the lines prints something at each position.
+fn ink_of(lines: [Line]) -> List<Bool> {
+  var ink = List.filled(printout.width_of(lines), false)
+  for line in lines {
+    for at, c in line.chars {
+      if c != ' ' { ink[at] = true }
+    }
+  }
+
+  ink
+}
+
+data Block { start: Int, end: Int }
+
+fn blocks_of(ink: [Bool]) -> List<Block> {
+  var blocks = List<Block>()
+  for at, is_inked in ink {
+    if not is_inked { continue }
+    if at == 0 or not ink[at - 1] { blocks.push(Block { start: at, end: at }) }
+    blocks[blocks.size - 1].end = at + 1
+  }
+
+  blocks
+}
+
+// Text grows to the right and numbers to the left, so the gap goes to whichever may need it.
+fn edges_between(blocks: [Block], details: [Line]) -> List<Int> {
+  numeric = blocks.map(block => is_numeric(block, details))
+  var edges = List<Int>()
+  for i in 1..blocks.size {
+    (from, to) = (blocks[i - 1].end, blocks[i].start)
+    starting_here = details.count(line => line.at(to) != ' ')
+    is_regular = starting_here >= enough_lines and starting_here * 2 > details.size
+    if to - from == 1 and not (numeric[i - 1] or numeric[i] or is_regular) { continue }
+
+    edges.push(
+      if not numeric[i] { to } else if numeric[i - 1] { from + 1 } else { (from + to) / 2 }
+    )
+  }
+
+  edges
+}
+
+// A size at the end of one long description isn't a column, so most lines need a number there.
+fn is_numeric(block: Block, details: [Line]) -> Bool {
+  details.count(line => amount.parse(line.between(block.start, block.end)) is not none) * 2
+    > details.size
+}
+
+// Item numbers aren't amounts. They have leading zeros, or else are long and all of one length.
+fn are_amounts(cells: [Text]) -> Bool {
+  filled = cells.filter(cell => not cell.is_empty())
+  if filled.any(cell => cell.size > 1 and cell[0] == '0' and cell[1].is_digit()) { return false }
+  if filled.all(cell => cell.size == max(filled[0].size, 4) and cell.bytes.all(c => c.is_digit())) {
+    return false
+  }
+
+  filled.count(cell => amount.parse(cell) is not none) * 4 >= filled.size * 3
+}
+
+// The titles are on the line that has words over the most columns, and may begin on the one before.
+fn titles_of(found: Layout, ink: [Bool], above: [Line]) -> List<Text> {
+  candidates = above.map(line => words_over_columns(found, ink, line))
+  counts = candidates.map(names => names.count(name => not name.is_empty()))
+  most = counts.max() else return []
+  if most * 2 <= found.columns.size { return [] }
+
+  last = counts.find_last(most) else panic("the largest is one of them")
+  has_two_lines = last > 0 and counts[last - 1] > 1
+  List.filled_by(found.columns.size, column => {
+    top = if has_two_lines { candidates[last - 1][column] } else { "" }
+    as_name("{top} {candidates[last][column]}")
+  })
+}
+
+fn words_over_columns(found: Layout, ink: [Bool], line: Line) -> List<Text> {
+  var names: List<Text> = List.filled(found.columns.size, "")
+  words = shape.words_of(line)
+  if words.any(word => word.texture == :number) { return names }
+
+  for field in shape.fields_of(words.filter(word => word.texture != :rule)) {
+    for word in field {
+      under = inked_under(ink, [word]) else inked_under(ink, field) else word.start
+      names[found.column_at(under)].add(" " + line.between(word.start, word.end))
+    }
+  }
+
+  names.map(name => name.trim().text())
+}
+
+fn inked_under(ink: [Bool], words: [Word]) -> Int? {
+  for at in words[0].start..min(words[words.size - 1].end, ink.size) {
+    if ink[at] { return at }
+  }
+
+  none
+}
+
+// Each label that all the headings share, such as "WAREHOUSE:", names the column that follows it.
+pub fn heading_layout(headings: [Line]) -> Layout {
+  var found = Layout()
+  first = headings.first() else return found
+  for i, field in Shape(first).fields {
+    start = field[0].start
+    is_page = first.between(start, field[0].end).upper_ascii() is "PAGE" | "PAGE:"
+    label_end = if i == 0 or is_page {
+      shape.heading_label_end(first, field)
+    } else {
+      shape.colon_label_end(first, field)
+    }
+
+    end = label_end else continue
+    label = first.between(start, end)
+    if headings.any(line => line.between(start, end) != label and line.chars.size > start) {
+      continue
+    }
+
+    found.add_edge(start)
+    found.add_edge(end)
+    if i == 0 and headings.all(line => line.between(0, start).is_empty()) {
+      found.remove_edge(found.column_at(start))
+    }
+
+    found.set_kind(found.column_at(start), :left_out)
+    found.rename(found.column_at(end), as_name(label))
+
+    // A page number would make each repeat of a heading look like a new one.
+    if is_page { found.set_kind(found.column_at(end), :left_out) }
+  }
+
+  found
+}
+
+// "** UNIT COST:" becomes "Unit cost".
+fn as_name(title: Str) -> Text {
+  name = unicode.lower(title.trim_chars(ascii_set(" *-=.:")))
+  initial = name.first_chars(1)
+  unicode.upper(initial) + name[initial.size..]
+}

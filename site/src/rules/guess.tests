@@ -1,0 +1,36 @@
+import ./printout { read_lines }
+
+fn described(found: Layout) -> List<Text> {
+  found.columns.map(column => "{column.start} {column.kind.name} {column.name}".trim().text())
+}
+
+test "columns are found in the gaps, and named from the titles above them" {
+  lines = read_lines("""
+    STOCK LIST   31/01/27   PAGE 1
+                         QTY     UNIT
+    ITEM   DESCRIPTION   ON HAND COST
+    00417  HEX BOLT        1,200 0.25
+    00522  HEX NUT             5 1.50-
+    """)
+  expect described(detail_layout(lines[3..], [], lines[..3]))
+    == ["0 text Item", "7 text Description", "19 number Qty on hand", "29 number Unit cost"]
+}
+
+test "a proposed edge never has print on both sides" (rows: List<List<Bool>>) {
+  lines = rows.map(row => Line(row.map(is_inked => if is_inked { "7" } else { " " }).join("")))
+  for edge in detail_layout(lines, [], []).edges() {
+    expect lines.all(line => line.at(edge - 1) == ' ' or line.at(edge) == ' ')
+  }
+}
+
+test "a heading's labels name its columns, and are left out with its page number" {
+  lines = read_lines(" DEPOT 01  NORTH   MANAGER: AL   PAGE 1\n DEPOT 02  SOUTH")
+  expect described(heading_layout(lines)) == [
+    "0 left_out", "6 text Depot", "19 left_out", "27 text Manager", "33 left_out",
+    "37 left_out Page",
+  ]
+}
+
+test "nothing is left out if the headings' labels differ" {
+  expect described(heading_layout(read_lines("DEPOT: NORTH\nYARD: 7"))) == ["0 text"]
+}
