@@ -1,0 +1,103 @@
+// A recipe is all that it takes to read another printing of the same report.
+import json { Json }
+import ./classify { Verdict }
+import ./guess
+import ./headings { without_continued }
+import ./layout { Layout }
+import ./printout { Line }
+import ./role { Example, Role }
+
+// A banner is seldom taller than this, so the columns' titles are looked for no further up.
+const banner_height = 12
+
+// The kinds of line that are cut into columns. Wraps share the details' columns.
+pub table Band | label: Str    | role: Role {
+  heading      | "Headings"    | :heading
+  subheading   | "Subheadings" | :subheading
+  detail       | "Details"     | :detail
+}
+
+pub fn band_of(verdict: Verdict) -> Band? {
+  match try verdict.role() {
+    :heading => :heading
+    :subheading => :subheading
+    :detail | :wrap => :detail
+    :header | :total | :footer | :note => none
+  }
+}
+
+// A band has no layout while its columns are left to be guessed.
+pub data Recipe { examples: List<Example> = [], layouts: Map<Band, Layout> = Map() }
+
+pub Band is Json
+pub Recipe is Json
+
+// Marking a line again replaces its earlier mark.
+pub fn Recipe.mark(edit self, text: Str, role: Role) {
+  claim @examples.has(Example { role, text })
+  claim every example in @examples { example.text != text or example.role == role }
+
+  for edit example in @examples {
+    if example.text == text { example.role = role }
+  }
+
+  if not @examples.has(Example { role, text }) { @examples.push(Example { role, text }) }
+}
+
+pub fn Recipe.unmark(edit self, text: Str) { @examples.retain(example => example.text != text) }
+
+// The percentage of a report's printed lines that the recipe recognizes, rounded down.
+pub fn Recipe.fit(self, lines: [Line]) -> Int {
+  printed = classify.classify(lines, @examples).filter(verdict => verdict != :blank)
+  if printed.is_empty() { return 0 }
+
+  100 * printed.count(verdict => not verdict.is_unrecognized()) / printed.size
+}
+
+// Fixes the guessed columns where they are, so that next month's table has the same ones.
+pub fn Recipe.pinned(self, layouts: Layouts) -> Recipe {
+  var pinned = self
+  for band in Band.all {
+    if layouts.bands.has(band) { pinned.layouts[band] = layouts.of(band) }
+  }
+
+  pinned
+}
+
+// The columns that are in use on one report. `bands` are those that it has any lines of.
+pub type Layouts { pub readonly bands: List<Band>, by_band: List<Layout> }
+
+pub fn Layouts.new(recipe: Recipe, lines: [Line], verdicts: [Verdict]) -> Layouts {
+  Layouts {
+    bands: Band.all.filter(band => verdicts.any(verdict => verdict.role() == band.role)),
+    by_band: Band.all.map(band => if recipe.layouts.get(band) is some(chosen) {
+      copy chosen
+    } else {
+      guessed(band, lines, verdicts)
+    }),
+  }
+}
+
+pub fn Layouts.of(self, band: Band) -> read Layout { @by_band[Int(band)] }
+
+fn guessed(band: Band, lines: [Line], verdicts: [Verdict]) -> Layout {
+  own = lines_that_are(band.role, lines, verdicts)
+  if band != :detail { return guess.heading_layout(own.map(without_continued)) }
+
+  first = verdicts.find_where(verdict => verdict.role() == :detail) else return Layout()
+  var above = List<Line>()
+  for i in max(first - banner_height, 0)..first {
+    if band_of(verdicts[i]) is none { above.push(lines[i]) }
+  }
+
+  guess.detail_layout(own, lines_that_are(:wrap, lines, verdicts), above)
+}
+
+fn lines_that_are(role: Role, lines: [Line], verdicts: [Verdict]) -> List<Line> {
+  var found = List<Line>()
+  for i, verdict in verdicts {
+    if verdict.role() == role { found.push(lines[i]) }
+  }
+
+  found
+}
