@@ -1,0 +1,94 @@
+import ../samples/samples
+import ./printout { read_lines }
+import ./role { Example }
+
+fn table_of(found: Extraction) -> List<Text> {
+  found.rows.map(row => row.cells.map(cell => cell.text).join("|"))
+}
+
+test "January's report becomes a table" {
+  found = extract(read_lines(samples.january), samples.marked_recipe())
+  expect found.fields.map(field => field.name).join("|")
+    == "Warehouse|Manager|Class|Item|Description|Unit|On hand|Unit cost|Value"
+  rows = table_of(found)
+  expect rows.size == 20 and found.assembly.loose.is_empty()
+  expect rows[3]
+    == "01 NORTH QUAY|R. OKAFOR|ROPE AND CHAIN|RC-0808|ANCHOR CHAIN 8 MM, HOT-DIPPED GALVANIZED|M|420|7.80|3,276.00"
+  expect rows[19]
+    == "07 FERRY ROAD|T. ABARA|ELECTRICAL|EL-0112|MASTHEAD LIGHT, LED|EA|27|58.90|1,590.30"
+  expect found.rows.filter(row => found.crosses_page(row)).map(row => row.lines)
+    == [[20, 21, 22, 32]]
+  expect sum_of(found.rows, 8).grouped() == "41,038.80"
+}
+
+type Word = bolt | washer | page | depot | total
+data Item { opens_depot: Bool, name: Word, wraps: List<Word>, quantity: i16 }
+type PageLength = Int where 1 <= it <= 7
+
+fn banner(page: Int) -> Text { "ACME STOCK LIST            PAGE {page}" }
+fn footer(page: Int) -> Text { "                - {page} -" }
+
+fn detail(code: Int, name: Word, quantity: Int) -> Text {
+  "A-{code.zero_pad(4)}  {name.name.pad_end(12)}{"{quantity}".pad_start(8)}"
+}
+
+// Prints the items as the old system would, and returns that with the rows that it should give.
+fn print(items: [Item], page_length: PageLength) -> (Text, List<Text>) {
+  var report = "{banner(1)}\nDEPOT: 1\n", rows = List<Text>()
+  var depot = 1, printed = 0
+  for code, item in items {
+    if item.opens_depot {
+      depot += 1
+      report.add("DEPOT: {depot}\n")
+    }
+
+    description = [item.name].list() + item.wraps
+    rows.push(
+      "{depot}|A-{code.zero_pad(4)}|{description.map(word => word.name).join(" ")}|{item.quantity}"
+    )
+    for i, word in description {
+      report.add(
+        if i == 0 { "{detail(code, word, item.quantity)}\n" } else { "        {word.name}\n" }
+      )
+      printed += 1
+      if printed % page_length == 0 {
+        page = printed / page_length
+        report.add("\n{footer(page)}\n\u{c}{banner(page + 1)}\nDEPOT: {depot} (CONT)\n")
+      }
+    }
+  }
+
+  (report, rows)
+}
+
+test "a report reads back as its items, wherever the pages break" (
+  items: List<Item>,
+  page_length: PageLength,
+) {
+  var marked = Recipe {
+    examples: [
+      Example { role: :header, text: banner(1) },
+      Example { role: :footer, text: footer(1) },
+      Example { role: :heading, text: "DEPOT: 1" },
+      Example { role: :detail, text: detail(9999, :bolt, 5) },
+      Example { role: :wrap, text: "        zinc" },
+    ],
+  }
+
+  marked.layouts[:detail] = Layout.with_edges([8, 20])
+  (report, expected) = print(items, page_length)
+  found = extract(read_lines(report), marked)
+  expect table_of(found) == expected
+  expect found.assembly.loose.is_empty()
+}
+
+test "any text with any marks gives rows of the same length" (marks: List<(Example, Bool)>) {
+  lines = marks.map(((example, _)) => Line(example.text))
+  var marked = Recipe {}
+  for i, (example, is_marked) in marks {
+    if is_marked { marked.mark(lines[i].text, example.role) }
+  }
+
+  found = extract(lines, marked)
+  expect found.rows.all(row => row.cells.size == found.fields.size)
+}
