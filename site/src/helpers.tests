@@ -1,0 +1,40 @@
+import test_tabs { BrowserTab, css, open_tab }
+
+pub fn open_unmarked_sample() -> BrowserTab {
+  tab = open_tab("/")
+  tab.click("Mark a sample yourself")
+  tab
+}
+
+pub fn open_pasted(report: Str) -> BrowserTab {
+  tab = open_tab("/")
+  tab.type("Report text", report)
+  tab.click("Read this report")
+  tab
+}
+
+// Lines are numbered from 1, as they are on the page.
+pub fn click_line(tab: BrowserTab, number: Int) { tab.click(css("#line-{number - 1} .margin")) }
+
+pub fn mark(tab: BrowserTab, number: Int, role: Str) {
+  click_line(tab, number)
+  tab.click("Mark as {role}")
+}
+
+pub fn tags(tab: BrowserTab) -> Text { tab.texts(css(".line .tag")).join(" ") }
+
+pub fn selected_line(tab: BrowserTab) -> Text {
+  tab.texts(css(".line[aria-selected=true] .line-number")).join(" ")
+}
+
+pub const two_pages = """
+  ACME STOCK LIST       PAGE 1
+  DEPOT: NORTH
+  A-1   BOLT           1,200
+  A-2   WING NUT,          5-
+
+  ACME STOCK LIST       PAGE 2
+        BRASS
+  DEPOT: SOUTH
+  B-7   HINGE             40
+  """

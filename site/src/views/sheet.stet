@@ -1,0 +1,49 @@
+// The report as it was printed, with each line's role in the margin.
+import ../rules/classify { Verdict }
+import ../rules/printout { Line }
+import ../state/workspace
+
+pub view Sheet() {
+  live width = printout.width_of(workspace.lines) + 4
+
+  <div id="sheet" class="sheet">
+    <div class="paper" style.--characters={@width}>
+      <div
+        class="lines"
+        role="listbox"
+        aria-label="Report lines"
+        aria-activedescendant="line-{workspace.selected else 0}"
+        tabindex="0"
+        on.keydown.up.prevent={workspace.move_selection(-1)}
+        on.keydown.down.prevent={workspace.move_selection(1)}
+      >
+        for i, line in workspace.lines key i row_height 20 {
+          <PrintedLine index={i} line={line} verdict={workspace.extracted.verdicts[i]}/>
+        }
+      </div>
+    </div>
+  </div>
+}
+
+view PrintedLine(index: Int, line: Line, verdict: Verdict) {
+  live is_example = workspace.draft.examples.any(example => example.text == line.text)
+
+  <div
+    id="line-{index}"
+    class="line role-{verdict.role()?.name else "none"}"
+    class.unrecognized={verdict.is_unrecognized()}
+    role="option"
+    aria-selected={workspace.selected == index}
+    on.click={workspace.select(index)}
+  >
+    <span class="margin">
+      <span class="line-number">"{index + 1}"</span>
+      if verdict != :blank {
+        <span class="tag" class.example={@is_example}>
+          {verdict.role()?.label else "Unrecognized"}
+        </span>
+      }
+    </span>
+    <span class="print">{line.text}</span>
+  </div>
+}
