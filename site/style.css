@@ -6,6 +6,7 @@
   --font-print: ui-monospace, "SF Mono", "Cascadia Mono", Menlo, Consolas, "DejaVu Sans Mono", monospace;
   --paper: light-dark(#fffef9, #181a18);
   --green-bar: light-dark(#e6f4e6, #1e2d23);
+  --chosen-record: light-dark(#c3e9cc, #28503a);
 
   /* The sheet's margin, and the width of a printed character. */
   --margin: 148px;

@@ -38,3 +38,17 @@ pub const two_pages = """
   DEPOT: SOUTH
   B-7   HINGE             40
   """
+
+pub fn open_marked(report: Str = two_pages) -> BrowserTab {
+  tab = open_pasted(report)
+  for role in ["header", "heading", "detail", "wrap"] { tab.click("Mark as {role}") }
+
+  tab
+}
+
+pub fn column_names(tab: BrowserTab) -> Text { tab.texts(css("thead th")).join("|") }
+
+pub fn rows(tab: BrowserTab) -> List<Text> {
+  cells = tab.texts(css("tbody tr[aria-current] > *"))
+  cells.chunks(tab.count(css("thead th"))).list().map(row => row.join("|"))
+}

@@ -8,7 +8,7 @@ const million = 1_000_000
 type Places = Int where 0 <= it <= max_places
 
 // `places` is how many decimals were printed, so that 4.50 isn't written back as 4.5.
-pub type Amount { millionths: i128, places: Places }
+pub type Amount { pub readonly millionths: i128, places: Places }
 
 pub const zero = Amount { millionths: 0, places: 0 }
 
@@ -70,6 +70,3 @@ pub fn Amount.plain(self) -> Text {
 
 // As a person reads it: -1,234.50.
 pub fn Amount.grouped(self) -> Text { @plain().with_commas() }
-
-// This may round, so it's only for sorting.
-pub fn Amount.to_float(self) -> F64 { @plain().to_float() else panic("an amount is a number") }

@@ -127,3 +127,16 @@ pub fn Extraction.crosses_page(self, row: Row) -> Bool {
     verdict => verdict is :known(:header | :footer, _)
   )
 }
+
+// Where a row came from, as in "21–23, 33".
+pub fn Row.line_numbers(self) -> Text {
+  var runs = List<Text>(), first = @lines[0]
+  for i, line in @lines {
+    next = @lines.get(i + 1)
+    if next == line + 1 { continue }
+    runs.push(if first == line { "{line + 1}" } else { "{first + 1}–{line + 1}" })
+    first = next else break
+  }
+
+  runs.join(", ")
+}

@@ -13,8 +13,8 @@ pub fn detail_layout(details: [Line], wraps: [Line], above: [Line]) -> Layout {
   ink = ink_of(details.list() + wraps.list())
   var found = Layout.with_edges(edges_between(blocks_of(ink), details))
   rows = details.map(line => found.cells(line))
-  for column, name in titles_of(found, ink, above) {
-    found.rename(column, name)
+  for column, name in titles_of(found, ink, above) { found.rename(column, name) }
+  for column in 0..found.columns.size {
     if are_amounts(rows.map(cells => cells[column])) { found.set_kind(column, :number) }
   }
 

@@ -21,6 +21,13 @@ pub live report = @kept_report.value
 pub live draft = @kept_draft.value
 pub live lines = printout.read_lines(@report.text)
 pub live extracted = extract(@lines, @draft)
+
+pub live selected_detail = if @selected is some(line) {
+  @extracted.assembly.owners[line]
+} else {
+  none
+}
+
 pub live can_undo = @history.can_undo()
 pub live can_redo = @history.can_redo()
 

@@ -29,7 +29,9 @@
 
 .line:is(.role-header, .role-footer, .role-note) .print { color: var(--muted-foreground); }
 .line.unrecognized { --line-color: color-mix(in oklab, var(--warning-soft) 70%, var(--paper)); }
+.line.barred { --line-color: var(--green-bar); }
 .line:hover { --line-color: var(--accent); }
+.line.chosen { --line-color: var(--chosen-record); }
 
 .line[aria-selected="true"] { position: relative; }
 

@@ -27,11 +27,17 @@ pub view Sheet() {
 
 view PrintedLine(index: Int, line: Line, verdict: Verdict) {
   live is_example = workspace.draft.examples.any(example => example.text == line.text)
+  live detail = workspace.extracted.assembly.owners[index]
+
+  // The paper's green bars follow the rows, so a record has one color on both sides of a banner.
+  live is_barred = @detail is some(first) and workspace.extracted.rows_above(first) % 2 == 0
 
   <div
     id="line-{index}"
     class="line role-{verdict.role()?.name else "none"}"
     class.unrecognized={verdict.is_unrecognized()}
+    class.barred={@is_barred}
+    class.chosen={@detail is not none and @detail == workspace.selected_detail}
     role="option"
     aria-selected={workspace.selected == index}
     on.click={workspace.select(index)}

@@ -1,0 +1,121 @@
+// The table that the report becomes.
+import fields
+import extra/data_table
+import ../rules/extraction { Field, Row, sum_of }
+import ../rules/sorting { Sort }
+import ../state/workspace
+
+data Entry { line: Int, lines: Text, texts: List<Text>, is_amount: List<Bool> }
+pub Entry is fields.Fields
+
+fn Entry.new(row: Row) -> Entry {
+  Entry {
+    line: row.lines[0],
+    lines: row.line_numbers(),
+    texts: row.cells.map(cell => cell.amount?.grouped() else copy cell.text),
+    is_amount: row.cells.map(cell => cell.amount is not none),
+  }
+}
+
+// A report's columns are only known as the page runs, so each is named by its position. The data
+// table can't sort by those, and is given its rows in order.
+fn columns_for(table_fields: [Field]) -> List<data_table.Column> {
+  var columns: List<data_table.Column> = [
+    data_table.column("lines", "Lines", sortable: false, also_shows: ["texts"]),
+  ]
+  for i, field in table_fields {
+    columns.push(data_table.column("{i}", field.name, numeric: field.is_number, has_data: false))
+  }
+
+  columns
+}
+
+pub view Results() {
+  <section class="results" aria-label="The table">
+    if workspace.extracted.rows.is_empty() {
+      <p class="waiting muted">
+        "Your table will appear here as soon as you mark a line as a detail."
+      </p>
+    } else {
+      // A sort means nothing once the columns have changed, so the table then starts over.
+      <Rows key={workspace.extracted.fields.size}/>
+    }
+  </section>
+}
+
+view Rows() {
+  var sort: Sort? = none
+  live entries = sorting.sorted(workspace.extracted.rows, @sort).map(row => Entry(row))
+  live columns = columns_for(workspace.extracted.fields)
+  live table = data_table.table(@entries, entry => "{entry.line}", @columns, is_paged: false)
+
+  <header>
+    <h2>{@entries.size.with_noun("row", "rows")}</h2>
+    <data_table.Search table={@table} label="Search the rows"/>
+    <Sums/>
+  </header>
+  <data_table.Table table={@table} label="Extracted rows" cards={false} class="rows">
+    view header(_, column) { <Heading column={column} sort={edit @sort}/> }
+    view row(index, row) {
+      <data_table.TableRow
+        table={@table}
+        index={index}
+        row={row}
+        cell={EntryCell}
+        aria-current={workspace.selected_detail == row.record.line}
+        on.click={workspace.select(row.record.line)}
+      />
+    }
+  </data_table.Table>
+}
+
+view Heading(column: data_table.Column, edit sort: Sort?) {
+  live is_descending = if @sort is some(by) and by.field == column.field.to_int() {
+    some(by.is_descending)
+  } else {
+    none
+  }
+
+  <th
+    scope="col"
+    class.amounts={column.numeric}
+    aria-sort={match @is_descending {
+      some(true) => "descending"
+      some(false) => "ascending"
+      none => "none"
+    }}
+  >
+    if column.field.to_int() is some(field) {
+      <button class="plain" on.click={@sort = sorting.after_click(@sort, field)}>
+        {column.label}
+      </button>
+    } else {
+      {column.label}
+    }
+  </th>
+}
+
+view EntryCell(entry: Entry, field: Text) {
+  if field.to_int() is some(i) {
+    is_unreadable =
+      workspace.extracted.fields.get(i)?.is_number == true and entry.is_amount.get(i) == false
+    <span class.danger={is_unreadable}>{entry.texts.get(i) else ""}</span>
+  } else {
+    <button
+      class="link source"
+      aria-label="Show line {entry.line + 1}"
+      on.click={workspace.select(entry.line)}
+    >
+      {entry.lines}
+    </button>
+  }
+}
+
+view Sums() {
+  <dl class="sums" aria-label="Sums of all the rows">
+    for i, field in workspace.extracted.fields key i {
+      if not field.is_number { continue }
+      <div><dt>"Σ {field.name}"</dt><dd>{sum_of(workspace.extracted.rows, i).grouped()}</dd></div>
+    }
+  </dl>
+}
