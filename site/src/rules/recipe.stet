@@ -17,6 +17,11 @@ pub table Band | label: Str    | role: Role {
   detail       | "Details"     | :detail
 }
 
+// A heading's "(CONTINUED)" is no part of its columns.
+pub fn Band.as_read(self, line: Line) -> Line {
+  if self == :detail { line } else { without_continued(line) }
+}
+
 pub fn band_of(verdict: Verdict) -> Band? {
   match try verdict.role() {
     :heading => :heading

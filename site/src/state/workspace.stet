@@ -4,7 +4,7 @@ import storage
 import extra/undo
 import ../rules/extraction { extract }
 import ../rules/printout
-import ../rules/recipe { Recipe }
+import ../rules/recipe { Band, Recipe, band_of }
 import ../rules/role { Role }
 
 pub data Report is Json { name: Text = "", text: Text = "" }
@@ -15,11 +15,13 @@ live kept_report = storage.slot("report", Report {}, area: :session, shows_notic
 live kept_draft = storage.slot("draft", Recipe {}, area: :session, shows_notice: false)
 
 var history = undo.History<Recipe>.new()
+var chosen_band = Band.detail
 pub var selected: Int? = none
 
 pub live report = @kept_report.value
 pub live draft = @kept_draft.value
 pub live lines = printout.read_lines(@report.text)
+pub live width = printout.width_of(@lines) + 2
 pub live extracted = extract(@lines, @draft)
 
 pub live selected_detail = if @selected is some(line) {
@@ -31,11 +33,21 @@ pub live selected_detail = if @selected is some(line) {
 pub live can_undo = @history.can_undo()
 pub live can_redo = @history.can_redo()
 
+// The band whose columns are on the ruler. There's none until a detail or a heading is marked.
+pub live band: Band? = if @extracted.layouts.bands.has(@chosen_band) {
+  @chosen_band
+} else {
+  @extracted.layouts.bands.last()
+}
+
+pub fn choose_band(chosen: Band) { @chosen_band = chosen }
+
 pub fn open(opened: Report) {
   // If the new report can't be kept, a reload mustn't bring back the last one in its place.
   @kept_report.set(Report {})
   @kept_report.set(opened)
   @selected = none
+  @chosen_band = :detail
   Window.scroll("sheet", 0, 0)
   select_next_unrecognized()
 }
@@ -47,7 +59,7 @@ pub fn set_draft(changed: Recipe) {
   @kept_draft.set(changed)
 }
 
-fn change_draft(change: fn(edit Recipe)) {
+pub fn change_draft(change: fn(edit Recipe)) {
   var changed = copy @draft
   change(edit changed)
   set_draft(changed)
@@ -65,6 +77,7 @@ pub fn redo_change() {
 
 pub fn select(line: Int) {
   @selected = line
+  @chosen_band = band_of(@extracted.verdicts[line]) else :detail
   Window.reveal_row("sheet", "{line}")
 }
 

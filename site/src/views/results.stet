@@ -63,7 +63,6 @@ view Rows() {
         row={row}
         cell={EntryCell}
         aria-current={workspace.selected_detail == row.record.line}
-        on.click={workspace.select(row.record.line)}
       />
     }
   </data_table.Table>
@@ -102,7 +101,7 @@ view EntryCell(entry: Entry, field: Text) {
     <span class.danger={is_unreadable}>{entry.texts.get(i) else ""}</span>
   } else {
     <button
-      class="link source"
+      class="link row-link source"
       aria-label="Show line {entry.line + 1}"
       on.click={workspace.select(entry.line)}
     >

@@ -70,11 +70,28 @@
 
 /* The spacing makes each character exactly as wide as the ruler expects, in any monospaced font. */
 .print {
+  position: relative;
   font: 13px/20px var(--font-print);
   font-variant-ligatures: none;
   letter-spacing: calc(var(--character) - 1ch);
   white-space: pre;
 }
+
+.left-out { color: var(--muted-foreground); }
+
+/* A cut covers the character on each side of the edge. */
+.cut {
+  position: absolute;
+  inset-block: 1px;
+  left: calc((var(--at) - 1) * var(--character));
+  width: calc(2 * var(--character));
+  border-radius: 3px;
+  background: color-mix(in oklab, currentColor 25%, transparent);
+  outline: 1.5px solid;
+}
+
+.through-number { color: var(--destructive); }
+.through-word { color: var(--warning-mark); }
 
 @media (max-width: 800px) {
   .margin { padding-left: 4px; background: var(--line-color); }

@@ -1,13 +1,19 @@
 // The report as it was printed, with each line's role in the margin.
 import ../rules/classify { Verdict }
 import ../rules/printout { Line }
+import ../rules/cuts
+import ../rules/recipe { Band, band_of }
+import ../state/columns
 import ../state/workspace
+import ./ruler { Edges, Ruler }
 
 pub view Sheet() {
-  live width = printout.width_of(workspace.lines) + 4
-
   <div id="sheet" class="sheet">
-    <div class="paper" style.--characters={@width}>
+    <div class="paper" style.--characters={workspace.width}>
+      if workspace.band is some(band) {
+        <Ruler band={band}/>
+        <Edges band={band} key={band}/>
+      }
       <div
         class="lines"
         role="listbox"
@@ -50,6 +56,19 @@ view PrintedLine(index: Int, line: Line, verdict: Verdict) {
         </span>
       }
     </span>
-    <span class="print">{line.text}</span>
+    <span class="print">
+      if band_of(verdict) is some(band) { <Pieces line={line} band={band}/> } else { {line.text} }
+    </span>
   </div>
+}
+
+view Pieces(line: Line, band: Band) {
+  live drawn = columns.drawn(band)
+
+  for i, piece in @drawn.cut(line.chars) key i {
+    <span class.left-out={@drawn.columns[i].kind == :left_out}>{printout.text_of(piece)}</span>
+  }
+  for cut in cuts.in_line(band.as_read(line), @drawn.edges()) key cut.edge {
+    <span class="cut through-{cut.through.name}" style.--at={cut.edge}></span>
+  }
 }

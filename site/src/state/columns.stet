@@ -1,0 +1,49 @@
+// Changes to the columns of the band that's on the ruler.
+import ../rules/layout { Layout }
+import ../rules/recipe { Band }
+import ./workspace
+
+// An edge that's being dragged. The recipe only changes when it's let go, so a drag is one step to
+// undo.
+data Drag { band: Band, column: Int, from: Size, to: Size }
+
+var drag: Drag? = none
+
+// A band's columns as they're drawn, which includes a drag that's under way.
+pub fn drawn(band: Band) -> Layout {
+  var shown = copy workspace.extracted.layouts.of(band)
+  if @drag is some(drag) and drag.band == band { shown.move_edge(drag.column, drag.to) }
+
+  shown
+}
+
+pub fn grab_edge(band: Band, column: Int) {
+  from = workspace.extracted.layouts.of(band).columns[column].start
+  @drag = Drag { band, column, from, to: from }
+}
+
+pub fn drag_edge(characters: Int) {
+  if edit @drag is some(held) {
+    held.to = (held.from + characters).clamp(0, max(workspace.width, held.from))
+  }
+}
+
+pub fn drop_edge() {
+  held = @drag.take() else return
+
+  // An Undo in the middle of the drag may have put another edge in this one's place.
+  is_same_edge =
+    workspace.extracted.layouts.of(held.band).columns.get(held.column)?.start == held.from
+  if is_same_edge { change(held.band, it => it.move_edge(held.column, held.to)) }
+}
+
+pub fn add_edge(band: Band, position: Int) { change(band, it => it.add_edge(position)) }
+pub fn remove_edge(band: Band, column: Int) { change(band, it => it.remove_edge(column)) }
+
+fn change(band: Band, adjust: fn(edit Layout)) {
+  @drag = none
+  var adjusted = copy workspace.extracted.layouts.of(band)
+  adjust(edit adjusted)
+  if adjusted == workspace.extracted.layouts.of(band) { return }
+  workspace.change_draft(it => it.layouts[band] = copy adjusted)
+}
