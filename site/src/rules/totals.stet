@@ -1,0 +1,77 @@
+// Checks the totals that the report prints against the rows that were extracted. If they agree, no
+// row with a figure in it has been lost or misread.
+import ./amount { Amount }
+import ./extraction { Extraction, Row }
+import ./printout { Line }
+import ./shape { Word }
+
+// `sum` is that of the group of rows above that comes nearest to what's printed.
+pub data Check { line: Int, field: Int, printed: Amount, sum: Amount }
+
+pub fn Check.agrees(self) -> Bool { @printed.equals(@sum) }
+
+pub fn check(lines: [Line], found: Extraction) -> List<Check> {
+  running = List.filled_by(found.fields.size, field => running_sums(found.rows, field))
+  var checks = List<Check>(), last_total = 0, last_header = 0
+  for line, verdict in found.verdicts {
+    if verdict.role() == :header { last_header = line }
+    if verdict.role() != :total { continue }
+
+    // A total doesn't say what it's the total of, so each group that ends here is tried.
+    section = found.assembly.sections[line]
+    starts = [section.subheading else 0, section.heading else 0, last_total, last_header, 0]
+    end = found.rows_above(line)
+    firsts = starts.map(start => found.rows_above(start))
+    for (position, printed) in figures(lines[line]) {
+      field = number_field_at(found, position) else continue
+      sums = firsts.map(first => running[field][end].minus(running[field][first]))
+      sum = sums.min_by(sum => sum.minus(printed).millionths.abs()) else panic("there are five")
+      checks.push(Check { line, field, printed, sum })
+    }
+
+    last_total = line
+  }
+
+  checks
+}
+
+// The sum of the rows before each position, and then of them all.
+fn running_sums(rows: [Row], field: Int) -> List<Amount> {
+  var sums: List<Amount> = [amount.zero]
+  for i, row in rows {
+    sums.push(sums[i].plus(row.cells[field].amount else amount.zero))
+  }
+
+  sums
+}
+
+fn number_field_at(found: Extraction, position: Int) -> Int? {
+  column = found.layouts.of(:detail).column_at(position)
+  found.fields.find_where(
+    field => field.is_number and field.band == :detail and field.column == column
+  )
+}
+
+// Each figure, with where its last digit is. A total is often wider than its column, so it's read
+// whole, and isn't cut at the edges.
+fn figures(line: Line) -> List<(Int, Amount)> {
+  shape.fields_of(shape.words_of(line)).flat_map(field => {
+    words = without_label(line, field)
+    if figure(line, words) is some(whole) { return [whole] }
+
+    words.filter_map(word => figure(line, [word]))
+  })
+}
+
+// The 01 of "TOTAL WAREHOUSE 01" is part of its label, but the 12 of "TOTAL: 12" is a figure.
+fn without_label(line: Line, field: [Word]) -> List<Word> {
+  first = field.first_where(word => word.texture == :number) else return []
+  if not line.chars[field[0].start..first.start].any(printout.is_letter) { return field }
+  colon = field.find_last_where(word => line.at(word.end - 1) == ':') else return []
+  field[colon + 1..]
+}
+
+fn figure(line: Line, words: [Word]) -> (Int, Amount)? {
+  digits = try words.last_where(word => word.texture == :number)
+  (digits.digits_end - 1, try amount.parse(line.between(words[0].start, words[words.size - 1].end)))
+}
