@@ -1,0 +1,61 @@
+// What a clerk should look at before she trusts the table.
+import ./cuts { Cut }
+import ./extraction { Extraction }
+import ./printout { Line }
+import ./recipe { Band, band_of }
+import ./totals { Check }
+
+pub type Fault =
+  | unrecognized
+  | stranded
+  | cut(Band, Cut)
+  | not_a_number(field: Int)
+  | mismatch(Check)
+
+// A fault, and all the lines that have it.
+pub data Problem { fault: Fault, lines: List<Int> }
+
+pub fn find(lines: [Line], found: Extraction, checks: [Check]) -> List<Problem> {
+  loose = found.assembly.loose
+  var problems: List<Problem> = [
+    Problem { fault: :unrecognized, lines: loose.filter(i => found.verdicts[i].is_unrecognized()) },
+    Problem { fault: :stranded, lines: loose.filter(i => not found.verdicts[i].is_unrecognized()) },
+  ]
+  for band in Band.all {
+    for cut, cut_lines in lines_by_cut(lines, found, band) {
+      problems.push(Problem { fault: :cut(band, cut), lines: cut_lines })
+    }
+  }
+
+  for i, field in found.fields {
+    if field.is_number {
+      problems.push(Problem { fault: :not_a_number(i), lines: unreadable(found, i) })
+    }
+  }
+
+  for check in checks {
+    if not check.agrees() {
+      problems.push(Problem { fault: :mismatch(check), lines: [check.line] })
+    }
+  }
+
+  problems.filter(problem => not problem.lines.is_empty())
+}
+
+fn lines_by_cut(lines: [Line], found: Extraction, band: Band) -> Map<Cut, List<Int>> {
+  edges = found.layouts.of(band).edges()
+  var by_cut = Map<Cut, List<Int>>()
+  for i, line in lines {
+    if band_of(found.verdicts[i]) != band { continue }
+    for cut in cuts.in_line(band.as_read(line), edges) { by_cut.get_or_insert(cut, []).push(i) }
+  }
+
+  by_cut
+}
+
+fn unreadable(found: Extraction, field: Int) -> List<Int> {
+  found.rows.filter_map(row => {
+    cell = row.cells[field]
+    if cell.amount is none and not cell.text.is_empty() { row.lines[0] } else { none }
+  })
+}

@@ -1,0 +1,46 @@
+import ../samples/samples
+import ./layout { Layout }
+import ./recipe { Recipe }
+
+fn problems_of(report: Str, marked: Recipe) -> List<Problem> {
+  lines = printout.read_lines(report)
+  found = extraction.extract(lines, marked)
+  find(lines, found, totals.check(lines, found))
+}
+
+fn january_recipe() -> Recipe {
+  marked = samples.marked_recipe()
+  marked.pinned(extraction.extract(printout.read_lines(samples.january), marked).layouts)
+}
+
+expect problems_of(samples.january, january_recipe()).is_empty()
+
+test "January's recipe points out what's new in February" {
+  found = problems_of(samples.february, january_recipe())
+  expect found[0] == Problem { fault: :unrecognized, lines: [14] }
+  expect found[1]
+    == Problem { fault: :cut(:detail, Cut { edge: 50, through: :number }), lines: [9] }
+  expect found[2..].map(problem => (problem.fault is :mismatch(_), problem.lines[0]))
+    == [(true, 33), (true, 68)]
+}
+
+test "an edge through a heading's number is flagged too" {
+  var marked = january_recipe()
+  marked.layouts[:heading] = Layout.with_edges([12])
+  expect problems_of(samples.january, marked) == [
+    Problem { fault: :cut(:heading, Cut { edge: 12, through: :number }), lines: [5, 30, 35, 54] },
+  ]
+}
+
+test "a figure that overflowed into stars is reported" {
+  expect problems_of(samples.january.replace("18.50", "*****"), january_recipe())
+    == [Problem { fault: :not_a_number(7), lines: [7] }]
+}
+
+test "a wrap is reported if its detail is unrecognized" {
+  report = samples.january.lines()
+    .map(line => if line.contains("FB-1040") { "???" } else { line })
+    .join("\n")
+  expect problems_of(report, january_recipe())[..2]
+    == [Problem { fault: :unrecognized, lines: [7] }, Problem { fault: :stranded, lines: [8] }]
+}
