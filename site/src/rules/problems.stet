@@ -59,3 +59,19 @@ fn unreadable(found: Extraction, field: Int) -> List<Int> {
     if cell.amount is none and not cell.text.is_empty() { row.lines[0] } else { none }
   })
 }
+
+// The nearest place between its neighbors where an edge would part no two characters, on any line.
+pub fn clear_position(lines: [Line], found: Extraction, band: Band, edge: Int) -> Int? {
+  chosen = found.layouts.of(band)
+  column = chosen.column_at(edge)
+  first = chosen.columns[max(column - 1, 0)].start + 1
+  var clear =
+    List.filled_by(max(chosen.end_of(column, printout.width_of(lines)) - first, 0), i => first + i)
+  for i, line in lines {
+    if band_of(found.verdicts[i]) != band { continue }
+    as_read = band.as_read(line)
+    clear.retain(at => as_read.at(at - 1) == ' ' or as_read.at(at) == ' ')
+  }
+
+  clear.min_by(at => (at - edge).abs())
+}

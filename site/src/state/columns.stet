@@ -37,6 +37,10 @@ pub fn drop_edge() {
   if is_same_edge { change(held.band, it => it.move_edge(held.column, held.to)) }
 }
 
+pub fn move_edge(band: Band, from: Int, to: Int) {
+  change(band, it => it.move_edge(it.column_at(from), to))
+}
+
 pub fn add_edge(band: Band, position: Int) { change(band, it => it.add_edge(position)) }
 pub fn remove_edge(band: Band, column: Int) { change(band, it => it.remove_edge(column)) }
 

@@ -5,7 +5,9 @@ import extra/undo
 import ../rules/extraction { extract }
 import ../rules/printout
 import ../rules/recipe { Band, Recipe, band_of }
+import ../rules/problems
 import ../rules/role { Role }
+import ../rules/totals
 
 pub data Report is Json { name: Text = "", text: Text = "" }
 
@@ -23,6 +25,8 @@ pub live draft = @kept_draft.value
 pub live lines = printout.read_lines(@report.text)
 pub live width = printout.width_of(@lines) + 2
 pub live extracted = extract(@lines, @draft)
+pub live total_checks = totals.check(@lines, @extracted)
+pub live problems_found = problems.find(@lines, @extracted, @total_checks)
 
 pub live selected_detail = if @selected is some(line) {
   @extracted.assembly.owners[line]
@@ -41,6 +45,12 @@ pub live band: Band? = if @extracted.layouts.bands.has(@chosen_band) {
 }
 
 pub fn choose_band(chosen: Band) { @chosen_band = chosen }
+
+// It's none for a line that has no figure to check.
+pub fn total_agrees(line: Int) -> Bool? {
+  checks = @total_checks.filter(check => check.line == line)
+  if checks.is_empty() { none } else { checks.all(check => check.agrees()) }
+}
 
 pub fn open(opened: Report) {
   // If the new report can't be kept, a reload mustn't bring back the last one in its place.

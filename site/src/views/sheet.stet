@@ -55,6 +55,13 @@ view PrintedLine(index: Int, line: Line, verdict: Verdict) {
           {verdict.role()?.label else "Unrecognized"}
         </span>
       }
+      if verdict.role() == :total and workspace.total_agrees(index) is some(agrees) {
+        if agrees {
+          <span class="tick success">"✓"</span>
+        } else {
+          <span class="tick danger">"✗"</span>
+        }
+      }
     </span>
     <span class="print">
       if band_of(verdict) is some(band) { <Pieces line={line} band={band}/> } else { {line.text} }

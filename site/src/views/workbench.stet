@@ -1,5 +1,7 @@
 // The screen for a report that's open: the printout above, and its table below.
 import extra/panes { Pane, Panes }
+import ./checks { Checks }
+import ./line_story { LineStory }
 import ./mark_bar { MarkBar }
 import ./results { Results }
 import ./sheet { Sheet }
@@ -24,6 +26,8 @@ view Printout() {
     <section aria-label="The report">
       <MarkBar/>
       <Sheet/>
+      <LineStory/>
     </section>
+    <aside><div class="panel"><Checks/></div></aside>
   </div>
 }

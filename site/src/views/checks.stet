@@ -1,0 +1,110 @@
+// Says whether the table can be trusted, and leads to each line that needs a look.
+import icons { Icon }
+import ../rules/problems { Fault, Problem }
+import ../rules/recipe { Band }
+import ../rules/role { Role }
+import ../state/columns
+import ../state/workspace
+
+const most_links = 6
+
+pub view Checks() {
+  if workspace.extracted.rows.is_empty() {
+    <Guide/>
+  } else {
+    <ul class="checks" tabindex="-1">
+      for i, problem in workspace.problems_found key i { <Finding problem={problem}/> }
+      <Assurances/>
+    </ul>
+  }
+}
+
+view Guide() {
+  <h3>"What kind of line is selected?"</h3>
+  <p class="muted">
+    "Press its button above the report. Every line of that shape follows, so one of each will do."
+  </p>
+  <dl class="guide">
+    for choice in Role.all {
+      <dt><span class="tag role-{choice.name}">{choice.label}</span></dt>
+      <dd>{choice.meaning}</dd>
+    }
+  </dl>
+}
+
+view Finding(problem: Problem) {
+  <li class="problem" class.serious={problem.fault is not :unrecognized | :stranded}>
+    <Icon name={icons.triangle_alert}/>
+    <div>
+      <h3>{title_of(problem)}</h3>
+      <p>{advice_for(problem.fault)}</p>
+      <p class="links">
+        for line in problem.lines.first_items(most_links) {
+          <button class="link" on.click={workspace.select(line)}>"Line {line + 1}"</button>
+        }
+        if problem.lines.size > most_links {
+          <span>"and {(problem.lines.size - most_links).with_commas()} more"</span>
+        }
+        if problem.fault is :cut(band, cut) { <MoveClear band={band} edge={cut.edge}/> }
+      </p>
+    </div>
+  </li>
+}
+
+view MoveClear(band: Band, edge: Int) {
+  if problems.clear_position(workspace.lines, workspace.extracted, band, edge) is some(clear) {
+    <button class="small" on.click={columns.move_edge(band, edge, clear)}>
+      "Move it {(clear - edge).abs()} {if clear < edge { "left" } else { "right" }}"
+    </button>
+  }
+}
+
+fn field_name(field: Int) -> Text { workspace.extracted.fields[field].name }
+
+fn title_of(problem: Problem) -> Text {
+  count = problem.lines.size
+  match problem.fault {
+    :unrecognized => count.with_noun("line is unrecognized", "lines are unrecognized")
+    :stranded => count.with_noun("wrap has no row", "wraps have no row")
+    :cut(_, cut) =>
+      "An edge cuts through {count.with_noun(cut.through.name, "{cut.through.name}s")}"
+    :not_a_number(field) => "{field_name(field)} isn't a number in {count.with_noun("row", "rows")}"
+    :mismatch(check) => "{field_name(check.field)} doesn't add up"
+  }
+}
+
+fn advice_for(fault: Fault) -> Text {
+  match fault {
+    :unrecognized => "An unrecognized line isn't in the table. Select it, and mark what it is."
+    :stranded =>
+      "Its text isn't in the table. Look above it for a line that's unrecognized or wrongly marked."
+    :cut(band, _) =>
+      "It's one of the {band.label.lower_ascii()}' edges. Drag it into a gap, or remove it."
+    :not_a_number(_) => "The text is kept, but it isn't counted in the sums."
+    :mismatch(check) =>
+      "The report says {check.printed.grouped()}, but the rows come to {check.sum.grouped()}."
+  }
+}
+
+view Assurances() {
+  live found = workspace.extracted
+  live rejoined = @found.rows.count(row => @found.crosses_page(row))
+  live agreeing = workspace.total_checks.count(check => check.agrees())
+
+  if @found.assembly.loose.is_empty() {
+    <Assurance text="Every line is accounted for: {@found.verdicts.size.with_commas()} in all."/>
+  }
+  if not workspace.problems_found.any(problem => problem.fault is :cut(_, _)) {
+    <Assurance text="No edge cuts through a number."/>
+  }
+  if @agreeing > 0 {
+    <Assurance text="The rows add up to {@agreeing.with_commas()} of {workspace.total_checks.size.with_noun("printed total", "printed totals")}."/>
+  }
+  if @rejoined > 0 {
+    <Assurance text="{@rejoined.with_noun("record was", "records were")} rejoined across a page break."/>
+  }
+}
+
+view Assurance(text: Str) {
+  <li class="assurance"><Icon name={icons.circle_check}/><div>{text}</div></li>
+}

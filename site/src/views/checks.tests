@@ -1,0 +1,62 @@
+import test_tabs { BrowserTab, css }
+import ../helpers { click_line, mark, open_marked, rows, selected_line, two_pages }
+
+with test_tabs
+
+fn titles(tab: BrowserTab) -> List<Text> { tab.texts(css(".problem h3")) }
+
+fn story(tab: BrowserTab, line: Int) -> Text {
+  click_line(tab, line)
+  tab.texts(css(".story")).join("")
+}
+
+test "a report with nothing wrong says so" {
+  tab = open_marked(two_pages + "\n   GRAND TOTAL       1,235")
+  tab.click("Mark as total")
+  expect titles(tab).is_empty()
+  expect tab.texts(css(".assurance")) == [
+    "Every line is accounted for: 10 in all.",
+    "No edge cuts through a number.",
+    "The rows add up to 1 of 1 printed total.",
+    "1 record was rejoined across a page break.",
+  ]
+  expect story(tab, 2) == "Line 2 is carried down to 2 rows."
+  expect story(tab, 6) == "Line 6 is a header, so it stays out of the table."
+  expect story(tab, 7)
+    == "Line 7 is part of row 2, which is joined from lines 4, 7, across a page break."
+  expect story(tab, 9) == "Line 9 is row 3."
+  expect story(tab, 10) == "Line 10 is a total, and the rows add up to it."
+}
+
+test "a total that's wrong is shown with both figures" {
+  tab = open_marked(two_pages + "\n   GRAND TOTAL       1,245")
+  tab.click("Mark as total")
+  expect titles(tab) == ["Column 3 doesn't add up"]
+  expect tab.is_visible("The report says 1,245, but the rows come to 1,235.")
+  expect tab.texts(css("#line-9 .tick")) == ["✗"]
+}
+
+test "a remark strands the wrap below it, until it's marked" {
+  tab = open_marked(two_pages + "\n ** RECOUNT **\n      STEEL")
+  expect titles(tab) == ["1 line is unrecognized", "1 wrap has no row"]
+  mark(tab, 10, "note")
+  expect titles(tab).is_empty() and rows(tab)[2] == "9, 11|SOUTH|B-7|HINGE STEEL|40"
+}
+
+test "a wrap with no detail above it is reported" {
+  tab = open_marked(two_pages + "\nDEPOT: EAST\n      STEEL")
+  expect titles(tab) == ["1 wrap has no row"]
+  expect not tab.has_text(css(".checks"), "Every line is accounted for")
+  tab.click("Line 11")
+  expect selected_line(tab) == "11"
+}
+
+test "an edge that cuts a number can be moved clear with one click" {
+  tab = open_marked()
+  for _ in 0..4 { tab.press_in("Edge 2", "right") }
+
+  expect titles(tab) == ["An edge cuts through 1 number", "Column 3 isn't a number in 1 row"]
+  expect not tab.is_visible("No edge cuts through a number.")
+  tab.click("Move it 1 left")
+  expect titles(tab).is_empty() and rows(tab)[0] == "3|NORTH|A-1|BOLT|1,200"
+}

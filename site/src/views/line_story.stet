@@ -1,0 +1,59 @@
+// Says in words what became of the selected line.
+import ../state/workspace
+
+pub view LineStory() {
+  <p class="story" role="status">
+    if workspace.selected is some(line) {
+      <strong>"Line {line + 1} "</strong>
+      {story_of(line)}
+    } else {
+      "Click any line to see what became of it, or to mark it as something else."
+    }
+  </p>
+}
+
+fn story_of(line: Int) -> Text {
+  match workspace.extracted.verdicts[line] {
+    :blank => "is blank."
+    :unlike_any => "is like no line that you've marked. Say what it is with a button above."
+    :torn(one, other) => "could be a {one.name} or a {other.name}. Say which with a button above."
+    :known(:detail | :wrap, _) => record_story(line)
+    :known(:heading | :subheading, _) => heading_story(line)
+    :known(:total, _) => total_story(line)
+    :known(kind, _) => "is a {kind.name}, so it stays out of the table."
+  }
+}
+
+fn record_story(line: Int) -> Text {
+  found = workspace.extracted
+  detail = found.assembly.owners[line]
+    else return "is a wrap with no row to join, so it isn't in the table."
+  position = found.rows_above(detail)
+  row = found.rows[position]
+  if row.lines.size == 1 { return "is row {position + 1}." }
+
+  across = if found.crosses_page(row) { ", across a page break" } else { "" }
+  "is part of row {position + 1}, which is joined from lines {row.line_numbers()}{across}."
+}
+
+fn heading_story(line: Int) -> Text {
+  if not is_under(line, line) {
+    return "repeats an earlier heading, so its group carries on."
+  }
+
+  count = workspace.extracted.rows.count(row => is_under(row.lines[0], line))
+  "is carried down to {count.with_noun("row", "rows")}."
+}
+
+fn is_under(line: Int, heading: Int) -> Bool {
+  section = workspace.extracted.assembly.sections[line]
+  section.heading == heading or section.subheading == heading
+}
+
+fn total_story(line: Int) -> Text {
+  match workspace.total_agrees(line) {
+    some(true) => "is a total, and the rows add up to it."
+    some(false) => "is a total, but the rows don't add up to it."
+    none => "is a total with no figure under a column of numbers, so it isn't checked."
+  }
+}
