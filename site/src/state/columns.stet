@@ -1,5 +1,5 @@
 // Changes to the columns of the band that's on the ruler.
-import ../rules/layout { Layout }
+import ../rules/layout { Kind, Layout }
 import ../rules/recipe { Band }
 import ./workspace
 
@@ -43,6 +43,15 @@ pub fn move_edge(band: Band, from: Int, to: Int) {
 
 pub fn add_edge(band: Band, position: Int) { change(band, it => it.add_edge(position)) }
 pub fn remove_edge(band: Band, column: Int) { change(band, it => it.remove_edge(column)) }
+pub fn rename(band: Band, column: Int, name: Str) { change(band, it => it.rename(column, name)) }
+
+pub fn set_kind(band: Band, column: Int, kind: Kind) {
+  change(band, it => it.set_kind(column, kind))
+}
+
+pub fn guess_again(band: Band) {
+  workspace.change_draft(it => it.layouts.retain((other, _) => other != band))
+}
 
 fn change(band: Band, adjust: fn(edit Layout)) {
   @drag = none

@@ -11,4 +11,5 @@ aside {
   font-size: 13px;
 }
 
+.topics { flex: none; margin: 0; padding: 6px 12px 0; }
 .panel { flex: 1; min-height: 0; margin: 0; padding: 12px; overflow: auto; }

@@ -1,6 +1,9 @@
 // The screen for a report that's open: the printout above, and its table below.
 import extra/panes { Pane, Panes }
+import widgets/tabs
 import ./checks { Checks }
+import ./column_list { ColumnList }
+import ./mark_list { MarkList }
 import ./line_story { LineStory }
 import ./mark_bar { MarkBar }
 import ./results { Results }
@@ -28,6 +31,36 @@ view Printout() {
       <Sheet/>
       <LineStory/>
     </section>
-    <aside><div class="panel"><Checks/></div></aside>
+    <Sidebar/>
   </div>
+}
+
+table Topic | label: Str {
+  checks    | "Checks"
+  columns   | "Columns"
+  marks     | "Marks"
+}
+
+view Sidebar() {
+  var topic = Topic.checks
+
+  <aside>
+    <tabs.Tabs
+      id="topics"
+      class="topics"
+      aria-label="About this report"
+      items={Topic.all}
+      selected={@topic}
+      on.select={@topic = value}
+    >
+      view label(item) { {item.label} }
+    </tabs.Tabs>
+    <tabs.Panel id="topics" class="panel">
+      match @topic {
+        :checks => <Checks/>
+        :columns => <ColumnList/>
+        :marks => <MarkList/>
+      }
+    </tabs.Panel>
+  </aside>
 }

@@ -1,0 +1,59 @@
+// The name and the kind of each column.
+import icons { Icon }
+import ../rules/extraction { column_name }
+import ../rules/layout { Kind }
+import ../rules/recipe { Band }
+import ../state/columns
+import ../state/workspace
+
+pub view ColumnList() {
+  for band in workspace.extracted.layouts.bands.reversed() { <BandColumns band={band}/> }
+  if workspace.band is none {
+    <p class="muted">"Mark a detail, and its columns will be found for you."</p>
+  }
+}
+
+view BandColumns(band: Band) {
+  live current = copy workspace.extracted.layouts.of(band)
+
+  <section aria-label="Columns of {band.label}" on.focusin={workspace.choose_band(band)}>
+    <header>
+      <h3 class="tag role-{band.name}">{band.label}</h3>
+      <button
+        class="link"
+        aria-label="Guess again for {band.label}"
+        on.click={columns.guess_again(band)}
+      >
+        "Guess again"
+      </button>
+    </header>
+    for i, column in @current.columns key i {
+      which = "{band.name} column {i + 1}"
+      span = @current.end_of(i, workspace.width) - column.start
+      <div class="column">
+        <input
+          aria-label="Name of {which}"
+          placeholder={column_name(band, @current, i)}
+          value={column.name}
+          on.change={columns.rename(band, i, value)}
+        />
+        <select
+          aria-label="Kind of {which}"
+          value={column.kind}
+          on.change={columns.set_kind(band, i, value)}
+        >
+          for kind in Kind.all { <option value={kind.name}>{kind.label}</option> }
+        </select>
+        <button
+          class="ghost icon small"
+          aria-label="Split {which}"
+          data-tip="Split in two"
+          disabled={span < 2}
+          on.click={columns.add_edge(band, column.start + span / 2)}
+        >
+          <Icon name={icons.columns_2}/>
+        </button>
+      </div>
+    }
+  </section>
+}
