@@ -1,3 +1,5 @@
+import widgets/dialog
+import widgets/toasts
 import widgets/tooltips
 import ./state/workspace
 import ./views/intake { Intake }
@@ -10,6 +12,8 @@ view Page() {
     } else {
       <Workbench/>
     }
+    <dialog.ConfirmDialog/>
+    <toasts.ToastList/>
     <tooltips.Tooltips/>
   </div>
 }

@@ -4,6 +4,7 @@ import extra/data_table
 import ../rules/extraction { Field, Row, sum_of }
 import ../rules/sorting { Sort }
 import ../state/workspace
+import ./export_buttons { ExportButtons }
 
 data Entry { line: Int, lines: Text, texts: List<Text>, is_amount: List<Bool> }
 pub Entry is fields.Fields
@@ -53,6 +54,7 @@ view Rows() {
     <h2>{@entries.size.with_noun("row", "rows")}</h2>
     <data_table.Search table={@table} label="Search the rows"/>
     <Sums/>
+    <ExportButtons/>
   </header>
   <data_table.Table table={@table} label="Extracted rows" cards={false} class="rows">
     view header(_, column) { <Heading column={column} sort={edit @sort}/> }

@@ -1,0 +1,35 @@
+import csv
+import test_tabs
+import ../helpers { open_marked, two_pages }
+
+with test_tabs
+
+test "the file has every row, whatever is searched for" {
+  tab = open_marked(two_pages.replace("HINGE", "=SUM("))
+  tab.type("Search the rows", "brass")
+  tab.click("Download CSV")
+  expect tab.downloads().map(file => file.name) == ["Pasted report.csv"]
+  expect tab.downloads()[0].text().lines() == [
+    "Depot,Column 1,Column 2,Column 3",
+    "NORTH,A-1,BOLT,1200",
+    `"NORTH","A-2","WING NUT, BRASS","-5"`,
+    `"SOUTH","B-7","'=SUM(","40"`,
+  ]
+}
+
+test "the table is copied with tabs between its cells" {
+  tab = open_marked()
+  tab.click("Copy")
+  expect csv.rows(tab.copied() else "", '\t')[2] == ["NORTH", "A-2", "WING NUT, BRASS", "-5"]
+}
+
+test "a table that leaves out a line isn't downloaded without a warning" {
+  tab = open_marked(two_pages + "\n ** RECOUNT **")
+  tab.click("Download CSV")
+  expect tab.is_visible("It leaves out 1 line that may hold data.")
+  tab.click("Cancel")
+  expect tab.downloads().is_empty()
+  tab.click("Download CSV")
+  tab.click("Download anyway")
+  expect tab.downloads().size == 1
+}
