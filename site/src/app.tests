@@ -45,3 +45,23 @@ test "the page works when nothing can be stored" {
   mark(tab, 3, "detail")
   expect tab.is_visible("5 unrecognized")
 }
+
+test "a report is marked from the keyboard, and each mark can be undone" {
+  tab = open_pasted(two_pages)
+  for key in ["1", "2", "4", "5"] { tab.press(key) }
+
+  expect tags(tab) == "Header Heading Detail Detail Header Wrap Heading Detail"
+  tab.press("ctrl+z")
+  tab.click("Undo")
+  expect tab.is_visible("4 unrecognized")
+  tab.click("Redo")
+  expect tab.is_visible("1 unrecognized")
+}
+
+test "a key that's held down marks one line" {
+  tab = open_pasted(two_pages)
+  tab.key_down("1")
+  tab.key_repeat("1")
+  tab.key_up("1")
+  expect tab.is_visible("6 unrecognized")
+}

@@ -53,3 +53,14 @@ test "the ruler shows the columns of the line that's selected" {
   tab.type(css(".ruler select"), "Details")
   expect tab.texts(css(".ruler .column")) == ["Column 1", "Column 2", "Column 3"]
 }
+
+test "a whole drag is undone in one step" {
+  tab = open_marked()
+  point_at(tab, 18)
+  tab.pointer_down()
+  for position in [19, 20, 21] { point_at(tab, position) }
+  tab.pointer_up()
+  expect edge(tab, 2) == "21"
+  tab.click("Undo")
+  expect edge(tab, 2) == "18" and tab.is_visible("0 unrecognized")
+}
