@@ -52,3 +52,9 @@ pub fn rows(tab: BrowserTab) -> List<Text> {
   cells = tab.texts(css("tbody tr[aria-current] > *"))
   cells.chunks(tab.count(css("thead th"))).list().map(row => row.join("|"))
 }
+
+pub fn save_as(tab: BrowserTab, name: Str) {
+  tab.click("Save recipe")
+  tab.type(css("dialog input"), name)
+  tab.press("enter")
+}

@@ -32,7 +32,11 @@ pub fn band_of(verdict: Verdict) -> Band? {
 }
 
 // A band has no layout while its columns are left to be guessed.
-pub data Recipe { examples: List<Example> = [], layouts: Map<Band, Layout> = Map() }
+pub data Recipe {
+  name: Text = "",
+  examples: List<Example> = [],
+  layouts: Map<Band, Layout> = Map(),
+}
 
 pub Band is Json
 pub Recipe is Json

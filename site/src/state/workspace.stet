@@ -56,10 +56,8 @@ pub fn open(opened: Report) {
   // If the new report can't be kept, a reload mustn't bring back the last one in its place.
   @kept_report.set(Report {})
   @kept_report.set(opened)
-  @selected = none
-  @chosen_band = :detail
   Window.scroll("sheet", 0, 0)
-  select_next_unrecognized()
+  select_first_unrecognized()
 }
 
 // Every change to the recipe comes through here, as one step that can be undone.
@@ -94,6 +92,12 @@ pub fn select(line: Int) {
 pub fn move_selection(step: Int) {
   if @lines.is_empty() { return }
   select(if @selected is some(line) { (line + step).clamp(0, @lines.size - 1) } else { 0 })
+}
+
+pub fn select_first_unrecognized() {
+  @selected = none
+  @chosen_band = :detail
+  select_next_unrecognized()
 }
 
 // It looks below the selected line, and then from the top.

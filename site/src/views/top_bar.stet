@@ -4,6 +4,7 @@ import widgets/menus
 import widgets/shortcuts
 import ../state/commands
 import ../state/workspace
+import ./recipes { RecipesButton, SaveButton }
 
 pub view TopBar() {
   <header class="top-bar">
@@ -36,6 +37,8 @@ pub view TopBar() {
         view label() { <Icon name={icons.keyboard}/> }
         <shortcuts.Sheet commands={commands.all()}/>
       </menus.Popover>
+      <RecipesButton/>
+      <SaveButton/>
     </div>
   </header>
 }

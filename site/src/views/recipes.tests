@@ -1,0 +1,52 @@
+import test_tabs { css }
+import ../helpers { mark, open_marked, rows, save_as }
+
+with test_tabs
+
+test "a saved recipe gives the same table again" {
+  tab = open_marked()
+  before = rows(tab)
+  save_as(tab, "Stock")
+  expect tab.is_visible("Recipe saved")
+  tab.click("Recipes")
+  tab.click("Start a blank recipe")
+  tab.reload()
+  expect tab.is_visible("8 unrecognized")
+  tab.click("Recipes")
+  expect tab.is_visible("Recognizes 100% of this report")
+  tab.click("Use Stock")
+  expect rows(tab) == before
+}
+
+test "a changed recipe isn't called saved, and saving it says what it replaces" {
+  tab = open_marked()
+  save_as(tab, "Stock")
+  mark(tab, 1, "footer")
+  tab.click("Save recipe")
+  tab.click("Replace the saved one")
+  tab.click("Recipes")
+  expect tab.count(css(".recipes li")) == 1
+}
+
+test "a recipe that couldn't be stored isn't called saved" {
+  tab = open_marked()
+  tab.set_storage_full(true)
+  save_as(tab, "Stock")
+  expect tab.is_visible("Save recipe")
+}
+
+test "a deleted recipe comes back by its button, or from its file" {
+  tab = open_marked()
+  save_as(tab, "Stock")
+  tab.click("Recipes")
+  tab.click("Delete Stock")
+  tab.click("Bring it back")
+  tab.click("Download Stock")
+  tab.click("Delete Stock")
+  expect tab.count(css(".recipes li")) == 0
+
+  tab.add_file("stock.json", "application/json", tab.downloads()[0].body)
+  tab.type(css("dialog input[type=file]"), "stock.json")
+  tab.click("Use Stock")
+  expect tab.is_visible("Recipe saved") and tab.is_visible("3 rows")
+}
