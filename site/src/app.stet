@@ -5,22 +5,22 @@ import widgets/tooltips
 import ./state/commands
 import ./state/workspace
 import ./views/top_bar { TopBar }
-import ./views/intake { Intake }
+import ./views/welcome { Welcome }
 import ./views/workbench { Workbench }
 
 view Page() {
   var listener = shortcuts.Listener()
 
-  <div
-    class="app"
-    on.keydown={
-      if not event.repeat and @listener.press(event, commands.all()) is some(chosen) {
-        commands.run(chosen)
-      }
+  // Marking moves on to the next line, so a key that's held down would mark them all.
+  fn hear(key: KeyEvent) {
+    if not key.repeat and @listener.press(key, commands.all()) is some(chosen) {
+      commands.run(chosen)
     }
-  >
+  }
+
+  <div class="app" on.keydown={hear(event)}>
     if workspace.lines.is_empty() {
-      <main class="flow"><Intake/></main>
+      <Welcome/>
     } else {
       <TopBar/>
       <Workbench/>

@@ -64,3 +64,6 @@ pub fn width_of(lines: [Line]) -> Int { lines.map(line => line.chars.size).max()
 pub fn is_letter(c: Char) -> Bool {
   if c <= '\u{7f}' { c is 'A'..='Z' | 'a'..='z' } else { unicode.is_letter(c) }
 }
+
+// Old systems seldom write UTF-8, and Latin-1 at least keeps one character to a position.
+pub fn from_latin_1(bytes: [u8]) -> Text { text_of(bytes.map(byte => Char(byte))) }

@@ -8,15 +8,10 @@ fn problems_of(report: Str, marked: Recipe) -> List<Problem> {
   find(lines, found, totals.check(lines, found))
 }
 
-fn january_recipe() -> Recipe {
-  marked = samples.marked_recipe()
-  marked.pinned(extraction.extract(printout.read_lines(samples.january), marked).layouts)
-}
-
-expect problems_of(samples.january, january_recipe()).is_empty()
+expect problems_of(samples.january, samples.finished_recipe()).is_empty()
 
 test "January's recipe points out what's new in February" {
-  found = problems_of(samples.february, january_recipe())
+  found = problems_of(samples.february, samples.finished_recipe())
   expect found[0] == Problem { fault: :unrecognized, lines: [14] }
   expect found[1]
     == Problem { fault: :cut(:detail, Cut { edge: 50, through: :number }), lines: [9] }
@@ -25,7 +20,7 @@ test "January's recipe points out what's new in February" {
 }
 
 test "an edge through a heading's number is flagged too" {
-  var marked = january_recipe()
+  var marked = samples.finished_recipe()
   marked.layouts[:heading] = Layout.with_edges([12])
   expect problems_of(samples.january, marked) == [
     Problem { fault: :cut(:heading, Cut { edge: 12, through: :number }), lines: [5, 30, 35, 54] },
@@ -33,7 +28,7 @@ test "an edge through a heading's number is flagged too" {
 }
 
 test "a figure that overflowed into stars is reported" {
-  expect problems_of(samples.january.replace("18.50", "*****"), january_recipe())
+  expect problems_of(samples.january.replace("18.50", "*****"), samples.finished_recipe())
     == [Problem { fault: :not_a_number(7), lines: [7] }]
 }
 
@@ -41,6 +36,6 @@ test "a wrap is reported if its detail is unrecognized" {
   report = samples.january.lines()
     .map(line => if line.contains("FB-1040") { "???" } else { line })
     .join("\n")
-  expect problems_of(report, january_recipe())[..2]
+  expect problems_of(report, samples.finished_recipe())[..2]
     == [Problem { fault: :unrecognized, lines: [7] }, Problem { fault: :stranded, lines: [8] }]
 }

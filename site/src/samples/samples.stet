@@ -1,4 +1,5 @@
 // Two months of a made-up chandler's stock report, for trying the page without one of your own.
+import ../rules/extraction { extract }
 import ../rules/printout { read_lines }
 import ../rules/recipe { Recipe }
 import ../rules/role { Example, Role }
@@ -17,4 +18,9 @@ const marks: List<(Int, Role)> = [
 pub fn marked_recipe() -> Recipe {
   lines = read_lines(january)
   Recipe { examples: marks.map(((number, role)) => Example { role, text: lines[number - 1].text }) }
+}
+
+pub fn finished_recipe() -> Recipe {
+  marked = Recipe { ..marked_recipe(), name: "Sample stock valuation" }
+  marked.pinned(extract(read_lines(january), marked).layouts)
 }

@@ -52,10 +52,13 @@ pub fn total_agrees(line: Int) -> Bool? {
   if checks.is_empty() { none } else { checks.all(check => check.agrees()) }
 }
 
-pub fn open(opened: Report) {
+pub fn open(opened: Report, chosen: Recipe) {
+  @selected = none
+
   // If the new report can't be kept, a reload mustn't bring back the last one in its place.
   @kept_report.set(Report {})
   @kept_report.set(opened)
+  set_draft(chosen)
   Window.scroll("sheet", 0, 0)
   select_first_unrecognized()
 }

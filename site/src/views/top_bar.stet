@@ -3,7 +3,9 @@ import icons { Icon }
 import widgets/menus
 import widgets/shortcuts
 import ../state/commands
+import ../state/opening
 import ../state/workspace
+import ./intake { OpenDialog }
 import ./recipes { RecipesButton, SaveButton }
 
 pub view TopBar() {
@@ -37,8 +39,12 @@ pub view TopBar() {
         view label() { <Icon name={icons.keyboard}/> }
         <shortcuts.Sheet commands={commands.all()}/>
       </menus.Popover>
+      <button class="ghost small" on.click={opening.set_choosing(true)}>
+        <Icon name={icons.folder_open}/>"Open a report"
+      </button>
       <RecipesButton/>
       <SaveButton/>
     </div>
   </header>
+  if opening.is_choosing { <OpenDialog/> }
 }

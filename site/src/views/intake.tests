@@ -1,0 +1,61 @@
+import test_tabs { BrowserTab, css, open_tab }
+import ../helpers { open_marked, open_pasted, rows, save_as, selected_line }
+
+with test_tabs
+
+fn open_another(tab: BrowserTab, report: Str) {
+  tab.click("Open a report")
+  tab.type("Report text", report)
+  tab.click("Read this report")
+}
+
+test "next month's report is read with the saved recipe, in a new tab" {
+  save_as(open_marked(), "Stock")
+  tab = open_pasted(
+    "ACME STOCK LIST       PAGE 1\nDEPOT: WEST\nC-3   HASP               7\n      STEEL"
+  )
+  expect rows(tab) == ["3–4|WEST|C-3|HASP STEEL|7"]
+}
+
+test "the sample's next month has two surprises, and each is mended in a step" {
+  tab = open_tab("/")
+  tab.click("See a finished example")
+  expect tab.is_visible("20 rows") and tab.count(css(".problem")) == 0
+  tab.click("Open a report")
+  tab.click("Try the sample's next month")
+  expect tab.texts(css(".problem h3"))[..2]
+    == ["1 line is unrecognized", "An edge cuts through 1 number"]
+  expect selected_line(tab) == "15"
+  tab.click("Mark as note")
+  tab.click("Move it 1 left")
+  expect tab.count(css(".problem")) == 0
+  expect tab.texts(css(".sums dd")) == ["12,504,508", "2,831.94", "547,341.95"]
+}
+
+test "unsaved marks aren't put aside without asking" {
+  tab = open_marked()
+  open_another(tab, "Dear Sir,")
+  tab.click("Cancel")
+  tab.click("Close")
+  expect tab.is_visible("3 rows")
+  open_another(tab, "Dear Sir,")
+  tab.click("Open without saving")
+  expect tab.is_visible("1 unrecognized") and selected_line(tab) == "1"
+}
+
+test "a file in Latin-1 is read" {
+  tab = open_tab("/")
+  tab.add_file("stock.prn", "text/plain", concat(["CAF", [0xc9], "  12\r\n"]))
+  tab.drop_files("Report text", ["stock.prn"])
+  expect tab.has_text(css(".print"), "CAFÉ")
+}
+
+test "what isn't a report is refused with a reason" {
+  tab = open_tab("/")
+  tab.add_file("stock.pdf", "application/pdf", "%PDF-1.4")
+  tab.drop_files("Report text", ["stock.pdf"])
+  expect tab.screen().contains("stock.pdf isn't plain text")
+  tab.type("Report text", "x".repeat(1001))
+  tab.click("Read this report")
+  expect tab.screen().contains("a line of over 1,000 characters")
+}
