@@ -38,5 +38,5 @@
 
 @media (max-width: 800px) {
   :root { --margin: 96px; }
-  .app { height: auto; }
+  .app { height: auto; min-height: 100dvh; }
 }

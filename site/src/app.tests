@@ -8,7 +8,8 @@ test "marking one line classifies the others of its shape, and the counts add up
   expect tab.is_visible("8 unrecognized") and tab.is_visible("1 blank")
   mark(tab, 1, "header")
   mark(tab, 3, "detail")
-  expect tags(tab) == "Header Unrecognized Detail Detail Header Unrecognized Unrecognized Detail"
+  expect tags(tab)
+    == "Page header Unrecognized Detail Detail Page header Unrecognized Unrecognized Detail"
   expect tab.texts(css(".mark .count")) == ["2", "0", "0", "3", "0", "0", "0", "0"]
   expect tab.is_visible("3 unrecognized")
 }
@@ -50,7 +51,7 @@ test "a report is marked from the keyboard, and each mark can be undone" {
   tab = open_pasted(two_pages)
   for key in ["1", "2", "4", "5"] { tab.press(key) }
 
-  expect tags(tab) == "Header Heading Detail Detail Header Wrap Heading Detail"
+  expect tags(tab) == "Page header Heading Detail Detail Page header Wrap Heading Detail"
   tab.press("ctrl+z")
   tab.click("Undo")
   expect tab.is_visible("4 unrecognized")
@@ -64,4 +65,12 @@ test "a key that's held down marks one line" {
   tab.key_repeat("1")
   tab.key_up("1")
   expect tab.is_visible("6 unrecognized")
+}
+
+test "both screens fit a phone" {
+  tab = open_tab("/")
+  tab.resize(390, 800)
+  expect not tab.overflows_horizontally(css("html"))
+  tab.click("See a finished example")
+  expect not tab.overflows_horizontally(css("html"))
 }

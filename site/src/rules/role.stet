@@ -1,15 +1,15 @@
 // The kinds of line that a report has.
 import json { Json }
 
-pub table Role | label: Str   | meaning: Str {
-  header       | "Header"     | "Part of the banner at the top of a page. It stays out of the table."
-  heading      | "Heading"    | "Names a group, such as a warehouse. It's carried down to each row below."
-  subheading   | "Subheading" | "Names a group within a heading. It's carried down too."
-  detail       | "Detail"     | "The first line of a record. It starts a row."
-  wrap         | "Wrap"       | "The rest of the detail above. It's joined to that row."
-  total        | "Total"      | "A printed total. It's checked against the rows above."
-  footer       | "Footer"     | "The foot of a page or of the report. It stays out of the table."
-  note         | "Note"       | "A remark that isn't data. It stays out of the table."
+pub table Role | label: Str    | meaning: Str {
+  header       | "Page header" | "Part of the banner at the top of a page. It stays out of the table."
+  heading      | "Heading"     | "Names a group, such as a warehouse. It's carried down to each row below."
+  subheading   | "Subheading"  | "Names a group within a heading. It's carried down too."
+  detail       | "Detail"      | "The first line of a record. It starts a row."
+  wrap         | "Wrap"        | "The rest of the detail above. It's joined to that row."
+  total        | "Total"       | "A printed total. It's checked against the rows above."
+  footer       | "Footer"      | "The foot of a page or of the report. It stays out of the table."
+  note         | "Note"        | "A remark that isn't data. It stays out of the table."
 }
 
 pub Role is Json

@@ -46,6 +46,8 @@ pub fn open_sample(is_marked: Bool) {
   )
 }
 
+pub fn open_next_sample() { open_text("February stock", samples.february) }
+
 fn open(report: Report) {
   lines = printout.read_lines(report.text)
   if lines.all(line => line.is_blank()) { return refuse("That report is empty.") }

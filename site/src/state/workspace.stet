@@ -89,12 +89,16 @@ pub fn redo_change() {
 pub fn select(line: Int) {
   @selected = line
   @chosen_band = band_of(@extracted.verdicts[line]) else :detail
+}
+
+pub fn go_to(line: Int) {
+  select(line)
   Window.reveal_row("sheet", "{line}")
 }
 
 pub fn move_selection(step: Int) {
   if @lines.is_empty() { return }
-  select(if @selected is some(line) { (line + step).clamp(0, @lines.size - 1) } else { 0 })
+  go_to(if @selected is some(line) { (line + step).clamp(0, @lines.size - 1) } else { 0 })
 }
 
 pub fn select_first_unrecognized() {
@@ -108,7 +112,7 @@ pub fn select_next_unrecognized() {
   verdicts = @extracted.verdicts
   from = (@selected else -1) + 1
   below = verdicts[from..].find_where(verdict => verdict.is_unrecognized()).map(at => from + at)
-  select(below else verdicts.find_where(verdict => verdict.is_unrecognized()) else return)
+  go_to(below else verdicts.find_where(verdict => verdict.is_unrecognized()) else return)
 }
 
 pub live can_mark = @selected is some(line) and not @lines[line].is_blank()

@@ -4,7 +4,10 @@ p { margin: 2px 0 0; }
 .guide { display: grid; grid-template-columns: auto 1fr; gap: 8px 10px; margin: 14px 0 0; font-size: 12px; }
 .guide :is(dt, dd) { margin: 0; }
 
-.checks { display: grid; gap: 8px; margin: 0; padding: 0; outline: none; list-style: none; }
+.next-month { padding: 12px; border-radius: 8px; background: var(--secondary); }
+.next-month button { margin-top: 10px; border-color: var(--input); background: var(--background); }
+
+.checks { display: grid; gap: 8px; margin: 0 0 16px; padding: 0; outline: none; list-style: none; }
 li { display: grid; grid-template-columns: 16px 1fr; gap: 8px; margin: 0; padding: 4px 10px; overflow-wrap: anywhere; }
 li > :global(svg) { margin-top: 2px; color: var(--tone); }
 

@@ -3,20 +3,37 @@ import icons { Icon }
 import ../rules/problems { Fault, Problem }
 import ../rules/recipe { Band }
 import ../rules/role { Role }
+import ../samples/samples
 import ../state/columns
+import ../state/opening
 import ../state/workspace
 
 const most_links = 6
 
 pub view Checks() {
-  if workspace.extracted.rows.is_empty() {
-    <Guide/>
-  } else {
+  live has_rows = not workspace.extracted.rows.is_empty()
+
+  if @has_rows {
     <ul class="checks" tabindex="-1">
       for i, problem in workspace.problems_found key i { <Finding problem={problem}/> }
       <Assurances/>
     </ul>
   }
+  if not @has_rows or workspace.problems_found.any(problem => problem.fault == :unrecognized) {
+    <Guide/>
+  } else if workspace.report.text == samples.january {
+    <NextMonth/>
+  }
+}
+
+view NextMonth() {
+  <div class="next-month">
+    <h3>"Things to try"</h3>
+    <p class="muted">
+      "Drag an edge into a number, or see how this recipe copes with next month's report."
+    </p>
+    <button class="small" on.click={opening.open_next_sample()}>"Open February"</button>
+  </div>
 }
 
 view Guide() {
@@ -40,7 +57,7 @@ view Finding(problem: Problem) {
       <p>{advice_for(problem.fault)}</p>
       <p class="links">
         for line in problem.lines.first_items(most_links) {
-          <button class="link" on.click={workspace.select(line)}>"Line {line + 1}"</button>
+          <button class="link" on.click={workspace.go_to(line)}>"Line {line + 1}"</button>
         }
         if problem.lines.size > most_links {
           <span>"and {(problem.lines.size - most_links).with_commas()} more"</span>

@@ -1,7 +1,6 @@
 // Where a report comes in.
 import uploads
 import widgets/dialog
-import ../samples/samples
 import ../state/opening
 
 pub view Intake() {
@@ -40,7 +39,7 @@ pub view OpenDialog() {
     <h2>"Open another report"</h2>
     <Intake/>
     <footer>
-      <button class="link" on.click={opening.open_text("February stock", samples.february)}>
+      <button class="link" on.click={opening.open_next_sample()}>
         "Try the sample's next month"
       </button>
       <button on.click={opening.set_choosing(false)}>"Close"</button>

@@ -43,5 +43,6 @@ kbd {
 
 @media (max-width: 800px) {
   kbd { display: none; }
-  button { padding: 6px 8px; }
+  .mark-bar { padding-inline: 8px; font-size: 12px; }
+  button { padding: 6px; }
 }

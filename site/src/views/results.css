@@ -10,7 +10,8 @@ h2 { margin: 0; font-size: 15px; white-space: nowrap; }
 .sums dd { margin: 0; font-weight: 600; font-variant-numeric: tabular-nums; }
 
 .rows { flex: 1; min-height: 0; margin: 0; border-inline: 0; border-radius: 0; font-size: 13px; }
-.rows :global(:is(td, th)) { height: 30px; padding-block: 0; }
+.rows { scroll-padding: 32px 12px 0; }
+.rows :global(:is(td, th)) { height: 30px; padding-block: 3px; white-space: normal; }
 .rows :global(tbody tr) { cursor: pointer; }
 .rows :global(tr[aria-current="true"]) { --row-background: var(--chosen-record); }
 .source { font-size: 12px; font-variant-numeric: tabular-nums; }

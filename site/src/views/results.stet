@@ -1,7 +1,7 @@
 // The table that the report becomes.
 import fields
 import extra/data_table
-import ../rules/extraction { Field, Row, sum_of }
+import ../rules/extraction { Extraction, Row, sum_of }
 import ../rules/sorting { Sort }
 import ../state/workspace
 import ./export_buttons { ExportButtons }
@@ -20,15 +20,29 @@ fn Entry.new(row: Row) -> Entry {
 
 // A report's columns are only known as the page runs, so each is named by its position. The data
 // table can't sort by those, and is given its rows in order.
-fn columns_for(table_fields: [Field]) -> List<data_table.Column> {
+fn columns_for(found: Extraction) -> List<data_table.Column> {
   var columns: List<data_table.Column> = [
-    data_table.column("lines", "Lines", sortable: false, also_shows: ["texts"]),
+    data_table.column("lines", "Lines", sortable: false, width: 96, also_shows: ["texts"]),
   ]
-  for i, field in table_fields {
-    columns.push(data_table.column("{i}", field.name, numeric: field.is_number, has_data: false))
+  for i, field in found.fields {
+    columns.push(
+      data_table.column(
+        "{i}",
+        field.name,
+        width: width_for(found, i),
+        numeric: field.is_number,
+        has_data: false,
+      )
+    )
   }
 
   columns
+}
+
+// Room for the longest cell, up to a point. Beyond that, the text wraps.
+fn width_for(found: Extraction, field: Int) -> data_table.Width {
+  longest = found.rows.map(row => row.cells[field].text.size).max() else 0
+  28 + 8 * max(longest, found.fields[field].name.size).clamp(3, 48)
 }
 
 pub view Results() {
@@ -47,8 +61,16 @@ pub view Results() {
 view Rows() {
   var sort: Sort? = none
   live entries = sorting.sorted(workspace.extracted.rows, @sort).map(row => Entry(row))
-  live columns = columns_for(workspace.extracted.fields)
+  live columns = columns_for(workspace.extracted)
   live table = data_table.table(@entries, entry => "{entry.line}", @columns, is_paged: false)
+
+  task follow_selection {
+    restart on workspace.selected_detail
+
+    // On a phone this would scroll the whole page away from the line that was tapped.
+    if Window.matches_media("(max-width: 800px)") { return }
+    if workspace.selected_detail is some(line) { Window.reveal_row("rows", "{line}") }
+  }
 
   <header>
     <h2>{@entries.size.with_noun("row", "rows")}</h2>
@@ -56,7 +78,7 @@ view Rows() {
     <Sums/>
     <ExportButtons/>
   </header>
-  <data_table.Table table={@table} label="Extracted rows" cards={false} class="rows">
+  <data_table.Table table={@table} label="Extracted rows" cards={false} id="rows" class="rows">
     view header(_, column) { <Heading column={column} sort={edit @sort}/> }
     view row(index, row) {
       <data_table.TableRow
@@ -79,6 +101,7 @@ view Heading(column: data_table.Column, edit sort: Sort?) {
 
   <th
     scope="col"
+    style.width="{column.width else 0}px"
     class.amounts={column.numeric}
     aria-sort={match @is_descending {
       some(true) => "descending"
@@ -105,7 +128,7 @@ view EntryCell(entry: Entry, field: Text) {
     <button
       class="link row-link source"
       aria-label="Show line {entry.line + 1}"
-      on.click={workspace.select(entry.line)}
+      on.click={workspace.go_to(entry.line)}
     >
       {entry.lines}
     </button>

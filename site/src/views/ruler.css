@@ -66,7 +66,7 @@
 }
 
 .edge {
-  --edge-color: color-mix(in oklab, var(--role-ink) 45%, transparent);
+  --edge-color: color-mix(in oklab, var(--role-ink) 14%, transparent);
   position: absolute;
   inset-block: 0;
   left: calc(var(--margin) + var(--at) * var(--character) - 5px);

@@ -77,6 +77,8 @@
   white-space: pre;
 }
 
+/* An edge is faint, except on the lines that it really cuts. */
+.after-edge { display: inline-block; box-shadow: -1px 0 color-mix(in oklab, var(--role-ink) 60%, transparent); }
 .left-out { color: var(--muted-foreground); }
 
 /* A cut covers the character on each side of the edge. */

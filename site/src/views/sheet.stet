@@ -73,7 +73,12 @@ view Pieces(line: Line, band: Band) {
   live drawn = columns.drawn(band)
 
   for i, piece in @drawn.cut(line.chars) key i {
-    <span class.left-out={@drawn.columns[i].kind == :left_out}>{printout.text_of(piece)}</span>
+    <span
+      class.after-edge={i > 0 and band == workspace.band and not piece.is_empty()}
+      class.left-out={@drawn.columns[i].kind == :left_out}
+    >
+      {printout.text_of(piece)}
+    </span>
   }
   for cut in cuts.in_line(band.as_read(line), @drawn.edges()) key cut.edge {
     <span class="cut through-{cut.through.name}" style.--at={cut.edge}></span>

@@ -9,7 +9,7 @@ pub view Welcome() {
       <p class="name"><Icon name={icons.printer}/>"Printed Report Extractor"</p>
       <h1>"Turn a printed report into a table."</h1>
       <p class="muted">
-        "Mark one line of each kind, and drag the column edges. Headings are carried down and wrapped lines are rejoined. Next month, your saved recipe does it all."
+        "Mark one line of each kind, and drag the column edges. Headings are carried down and wrapped lines are rejoined. Save the recipe, and next month's report needs only pasting."
       </p>
       <div class="row">
         <button class="primary" on.click={opening.open_sample(true)}>

@@ -13,3 +13,11 @@ aside {
 
 .topics { flex: none; margin: 0; padding: 6px 12px 0; }
 .panel { flex: 1; min-height: 0; margin: 0; padding: 12px; overflow: auto; }
+
+/* On a phone, the page scrolls from the report to its checks, and then to the table. */
+@media (max-width: 800px) {
+  .workbench { flex: none; height: 1240px; }
+  .printout { flex-direction: column; }
+  .printout > section { min-height: 0; }
+  aside { width: auto; height: 300px; border-top: 1px solid var(--border); border-left: 0; }
+}
