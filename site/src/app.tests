@@ -1,5 +1,6 @@
 import test_tabs { css, open_tab }
 import ./helpers { click_line, mark, open_pasted, selected_line, tags, two_pages }
+import ./samples/samples
 
 with test_tabs
 
@@ -73,4 +74,19 @@ test "both screens fit a phone" {
   expect not tab.overflows_horizontally(css("html"))
   tab.click("See a finished example")
   expect not tab.overflows_horizontally(css("html"))
+}
+
+test "a report of 900 pages is read whole" {
+  set_time_limit(120s)
+  tab = open_tab("/")
+  tab.add_file("long.txt", "text/plain", samples.january.repeat(300))
+  tab.drop_files("Report text", ["long.txt"])
+  for key in ["1", "1", "1", "1", "2", "3", "4", "5", "7", "6", "7"] { tab.press(key) }
+
+  expect tab.is_visible("6,000 rows")
+  expect tab.texts(css(".sums dd"))[2] == "12,311,640.00"
+  expect tab.is_visible("300 records were rejoined across a page break.")
+
+  // Only the first copy's grand total is that of all the rows above it.
+  expect tab.texts(css(".problem h3")) == ["On hand doesn't add up", "Value doesn't add up"]
 }

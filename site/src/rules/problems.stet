@@ -10,7 +10,7 @@ pub type Fault =
   | stranded
   | cut(Band, Cut)
   | not_a_number(field: Int)
-  | mismatch(Check)
+  | mismatch(first: Check)
 
 // A fault, and all the lines that have it.
 pub data Problem { fault: Fault, lines: List<Int> }
@@ -33,10 +33,8 @@ pub fn find(lines: [Line], found: Extraction, checks: [Check]) -> List<Problem> 
     }
   }
 
-  for check in checks {
-    if not check.agrees() {
-      problems.push(Problem { fault: :mismatch(check), lines: [check.line] })
-    }
+  for _, wrong in checks.filter(check => not check.agrees()).group_by(check => check.field) {
+    problems.push(Problem { fault: :mismatch(wrong[0]), lines: wrong.map(check => check.line) })
   }
 
   problems.filter(problem => not problem.lines.is_empty())

@@ -15,8 +15,7 @@ test "January's recipe points out what's new in February" {
   expect found[0] == Problem { fault: :unrecognized, lines: [14] }
   expect found[1]
     == Problem { fault: :cut(:detail, Cut { edge: 50, through: :number }), lines: [9] }
-  expect found[2..].map(problem => (problem.fault is :mismatch(_), problem.lines[0]))
-    == [(true, 33), (true, 68)]
+  expect found.size == 3 and found[2].fault is :mismatch(_) and found[2].lines == [33, 68]
 }
 
 test "an edge through a heading's number is flagged too" {

@@ -98,18 +98,16 @@ fn advice_for(fault: Fault) -> Text {
     :cut(band, _) =>
       "It's one of the {band.label.lower_ascii()}' edges. Drag it into a gap, or remove it."
     :not_a_number(_) => "The text is kept, but it isn't counted in the sums."
-    :mismatch(check) =>
-      "The report says {check.printed.grouped()}, but the rows come to {check.sum.grouped()}."
+    :mismatch(check) => "Line {check.line + 1} says {check.printed.grouped()}, but the rows come to {check.sum.grouped()}."
   }
 }
 
 view Assurances() {
-  live found = workspace.extracted
-  live rejoined = @found.rows.count(row => @found.crosses_page(row))
+  live rejoined = workspace.extracted.rows.count(row => workspace.extracted.crosses_page(row))
   live agreeing = workspace.total_checks.count(check => check.agrees())
 
-  if @found.assembly.loose.is_empty() {
-    <Assurance text="Every line is accounted for: {@found.verdicts.size.with_commas()} in all."/>
+  if workspace.extracted.assembly.loose.is_empty() {
+    <Assurance text="Every line is accounted for: {workspace.extracted.verdicts.size.with_commas()} in all."/>
   }
   if not workspace.problems_found.any(problem => problem.fault is :cut(_, _)) {
     <Assurance text="No edge cuts through a number."/>

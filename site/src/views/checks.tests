@@ -32,8 +32,9 @@ test "a total that's wrong is shown with both figures" {
   tab = open_marked(two_pages + "\n   GRAND TOTAL       1,245")
   tab.click("Mark as total")
   expect titles(tab) == ["Column 3 doesn't add up"]
-  expect tab.is_visible("The report says 1,245, but the rows come to 1,235.")
+  expect tab.is_visible("Line 10 says 1,245, but the rows come to 1,235.")
   expect tab.texts(css("#line-9 .tick")) == ["✗"]
+  expect story(tab, 10) == "Line 10 is a total of 1,245, but the rows come to 1,235."
 }
 
 test "a remark strands the wrap below it, until it's marked" {

@@ -51,9 +51,12 @@ fn is_under(line: Int, heading: Int) -> Bool {
 }
 
 fn total_story(line: Int) -> Text {
-  match workspace.total_agrees(line) {
-    some(true) => "is a total, and the rows add up to it."
-    some(false) => "is a total, but the rows don't add up to it."
-    none => "is a total with no figure under a column of numbers, so it isn't checked."
+  checks = workspace.total_checks.filter(check => check.line == line)
+  if checks.is_empty() {
+    return "is a total with no figure under a column of numbers, so it isn't checked."
   }
+
+  wrong = checks.first_where(check => not check.agrees())
+    else return "is a total, and the rows add up to it."
+  "is a total of {wrong.printed.grouped()}, but the rows come to {wrong.sum.grouped()}."
 }

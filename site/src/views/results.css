@@ -16,6 +16,7 @@ h2 { margin: 0; font-size: 15px; white-space: nowrap; }
 .rows :global(tr[aria-current="true"]) { --row-background: var(--chosen-record); }
 .source { font-size: 12px; font-variant-numeric: tabular-nums; }
 
+th { position: sticky; top: 0; z-index: 2; background: var(--background); }
 th button { display: inline; width: auto; font: inherit; color: inherit; }
 th.amounts { text-align: right; }
 th[aria-sort="ascending"] button::after { content: " ↑"; }
