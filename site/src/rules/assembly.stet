@@ -103,7 +103,12 @@ fn effect_of(verdicts: [Verdict], section: Section, line: Int) -> Effect {
 
 // A page's total, or one that's brought forward, can be printed in the middle of a record.
 fn is_at_page_break(verdicts: [Verdict], line: Int) -> Bool {
-  above = verdicts[..line].last_where(verdict => verdict != :blank)
-  below = verdicts[line + 1..].first_where(verdict => verdict != :blank)
+  above = verdicts[..line].last_where(is_landmark)
+  below = verdicts[line + 1..].first_where(is_landmark)
   above is some(:known(:header | :footer, _)) or below is some(:known(:header | :footer, _))
+}
+
+// A banner may begin or end with a heading, so those say nothing about where a page breaks.
+fn is_landmark(verdict: Verdict) -> Bool {
+  verdict is not :blank | :known(:heading | :subheading, _)
 }

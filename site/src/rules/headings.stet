@@ -50,13 +50,16 @@ spec fn is_in_force(titles: [Title?], level: Level, line: Int?, start: Int, end:
   }
 }
 
-// A heading that says it's continued may be cut short, as to its code alone.
+// A heading that says it's continued may be cut short, as to its code alone. One that only adds a
+// bare CONT is a repeat too.
 fn is_repeat(titles: [Title?], title: Title, earlier_line: Int?) -> Bool {
   at = earlier_line else return false
   earlier = titles[at] else return false
   if title.cells == earlier.cells { return true }
 
-  title.is_continued and "{earlier.cells.join(" ")} ".starts_with("{title.cells.join(" ").trim()} ")
+  (was, now) = ("{earlier.cells.join(" ").trim()} ", "{title.cells.join(" ").trim()} ")
+  (title.is_continued and was.starts_with(now))
+    or [" CONT ", " CONT. ", " Cont. ", " cont. "].any(marker => now.replace(marker, " ") == was)
 }
 
 // CONT alone could be short for anything, so it only counts in parentheses.
@@ -75,11 +78,15 @@ pub fn without_continued(line: Line) -> Line {
 fn find_marker(line: Line) -> (Int, Int)? {
   upper = line.text.upper_ascii()
   for marker in markers {
-    (before, some(_)) = upper.cut_last_text(marker) else continue
+    (before, some(after)) = upper.cut_last_text(marker) else continue
     start = before.char_count()
     end = start + marker.size
     is_inside_word = is_letter(line.at(start)) and is_letter(line.at(start - 1))
-    if not is_inside_word and not is_letter(line.at(end)) { return (start, end) }
+    if is_inside_word or is_letter(line.at(end)) { continue }
+
+    // It may go on, as in "(CONTINUED FROM PAGE 1)".
+    rest = if after.starts_with(" FROM ") { after.cut_text("  ").0 } else { "" }
+    return (start, end + rest.char_count())
   }
 
   none

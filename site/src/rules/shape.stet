@@ -93,10 +93,12 @@ pub fn Shape.has_digits(self) -> Bool {
   @fields.any(field => field.any(word => word.texture is :number | :code))
 }
 
-// Whether it has a word such as TOTAL, and a figure that stands apart.
+// Whether it has a word such as TOTAL, and a figure that stands apart or comes last.
 pub fn Shape.says_total(self) -> Bool {
-  @wording.any(word => total_words.has(word))
-    and @fields.any(field => field[0].start > @indent and field[0].texture == :number)
+  if not @wording.any(word => total_words.has(word)) { return false }
+
+  @fields.last()?.last()?.texture == :number
+    or @fields.any(field => field[0].start > @indent and field[0].texture == :number)
 }
 
 // The percentage of this line's fields that line up with something in the other.
