@@ -76,7 +76,7 @@ fn title_of(line: Line, verdict: Verdict, layouts: Layouts) -> Title? {
   Title { level, cells, is_continued: plain.text != line.text }
 }
 
-fn kept_cells(line: Line, layout: Layout) -> List<Text> {
+pub fn kept_cells(line: Line, layout: Layout) -> List<Text> {
   cells = layout.cells(line)
   layout.kept().map(column => copy cells[column])
 }

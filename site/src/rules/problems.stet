@@ -1,13 +1,15 @@
 // What a clerk should look at before she trusts the table.
 import ./cuts { Cut }
-import ./extraction { Extraction }
+import ./extraction { Extraction, kept_cells }
 import ./printout { Line }
 import ./recipe { Band, band_of }
 import ./totals { Check }
+import ./classify { Verdict }
 
 pub type Fault =
   | unrecognized
   | stranded
+  | empty_heading
   | cut(Band, Cut)
   | not_a_number(field: Int)
   | mismatch(first: Check)
@@ -20,9 +22,15 @@ pub fn find(lines: [Line], found: Extraction, checks: [Check]) -> List<Problem> 
   var problems: List<Problem> = [
     Problem { fault: :unrecognized, lines: loose.filter(i => found.verdicts[i].is_unrecognized()) },
     Problem { fault: :stranded, lines: loose.filter(i => not found.verdicts[i].is_unrecognized()) },
+    Problem { fault: :empty_heading, lines: empty_headings(lines, found) },
   ]
   for band in Band.all {
-    for cut, cut_lines in lines_by_cut(lines, found, band) {
+    for cut, cut_lines in lines_by_cut(
+      lines,
+      found.verdicts,
+      band,
+      found.layouts.of(band).edges(),
+    ) {
       problems.push(Problem { fault: :cut(band, cut), lines: cut_lines })
     }
   }
@@ -40,15 +48,61 @@ pub fn find(lines: [Line], found: Extraction, checks: [Check]) -> List<Problem> 
   problems.filter(problem => not problem.lines.is_empty())
 }
 
-fn lines_by_cut(lines: [Line], found: Extraction, band: Band) -> Map<Cut, List<Int>> {
-  edges = found.layouts.of(band).edges()
+// A heading that's printed in a new way can fall wholly under the label that's left out.
+fn empty_headings(lines: [Line], found: Extraction) -> List<Int> {
+  var empty = List<Int>()
+  for i, line in lines {
+    band = band_of(found.verdicts[i]) else continue
+    if band == :detail or found.layouts.of(band).kept().is_empty() { continue }
+    if kept_cells(band.as_read(line), found.layouts.of(band)).all(cell => cell.is_empty()) {
+      empty.push(i)
+    }
+  }
+
+  empty
+}
+
+fn lines_by_cut(
+  lines: [Line],
+  verdicts: [Verdict],
+  band: Band,
+  edges: [Int],
+) -> Map<Cut, List<Int>> {
+  // Every line that goes into a row is tried against every edge.
+  claim if band == :detail { are_flagged(result, lines, verdicts, edges, lines.size) }
+
   var by_cut = Map<Cut, List<Int>>()
   for i, line in lines {
-    if band_of(found.verdicts[i]) != band { continue }
-    for cut in cuts.in_line(band.as_read(line), edges) { by_cut.get_or_insert(cut, []).push(i) }
+    invariant if band == :detail { are_flagged(by_cut, lines, verdicts, edges, i) }
+
+    if band_of(verdicts[i]) != band { continue }
+    found = cuts.in_line(band.as_read(line), edges)
+    for done, cut in found {
+      invariant if band == :detail { are_flagged(by_cut, lines, verdicts, edges, i) }
+      invariant every k in 0..done { by_cut.get(found[k]) is some(flagged) and flagged.has(i) }
+
+      by_cut.get_or_insert(cut, []).push(i)
+    }
   }
 
   by_cut
+}
+
+// Whether each detail or wrap above line `end` is listed under every edge that parts its digits.
+spec fn are_flagged(
+  by_cut: Map<Cut, List<Int>>,
+  lines: [Line],
+  verdicts: [Verdict],
+  edges: [Int],
+  end: Int,
+) -> Bool {
+  every i in 0..end {
+    every edge in edges {
+      if verdicts[i] is :known(:detail | :wrap, _) and cuts.is_inside_digits(lines[i], edge) {
+        by_cut.get(Cut { edge, through: :number }) is some(flagged) and flagged.has(i)
+      }
+    }
+  }
 }
 
 fn unreadable(found: Extraction, field: Int) -> List<Int> {

@@ -38,3 +38,9 @@ test "a wrap is reported if its detail is unrecognized" {
   expect problems_of(report, samples.finished_recipe())[..2]
     == [Problem { fault: :unrecognized, lines: [7] }, Problem { fault: :stranded, lines: [8] }]
 }
+
+test "a heading that falls wholly in a column that's left out is reported" {
+  var marked = samples.finished_recipe()
+  marked.mark("YARD 9", :heading)
+  expect problems_of("YARD 9", marked) == [Problem { fault: :empty_heading, lines: [0] }]
+}

@@ -83,6 +83,7 @@ fn title_of(problem: Problem) -> Text {
   match problem.fault {
     :unrecognized => count.with_noun("line is unrecognized", "lines are unrecognized")
     :stranded => count.with_noun("wrap has no row", "wraps have no row")
+    :empty_heading => count.with_noun("heading has no text", "headings have no text")
     :cut(_, cut) =>
       "An edge cuts through {count.with_noun(cut.through.name, "{cut.through.name}s")}"
     :not_a_number(field) => "{field_name(field)} isn't a number in {count.with_noun("row", "rows")}"
@@ -95,6 +96,7 @@ fn advice_for(fault: Fault) -> Text {
     :unrecognized => "An unrecognized line isn't in the table. Select it, and mark what it is."
     :stranded =>
       "Its text isn't in the table. Look above it for a line that's unrecognized or wrongly marked."
+    :empty_heading => "All of it is in columns that are left out. Select it, and move its edges."
     :cut(band, _) =>
       "It's one of the {band.label.lower_ascii()}' edges. Drag it into a gap, or remove it."
     :not_a_number(_) => "The text is kept, but it isn't counted in the sums."
