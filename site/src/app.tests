@@ -90,3 +90,10 @@ test "a report of 900 pages is read whole" {
   // Only the first copy's grand total is that of all the rows above it.
   expect tab.texts(css(".problem h3")) == ["On hand doesn't add up", "Value doesn't add up"]
 }
+
+test "nothing that's pressed at random breaks the page" {
+  set_time_limit(120s)
+  tab = open_tab("/")
+  tab.click(each("See a finished example", "Mark a sample yourself"))
+  tab.run_random_steps(80)
+}

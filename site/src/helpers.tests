@@ -1,11 +1,5 @@
 import test_tabs { BrowserTab, css, open_tab }
 
-pub fn open_unmarked_sample() -> BrowserTab {
-  tab = open_tab("/")
-  tab.click("Mark a sample yourself")
-  tab
-}
-
 pub fn open_pasted(report: Str) -> BrowserTab {
   tab = open_tab("/")
   tab.type("Report text", report)

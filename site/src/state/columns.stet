@@ -30,11 +30,16 @@ pub fn drag_edge(characters: Int) {
 
 pub fn drop_edge() {
   held = @drag.take() else return
+  change(held.band, it => it.move_edge(held.column, held.to))
+}
 
-  // An Undo in the middle of the drag may have put another edge in this one's place.
-  is_same_edge =
-    workspace.extracted.layouts.of(held.band).columns.get(held.column)?.start == held.from
-  if is_same_edge { change(held.band, it => it.move_edge(held.column, held.to)) }
+live edges_on_ruler = workspace.band.map(band => workspace.extracted.layouts.of(band).edges())
+
+// An Undo in the middle of a drag may take the edge away, or put another in its place.
+task abandon_drag {
+  restart on @edges_on_ruler
+
+  @drag = none
 }
 
 pub fn move_edge(band: Band, from: Int, to: Int) {
@@ -54,7 +59,6 @@ pub fn guess_again(band: Band) {
 }
 
 fn change(band: Band, adjust: fn(edit Layout)) {
-  @drag = none
   var adjusted = copy workspace.extracted.layouts.of(band)
   adjust(edit adjusted)
   if adjusted == workspace.extracted.layouts.of(band) { return }

@@ -50,3 +50,14 @@ test "a deleted recipe comes back by its button, or from its file" {
   tab.click("Use Stock")
   expect tab.is_visible("Recipe saved") and tab.is_visible("3 rows")
 }
+
+test "two tabs keep their own work, and neither loses the other's recipe" {
+  first = open_marked()
+  second = open_marked()
+  mark(second, 1, "footer")
+  save_as(first, "Stock")
+  save_as(second, "Parts")
+  first.click("Recipes")
+  expect first.is_visible("Use Stock") and first.is_visible("Use Parts")
+  expect first.count(css(".line.role-footer")) == 0 and second.count(css(".line.role-footer")) == 2
+}

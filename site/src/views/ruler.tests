@@ -64,3 +64,39 @@ test "a whole drag is undone in one step" {
   tab.click("Undo")
   expect edge(tab, 2) == "18" and tab.is_visible("0 unrecognized")
 }
+
+test "a drag that's interrupted by Undo moves no other edge" {
+  tab = open_marked()
+  tab.click("Remove edge 1")
+  point_at(tab, 18)
+  tab.pointer_down()
+  point_at(tab, 10)
+  tab.press("ctrl+z")
+  tab.pointer_up()
+  expect edge(tab, 1) == "6" and edge(tab, 2) == "18"
+}
+
+test "a drag whose edge is undone away leaves nothing behind" {
+  tab = open_marked()
+  tab.point_at(css(".ticks"), 216.0, 8.0)
+  tab.pointer_down()
+  tab.pointer_up()
+  point_at(tab, 27)
+  tab.pointer_down()
+  point_at(tab, 24)
+  tab.press("ctrl+z")
+  tab.pointer_up()
+  tab.click("Redo")
+  expect edge(tab, 3) == "27"
+}
+
+test "an edge can be dragged straight after typing a column's name" {
+  tab = open_marked()
+  tab.click("Columns")
+  tab.type("Name of detail column 3", "Count")
+  point_at(tab, 18)
+  tab.pointer_down()
+  point_at(tab, 20)
+  tab.pointer_up()
+  expect edge(tab, 2) == "20" and tab.value("Name of detail column 3") == "Count"
+}
