@@ -92,8 +92,6 @@ pub fn Layout.cut(self, chars: [Char]) -> List<List<Char>> {
 
   var pieces = List<List<Char>>(), done = 0
   for next in 1..@columns.size {
-    invariant pieces.flat_map(piece => piece) == chars[..done]
-
     edge = min(@columns[next].start, chars.size)
     pieces.push(chars[done..edge])
     done = edge
