@@ -26,3 +26,9 @@ test "a label's number isn't a figure" {
   found = figures(Line("* TOTAL BAY 01   QTY: 12   3 4.50   $ 7.00 CR"))
   expect found.map(((_, figure)) => figure.plain()) == ["12", "3", "4.50", "-7.00"]
 }
+
+test "a total may be that of one subheading" {
+  subtotal = "    TOTAL PUMPS".pad_end(57) + "69"
+  report = samples.january.replace("    TOTAL WAREHOUSE 02", "{subtotal}\n    TOTAL WAREHOUSE 02")
+  expect checked(report)[2..4] == ["46: 69 ok", "47: 251 ok"]
+}

@@ -61,3 +61,11 @@ test "an edge that cuts a number can be moved clear with one click" {
   tab.click("Move it 1 left")
   expect titles(tab).is_empty() and rows(tab)[0] == "3|NORTH|A-1|BOLT|1,200"
 }
+
+test "a subheading says how many rows it covers, and its repeat says that it's one" {
+  tab = test_tabs.open_tab("/")
+  tab.click("See a finished example")
+  expect story(tab, 12) == "Line 12 is carried down to 7 rows."
+  click_line(tab, 22)
+  expect story(tab, 32) == "Line 32 repeats an earlier heading, so its group carries on."
+}

@@ -59,3 +59,9 @@ test "what isn't a report is refused with a reason" {
   tab.click("Read this report")
   expect tab.screen().contains("a line of over 1,000 characters")
 }
+
+test "a saved recipe keeps a column that's empty next month" {
+  save_as(open_marked(), "Stock")
+  tab = open_pasted("DEPOT: WEST\nC-3                      7")
+  expect rows(tab) == ["2|WEST|C-3||7"]
+}

@@ -15,6 +15,10 @@ test "numbers sort by value, and rows can be searched" {
   tab = open_marked()
   tab.click(css("th button", text: "Column 3"))
   expect tab.texts(css(".source")) == ["4, 7", "9", "3"]
+  tab.click(css("th button", text: "Column 3"))
+  expect tab.texts(css(".source")) == ["3", "9", "4, 7"]
+  tab.click(css("th button", text: "Column 3"))
+  expect tab.texts(css(".source")) == ["3", "4, 7", "9"]
   tab.type("Search the rows", "brass")
   test_tabs.wait(1s)
   expect tab.texts(css(".source")) == ["4, 7"]
@@ -27,4 +31,11 @@ test "a row leads to its lines, and a line to its row" {
   click_line(tab, 7)
   expect tab.texts(css("tr[aria-current=true] .source")) == ["4, 7"]
   expect tab.texts(css(".line.chosen .line-number")) == ["4", "7"]
+}
+
+test "only a cell that should be a number and isn't is marked" {
+  tab = open_marked()
+  for _ in 0..4 { tab.press_in("Edge 2", "right") }
+
+  expect tab.texts(css("tbody .danger")) == [",200"] and tab.texts(css(".sums dd")) == ["35"]
 }
