@@ -114,7 +114,7 @@ view Assurances() {
   if not workspace.problems_found.any(problem => problem.fault is :cut(_, _)) {
     <Assurance text="No edge cuts through a number."/>
   }
-  if @agreeing > 0 {
+  if @agreeing > 0 and @agreeing == workspace.total_checks.size {
     <Assurance text="The rows add up to {@agreeing.with_commas()} of {workspace.total_checks.size.with_noun("printed total", "printed totals")}."/>
   }
   if @rejoined > 0 {

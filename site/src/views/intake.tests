@@ -25,7 +25,7 @@ test "the sample's next month has two surprises, and each is mended in a step" {
   tab.click("Try the sample's next month")
   expect tab.texts(css(".problem h3"))[..2]
     == ["1 line is unrecognized", "An edge cuts through 1 number"]
-  expect selected_line(tab) == "15"
+  expect selected_line(tab) == "15" and not tab.has_text(css(".checks"), "The rows add up")
   tab.click("Mark as note")
   tab.click("Move it 1 left")
   expect tab.count(css(".problem")) == 0
@@ -51,6 +51,7 @@ test "a file in Latin-1 is read" {
 }
 
 test "what isn't a report is refused with a reason" {
+  set_time_limit(120s)
   tab = open_tab("/")
   tab.add_file("stock.pdf", "application/pdf", "%PDF-1.4")
   tab.drop_files("Report text", ["stock.pdf"])

@@ -41,6 +41,11 @@ kbd {
 .next { padding-inline: 8px; background: var(--warning-soft); color: var(--warning); }
 .next:disabled { padding-inline: 2px; background: none; color: var(--muted-foreground); font-weight: 400; opacity: 1; }
 
+@media (max-width: 1360px) {
+  .mark-bar { font-size: 12px; }
+  button { gap: 3px; padding-inline: 4px 5px; }
+}
+
 @media (max-width: 800px) {
   kbd { display: none; }
   .mark-bar { padding-inline: 8px; font-size: 12px; }

@@ -42,7 +42,7 @@ fn columns_for(found: Extraction) -> List<data_table.Column> {
 // Room for the longest cell, up to a point. Beyond that, the text wraps.
 fn width_for(found: Extraction, field: Int) -> data_table.Width {
   longest = found.rows.map(row => row.cells[field].text.size).max() else 0
-  28 + 8 * max(longest, found.fields[field].name.size).clamp(3, 48)
+  28 + 8 * max(longest, found.fields[field].name.size).clamp(3, 30)
 }
 
 pub view Results() {

@@ -6,7 +6,7 @@ aside {
   display: flex;
   flex: none;
   flex-direction: column;
-  width: 330px;
+  width: clamp(270px, 23vw, 360px);
   border-left: 1px solid var(--border);
   font-size: 13px;
 }
