@@ -34,9 +34,7 @@ pub fn assemble(verdicts: [Verdict], titles: [Title?]) -> Assembly {
     every detail in 0..wrap {
       if verdicts[detail] is :known(:detail, _)
           and verdicts[wrap] is :known(:wrap, _)
-          and every i in detail + 1..wrap {
-            may_be_inside_record(verdicts[i], result.sections[i], i)
-          } {
+          and every i in detail + 1..wrap { may_be_inside_record(verdicts, result.sections, i) } {
         is_in_record(result, detail, wrap)
       }
     }
@@ -55,7 +53,8 @@ pub fn assemble(verdicts: [Verdict], titles: [Title?]) -> Assembly {
   }
 
   sections = headings.carry_down(titles)
-  effects = List.filled_by(verdicts.size, i => effect_of(verdicts, sections[i], i))
+  at_break = page_breaks(verdicts, sections)
+  effects = List.filled_by(verdicts.size, i => effect_of(verdicts[i], sections[i], i, at_break[i]))
   owners = records.owners(effects)
 
   var loose = List<Int>()
@@ -79,36 +78,97 @@ pub spec fn is_in_record(assembly: Assembly, detail: Int, line: Int) -> Bool {
 }
 
 // A heading only counts if it's a repeat, which is to say that it doesn't begin its own section.
-pub spec fn may_be_inside_record(verdict: Verdict, section: Section, line: Int) -> Bool {
-  match verdict {
+pub spec fn may_be_inside_record(verdicts: [Verdict], sections: [Section], line: Int) -> Bool {
+  match verdicts[line] {
     :blank | :known(:header | :footer | :note | :wrap, _) => true
-    :known(:heading, _) => section.heading != some(line)
-    :known(:subheading, _) => section.subheading != some(line)
+    :known(:heading, _) => sections[line].heading != some(line)
+    :known(:subheading, _) => sections[line].subheading != some(line)
+    :known(:total, _) =>
+      follows_banner(verdicts, sections, line) or precedes_banner(verdicts, sections, line)
     else => false
   }
 }
 
-fn effect_of(verdicts: [Verdict], section: Section, line: Int) -> Effect {
-  match verdicts[line] {
+// Whether a banner lies between this line and the nearest one above it that may hold data.
+pub spec fn follows_banner(verdicts: [Verdict], sections: [Section], line: Int) -> Bool {
+  any banner in 0..=line {
+    is_banner(verdicts[banner], sections[banner], banner)
+      and every i in banner..=line { not may_hold_data(verdicts[i]) }
+  }
+}
+
+// The same, looking down.
+pub spec fn precedes_banner(verdicts: [Verdict], sections: [Section], line: Int) -> Bool {
+  any banner in line..verdicts.size {
+    is_banner(verdicts[banner], sections[banner], banner)
+      and every i in line..=banner { not may_hold_data(verdicts[i]) }
+  }
+}
+
+pub spec fn is_banner(verdict: Verdict, section: Section, line: Int) -> Bool {
+  verdict is :known(:header | :footer, _)
+    or (verdict is :known(:heading, _) and section.heading != some(line))
+    or (verdict is :known(:subheading, _) and section.subheading != some(line))
+}
+
+pub spec fn may_hold_data(verdict: Verdict) -> Bool {
+  verdict is :known(:detail | :wrap, _) | :unlike_any | :torn(_, _)
+}
+
+fn effect_of(verdict: Verdict, section: Section, line: Int, is_at_page_break: Bool) -> Effect {
+  match verdict {
     :known(:detail, _) => :starts
     :known(:wrap, _) => :continues
     :blank | :known(:header | :footer | :note, _) => :interrupts
     :known(:heading, _) => if section.heading == line { :ends } else { :interrupts }
     :known(:subheading, _) => if section.subheading == line { :ends } else { :interrupts }
-    :known(:total, _) => if is_at_page_break(verdicts, line) { :interrupts } else { :ends }
+    // A page's totals, or those that are brought forward, can be printed in the middle of a record.
+    :known(:total, _) => if is_at_page_break { :interrupts } else { :ends }
     // It may be a detail, and then the wraps below it are its own.
     :unlike_any | :torn(_, _) => :ends
   }
 }
 
-// A page's total, or one that's brought forward, can be printed in the middle of a record.
-fn is_at_page_break(verdicts: [Verdict], line: Int) -> Bool {
-  above = verdicts[..line].last_where(is_landmark)
-  below = verdicts[line + 1..].first_where(is_landmark)
-  above is some(:known(:header | :footer, _)) or below is some(:known(:header | :footer, _))
+// Whether each line is at a page break, which runs from one page's last data to the next's first.
+fn page_breaks(verdicts: [Verdict], sections: [Section]) -> List<Bool> {
+  require sections.size == verdicts.size
+  claim result.size == verdicts.size
+  claim every i in 0..verdicts.size {
+    result[i] == (follows_banner(verdicts, sections, i) or precedes_banner(verdicts, sections, i))
+  }
+
+  var found = List<Bool>(), is_below = false, is_above = false
+  for i, verdict in verdicts {
+    invariant is_below == follows_banner(verdicts, sections, i - 1)
+    invariant every done in 0..i { found[done] == follows_banner(verdicts, sections, done) }
+
+    is_below = sign_of_break(verdict, sections[i], i) else is_below
+    found.push(is_below)
+  }
+
+  for i in reverse 0..verdicts.size {
+    invariant is_above == precedes_banner(verdicts, sections, i)
+    invariant every line in 0..verdicts.size {
+      found[line]
+        == (follows_banner(verdicts, sections, line)
+          or (line >= i and precedes_banner(verdicts, sections, line)))
+    }
+
+    is_above = sign_of_break(verdicts[i], sections[i], i) else is_above
+    if is_above { found[i] = true }
+  }
+
+  found
 }
 
-// A banner may begin or end with a heading, so those say nothing about where a page breaks.
-fn is_landmark(verdict: Verdict) -> Bool {
-  verdict is not :blank | :known(:heading | :subheading, _)
+// It's none for a line that may be printed either at a page break or in the middle of a page.
+fn sign_of_break(verdict: Verdict, section: Section, line: Int) -> Bool? {
+  match verdict {
+    :known(:header | :footer, _) => true
+    // A repeated heading may be all the banner that a page has.
+    :known(:heading, _) if section.heading != line => true
+    :known(:subheading, _) if section.subheading != line => true
+    :blank | :known(:heading | :subheading | :total | :note, _) => none
+    :known(:detail | :wrap, _) | :unlike_any | :torn(_, _) => false
+  }
 }

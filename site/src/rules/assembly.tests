@@ -1,4 +1,5 @@
-// Each letter is a line: a detail, a wrap, a banner, a total, one of two headings, or unrecognized.
+// Each letter is a line: a detail, a wrap, a banner, a footer, a note, a total, one of two
+// headings, or unrecognized.
 fn assembled(letters: Str) -> Assembly {
   var verdicts = List<Verdict>(), titles = List<Title?>()
   for letter in letters.chars {
@@ -6,6 +7,8 @@ fn assembled(letters: Str) -> Assembly {
       'd' => :known(:detail, 0)
       'w' => :known(:wrap, 0)
       'b' => :known(:header, 0)
+      'f' => :known(:footer, 0)
+      'n' => :known(:note, 0)
       't' => :known(:total, 0)
       'N' | 'S' => :known(:heading, 0)
       ' ' => :blank
@@ -30,4 +33,20 @@ test "a wrap after a new heading, a total or an unrecognized line is reported" {
   expect assembled("NdbSw").loose == [4]
   expect assembled("dtw").loose == [2]
   expect assembled("d?w").loose == [1, 2]
+}
+
+test "a record goes on past any totals and rules at a page break" {
+  letters = each("dttbw", "dntnbw", "dbttw", "dbntnw", "dnt ntn f bntnw", "dttfw")
+  found = assembled(letters)
+  expect found.records.values() == [[0, letters.size - 1]] and found.loose.is_empty()
+}
+
+test "a repeated heading may be all the banner that a page has" {
+  expect assembled("NdtNw").records.values() == [[1, 4]]
+}
+
+test "a total in the middle of a page ends the record, even with a banner near it" {
+  letters = each("bdttw", "bdntnw", "dbwtw", "NdttbSw")
+  expect assembled(letters + "b").loose == [letters.size - 1]
+  expect assembled("dtwbw").loose == [2, 4]
 }

@@ -113,3 +113,35 @@ test "a heading inside the banner, a description that comes first, and page tota
     "EAST|3 RING BINDER|A10|115",
   ]
 }
+
+test "a page total and a running total in the middle of a record" {
+  report = """
+    p DESCRIPTION             BIN        COUNT
+    d PAPER, A4               B12           40
+    t PAGE TOTAL                            40
+    t RUNNING TOTAL                         40
+    p DESCRIPTION             BIN        COUNT
+    d TONER FOR THE LARGE     C3             2
+    t PAGE TOTAL                             2
+    t RUNNING TOTAL                         42
+    p DESCRIPTION             BIN        COUNT
+    w PRINTER
+    """
+  expect work_through(report, 4)
+    == ["Description|Bin|Count", "PAPER, A4|B12|40", "TONER FOR THE LARGE PRINTER|C3|2"]
+}
+
+test "a page total between two rules in the middle of a record" {
+  report = """
+    p DESCRIPTION             BIN        COUNT
+    d PAPER, A4               B12           40
+    d TONER FOR THE LARGE     C3             2
+    n                                    -----
+    t PAGE TOTAL                            42
+    n                                    =====
+    p DESCRIPTION             BIN        COUNT
+    w PRINTER
+    """
+  expect work_through(report, 6)
+    == ["Description|Bin|Count", "PAPER, A4|B12|40", "TONER FOR THE LARGE PRINTER|C3|2"]
+}
