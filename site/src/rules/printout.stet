@@ -1,5 +1,6 @@
 // Turns pasted text into lines as the printer laid them out, with one character to a position.
 import unicode
+import ./ink
 
 const tab_stop = 8
 const form_feed = "\u{c}"
@@ -9,18 +10,32 @@ pub data Line { text: Text, chars: List<Char> }
 
 // Expands tabs, and turns whatever leaves no ink into a space.
 pub fn Line.new(raw: Str) -> Line {
+  claim ink.of_chars(result.chars) == ink.of_text(raw)
+  claim ink.codes(result.chars) == utf8_chars(result.text)
+
   var printed = "", width = 0
+  spec var done = List<Char>()
+  spec all = raw.char_list()
   for c in raw.chars {
+    invariant done + _rest.chars.remaining() == all
+    invariant ink.of_text(printed) == ink.of_chars(done)
+
+    spec done = done + [c]
     if c == '\t' {
       gap = tab_stop - width % tab_stop
+      proof ink.is_not_in_spaces(" ".repeat(gap))
+      proof ink.survives_joining(printed, " ".repeat(gap))
       printed.add(" ".repeat(gap))
       width += gap
     } else {
-      printed.push_char(if leaves_no_ink(c) { ' ' } else { c })
+      shown = if leaves_no_ink(c) { ' ' } else { c }
+      proof utf8_push(printed, Int(u32(shown)))
+      printed.push_char(shown)
       width += 1
     }
   }
 
+  proof ink.survives_trim_end(printed)
   text = printed.trim_end()
   Line { text, chars: text.char_list() }
 }
@@ -41,21 +56,76 @@ pub fn Line.between(self, start: Int, end: Int) -> Text {
 }
 
 pub fn text_of(chars: [Char]) -> Text {
+  claim utf8_chars(result) == ink.codes(chars)
+
   var text = ""
-  for c in chars { text.push_char(c) }
+  for at, c in chars {
+    invariant utf8_chars(text) == ink.codes(chars[..at])
+
+    proof utf8_push(text, Int(u32(c)))
+    text.push_char(c)
+  }
 
   text
 }
 
 pub fn read_lines(report: Str) -> List<Line> {
-  text = report.replace(byte_order_mark, "").replace("\r\n", "\n").replace("\r", "\n")
-  text.lines().flat_map(split_at_form_feeds)
+  // Nothing that's printed is lost, repeated or put out of order.
+  claim ink_of(result) == ink.of_text(report)
+
+  // Unless a form feed parts one, the lines are those that an editor would show.
+  spec shown = report.replace("\u{feff}", "").replace("\r\n", "\n").replace("\r", "\n")
+  claim if every raw in shown.lines() { not raw.has(form_feed[0]) } {
+    result.map(line => ink.of_chars(line.chars)) == shown.lines().map(raw => ink.of_text(raw))
+  }
+
+  text = with_plain_breaks(report)
+  proof utf8_chars_lines(text, ink.is_ink)
+  raws = text.lines()
+  var lines = List<Line>()
+  for at, raw in raws {
+    invariant ink_of(lines) == raws[..at].flat_map(done => ink.of_text(done))
+    invariant if every done in raws { not done.has(form_feed[0]) } {
+      lines.size == at and every i in 0..at { ink.of_chars(lines[i].chars) == ink.of_text(raws[i]) }
+    }
+
+    parts = split_at_form_feeds(raw)
+    proof flat_map_join(lines, parts, line => ink.of_chars(line.chars))
+    lines.append(parts)
+  }
+
+  lines
+}
+
+pub spec fn ink_of(lines: [Line]) -> List<Int> { lines.flat_map(line => ink.of_chars(line.chars)) }
+
+fn with_plain_breaks(report: Str) -> Text {
+  claim ink.of_text(result) == ink.of_text(report)
+
+  unmarked = report.replace(byte_order_mark, "")
+  proof utf8_chars_replaced(report, byte_order_mark, "", ink.is_ink)
+  proof utf8_chars_replaced(unmarked, "\r\n", "\n", ink.is_ink)
+  proof utf8_chars_replaced(unmarked.replace("\r\n", "\n"), "\r", "\n", ink.is_ink)
+  unmarked.replace("\r\n", "\n").replace("\r", "\n")
 }
 
 // A form feed only adds a line if there's text on both sides, so that line numbers match an
 // editor's.
 fn split_at_form_feeds(raw: Str) -> List<Line> {
-  parts = raw.split_text(form_feed).map(part => Line(part)).filter(line => not line.is_blank())
+  claim ink_of(result) == ink.of_text(raw)
+  claim if not raw.has(form_feed[0]) { result.size == 1 }
+
+  proof ink.survives_splitting(raw, form_feed[0])
+  pieces = raw.split_text(form_feed)
+  lines = pieces.map(piece => Line(piece))
+  proof flat_map_same(
+    lines,
+    line => ink.of_chars(line.chars),
+    raw.text_parts(form_feed),
+    part => ink.of_text(part),
+  )
+  proof filter_flat_map(lines, line => not line.is_blank(), line => ink.of_chars(line.chars))
+  parts = lines.filter(line => not line.is_blank())
   if parts.is_empty() { [Line("")] } else { parts }
 }
 

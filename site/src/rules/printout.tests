@@ -14,3 +14,35 @@ test "every printed character is kept, in order" (report: Text) {
   kept = read_lines(report).flat_map(line => line.chars.filter(c => c != ' '))
   expect kept == report.replace(byte_order_mark, "").char_list().filter(c => not leaves_no_ink(c))
 }
+
+table Piece       | text: Str {
+  letter          | "é"
+  digit           | "7"
+  space           | " "
+  tab             | "\t"
+  line_feed       | "\n"
+  carriage_return | "\r"
+  new_page        | "\u{c}"
+}
+
+test "each character is on the line and at the position where a printer would put it" (
+  pieces: List<Piece>,
+) {
+  var paper: List<Text> = [""]
+  for i, piece in pieces {
+    last = paper.size - 1
+    match piece {
+      :line_feed if i > 0 and pieces[i - 1] == :carriage_return => {}
+      :line_feed | :carriage_return | :new_page => paper.push("")
+      :tab => paper[last].add(" ".repeat(8 - paper[last].char_count() % 8))
+      else => paper[last].add(piece.text)
+    }
+  }
+
+  expected = paper.map(line => line.trim_end().text())
+  found = texts(pieces.map(piece => piece.text).join("") + " ")
+  expect found.filter(line => line != "") == expected.filter(line => line != "")
+
+  // A form feed adds no blank line.
+  if not pieces.has(:new_page) { expect found == expected }
+}
