@@ -17,40 +17,11 @@ pub data Assembly {
 pub fn assemble(verdicts: [Verdict], titles: [Title?]) -> Assembly {
   require titles.size == verdicts.size
 
-  // No line vanishes. A detail has a record of its own, and any other line that may hold data is
-  // in a record or is reported.
-  claim every i in 0..verdicts.size {
-    match verdicts[i] {
-      :known(:detail, _) => is_in_record(result, i, i)
-      :known(:wrap, _) => result.loose.has(i)
-        or (result.owners[i] is some(detail) and is_in_record(result, detail, i))
-      :unlike_any | :torn(_, _) => result.loose.has(i)
-      else => true
-    }
-  }
-
-  // A record that's broken by a page banner is still one record.
-  claim every wrap in 0..verdicts.size {
-    every detail in 0..wrap {
-      if verdicts[detail] is :known(:detail, _)
-          and verdicts[wrap] is :known(:wrap, _)
-          and every i in detail + 1..wrap { may_be_inside_record(verdicts, result.sections, i) } {
-        is_in_record(result, detail, wrap)
-      }
-    }
-  }
-
-  // A record has one detail and its wraps, so no banner gets into a row, and no line is in two.
-  claim every detail, lines in result.records {
-    every i in lines {
-      result.owners[i] == some(detail)
-        and (if i == detail {
-          verdicts[i] is :known(:detail, _)
-        } else {
-          verdicts[i] is :known(:wrap, _)
-        })
-    }
-  }
+  claim accounts_for_every_line(result, verdicts)
+  claim keeps_records_whole(result, verdicts)
+  claim keeps_records_apart(result, verdicts)
+  claim records.are_in_order(result.records)
+  claim headings.are_carried_down(result.sections, titles)
 
   sections = headings.carry_down(titles)
   at_break = page_breaks(verdicts, sections)
@@ -63,6 +34,8 @@ pub fn assemble(verdicts: [Verdict], titles: [Title?]) -> Assembly {
       if is_loose(verdicts[above], owners[above]) { loose.has(above) }
     }
 
+    invariant every line in loose { 0 <= line < i and is_loose(verdicts[line], owners[line]) }
+
     if is_loose(verdict, owners[i]) { loose.push(i) }
   }
 
@@ -71,6 +44,56 @@ pub fn assemble(verdicts: [Verdict], titles: [Title?]) -> Assembly {
 
 fn is_loose(verdict: Verdict, owner: Int?) -> Bool {
   verdict.is_unrecognized() or (verdict is :known(:wrap, _) and owner is none)
+}
+
+// No line vanishes. A detail has a record of its own, and any other line that may hold data is
+// either in a record or reported. Nothing else is reported.
+pub spec fn accounts_for_every_line(assembly: Assembly, verdicts: [Verdict]) -> Bool {
+  assembly.owners.size == verdicts.size
+    and (every i in assembly.loose { 0 <= i < verdicts.size })
+    and every i in 0..verdicts.size {
+      match verdicts[i] {
+        :known(:detail, _) => is_in_record(assembly, i, i) and not assembly.loose.has(i)
+        :known(:wrap, _) => match assembly.owners[i] {
+          some(detail) => is_in_record(assembly, detail, i) and not assembly.loose.has(i)
+          none => assembly.loose.has(i)
+        }
+        :unlike_any | :torn(_, _) => assembly.loose.has(i)
+        else => not assembly.loose.has(i)
+      }
+    }
+}
+
+// A record that's broken by a page banner is still one record.
+pub spec fn keeps_records_whole(assembly: Assembly, verdicts: [Verdict]) -> Bool {
+  assembly.sections.size == verdicts.size and every wrap in 0..verdicts.size {
+    every detail in 0..wrap {
+      if is_wrap_of(verdicts, assembly.sections, detail, wrap) {
+        is_in_record(assembly, detail, wrap)
+      }
+    }
+  }
+}
+
+// A record has one detail and its own wraps. So no banner gets into a row, no line is in two, and
+// no text is joined to another item's.
+pub spec fn keeps_records_apart(assembly: Assembly, verdicts: [Verdict]) -> Bool {
+  assembly.sections.size == assembly.owners.size == verdicts.size
+    and every detail, lines in assembly.records {
+      0 <= detail < verdicts.size and verdicts[detail] is :known(:detail, _) and every i in lines {
+        detail <= i < verdicts.size
+          and assembly.owners[i] == some(detail)
+          and (i == detail or is_wrap_of(verdicts, assembly.sections, detail, i))
+      }
+    }
+}
+
+pub spec fn is_wrap_of(verdicts: [Verdict], sections: [Section], detail: Int, wrap: Int) -> Bool {
+  0 <= detail < wrap < verdicts.size
+    and sections.size == verdicts.size
+    and verdicts[detail] is :known(:detail, _)
+    and verdicts[wrap] is :known(:wrap, _)
+    and every i in detail + 1..wrap { may_be_inside_record(verdicts, sections, i) }
 }
 
 pub spec fn is_in_record(assembly: Assembly, detail: Int, line: Int) -> Bool {

@@ -6,6 +6,7 @@ import ./headings { Level, Title, without_continued }
 import ./layout { Layout }
 import ./printout { Line, is_letter }
 import ./recipe { Band, Layouts, Recipe, band_of }
+import ./records
 
 // A column of the table, and the column of the report that it comes from.
 pub data Field { name: Text, is_number: Bool, band: Band, column: Int }
@@ -25,12 +26,29 @@ pub data Extraction {
 }
 
 pub fn extract(lines: [Line], recipe: Recipe) -> Extraction {
+  // The verdicts are those of these lines, under this recipe.
+  claim result.verdicts == classify.classify(lines, recipe.examples)
+  claim result.verdicts.size == lines.size
+    and every i, line in lines { classify.is_fair(result.verdicts[i], line, recipe.examples) }
+
+  claim result.layouts == Layouts(recipe, lines, result.verdicts)
+
+  // The assembly is that of these verdicts.
+  claim assembly.accounts_for_every_line(result.assembly, result.verdicts)
+  claim assembly.keeps_records_whole(result.assembly, result.verdicts)
+  claim assembly.keeps_records_apart(result.assembly, result.verdicts)
+  claim records.are_in_order(result.assembly.records)
+  claim headings.are_carried_down(
+    result.assembly.sections,
+    titles_of(lines, result.verdicts, result.layouts),
+  )
+
   // Each record is one row.
   claim result.rows.map(row => row.lines) == result.assembly.records.values()
 
   verdicts = classify.classify(lines, recipe.examples)
   layouts = Layouts(recipe, lines, verdicts)
-  titles = List.filled_by(lines.size, i => title_of(lines[i], verdicts[i], layouts))
+  titles = titles_of(lines, verdicts, layouts)
   assembled = assemble(verdicts, titles)
   fields = layouts.bands.flat_map(band => fields_of(band, layouts.of(band)))
   rows = assembled.records.values().map(record => {
@@ -61,6 +79,16 @@ pub fn column_name(band: Band, layout: Layout, column: Int) -> Text {
   if not given.is_empty() { return given }
 
   if band == :detail { "Column {column + 1}" } else { "{band.role.label} {column + 1}" }
+}
+
+fn titles_of(lines: [Line], verdicts: [Verdict], layouts: Layouts) -> List<Title?> {
+  require verdicts.size == lines.size
+  claim result.size == lines.size and every i, title in result {
+    (title?.level == some(:heading)) == (verdicts[i] is :known(:heading, _))
+      and (title?.level == some(:subheading)) == (verdicts[i] is :known(:subheading, _))
+  }
+
+  List.filled_by(lines.size, i => title_of(lines[i], verdicts[i], layouts))
 }
 
 fn title_of(line: Line, verdict: Verdict, layouts: Layouts) -> Title? {

@@ -12,13 +12,7 @@ pub data Section { heading: Int? = none, subheading: Int? = none }
 // Returns the section that each line is in. A heading that's printed again at the top of a page
 // doesn't begin a new one.
 pub fn carry_down(titles: [Title?]) -> List<Section> {
-  claim result.size == titles.size
-  claim every i in 0..titles.size { is_in_force(titles, :heading, result[i].heading, 0, i + 1) }
-
-  // A subheading never outlives the heading that it was under.
-  claim every i in 0..titles.size {
-    is_in_force(titles, :subheading, result[i].subheading, result[i].heading else 0, i + 1)
-  }
+  claim are_carried_down(result, titles)
 
   var sections = List<Section>(), current = Section {}
   for at, found in titles {
@@ -37,6 +31,14 @@ pub fn carry_down(titles: [Title?]) -> List<Section> {
   }
 
   sections
+}
+
+// Each line is under the latest heading, and a subheading never outlives the one that it was under.
+pub spec fn are_carried_down(sections: [Section], titles: [Title?]) -> Bool {
+  sections.size == titles.size and every i, section in sections {
+    is_in_force(titles, :heading, section.heading, 0, i + 1)
+      and is_in_force(titles, :subheading, section.subheading, section.heading else 0, i + 1)
+  }
 }
 
 // Whether `line` is the latest title of its level from `start` up to `end`, not counting its

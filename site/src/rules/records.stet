@@ -70,10 +70,24 @@ pub fn gather(owner_of: [Int?]) -> Map<Int, List<Int>> {
     every k in 1..lines.size { lines[k - 1] < lines[k] }
   }
 
+  claim if every i, owner in owner_of {
+    if owner is some(start) { 0 <= start <= i and owner_of[start] == owner }
+  } {
+    are_in_order(result)
+  }
+
   var records = Map<Int, List<Int>>()
   for at, owner in owner_of {
     if owner is some(start) { records.get_or_insert(start, []).push(at) }
   }
 
   records
+}
+
+// The records are in the report's order, and so are each one's lines, from the one that starts it.
+pub spec fn are_in_order(records: Map<Int, List<Int>>) -> Bool {
+  starts = records.keys()
+  (every k in 1..starts.size { starts[k - 1] < starts[k] }) and every start, lines in records {
+    lines.first() == some(start) and every k in 1..lines.size { lines[k - 1] < lines[k] }
+  }
 }
