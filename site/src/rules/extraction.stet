@@ -2,14 +2,16 @@
 import ./amount { Amount }
 import ./assembly { Assembly, assemble }
 import ./classify { Verdict }
-import ./headings { Level, Title, without_continued }
+import ./headings { Level, Section, Title, without_continued }
+import ./ink
 import ./layout { Layout }
 import ./printout { Line, is_letter }
 import ./recipe { Band, Layouts, Recipe, band_of }
 import ./records
 
-// A column of the table, and the column of the report that it comes from.
-pub data Field { name: Text, is_number: Bool, band: Band, column: Int }
+// A column of the table, and the column of the report that it comes from. `place` is like
+// `column`, but doesn't count those that are left out.
+pub data Field { name: Text, is_number: Bool, band: Band, column: Int, place: Int }
 
 // `amount` is none unless the cell is in a column of numbers, and reads as one.
 pub data Cell { text: Text, amount: Amount? }
@@ -46,32 +48,140 @@ pub fn extract(lines: [Line], recipe: Recipe) -> Extraction {
   // Each record is one row.
   claim result.rows.map(row => row.lines) == result.assembly.records.values()
 
+  // Every column that's kept is in the table, and all that's printed under it is in its cells.
+  claim are_kept_columns(result.fields, result.layouts)
+  claim every row in result.rows {
+    row.lines.first() is some(detail)
+      and result.assembly.sections.get(detail) is some(section)
+      and is_filled(row, section, result.fields, lines, result.layouts)
+  }
+
   verdicts = classify.classify(lines, recipe.examples)
   layouts = Layouts(recipe, lines, verdicts)
   titles = titles_of(lines, verdicts, layouts)
   assembled = assemble(verdicts, titles)
-  fields = layouts.bands.flat_map(band => fields_of(band, layouts.of(band)))
-  rows = assembled.records.values().map(record => {
-    section = assembled.sections[record[0]]
-    texts = layouts.bands.flat_map(band => match band {
-      :heading => carried(section.heading, titles, layouts.of(band))
-      :subheading => carried(section.subheading, titles, layouts.of(band))
-      :detail => rejoined(record, lines, layouts.of(band))
-    })
-
-    Row { lines: record, cells: List.filled_by(fields.size, i => cell_of(texts[i], fields[i])) }
-  })
+  fields = fields_of(layouts)
+  rows = assembled.records.values()
+    .map(record => row_of(record, assembled.sections[record[0]], fields, lines, titles, layouts))
 
   Extraction { verdicts, layouts, assembly: assembled, fields, rows }
 }
 
-fn fields_of(band: Band, layout: Layout) -> List<Field> {
-  layout.kept().map(column => Field {
-    name: column_name(band, layout, column),
-    is_number: layout.columns[column].kind == :number,
+// Each column that isn't left out has a field, and no other has.
+pub spec fn are_kept_columns(fields: [Field], layouts: Layouts) -> Bool {
+  (every field in fields {
+    layouts.bands.has(field.band) and is_kept(field, layouts.of(field.band))
+  }) and every band in layouts.bands { has_columns_of(fields, band, layouts.of(band)) }
+}
+
+spec fn is_kept(field: Field, layout: Layout) -> Bool {
+  layout.kept().get(field.place) == some(field.column)
+    and layout.columns.get(field.column)?.kind
+      == some(if field.is_number { :number } else { :text })
+}
+
+spec fn has_columns_of(fields: [Field], band: Band, layout: Layout) -> Bool {
+  every i, column in layout.columns {
+    column.kind == :left_out or any field in fields { field.band == band and field.column == i }
+  }
+}
+
+// Each cell has just what's printed under its column, in order, and its amount is read from that.
+pub spec fn is_filled(
+  row: Row,
+  section: Section,
+  fields: [Field],
+  lines: [Line],
+  layouts: Layouts,
+) -> Bool {
+  row.cells.size == fields.size and every i, field in fields {
+    (cell, layout) = (row.cells[i], layouts.of(field.band))
+    printed = match field.band {
+      :heading => heading_ink(section.heading, lines, layout, field.column)
+      :subheading => heading_ink(section.subheading, lines, layout, field.column)
+      :detail => record_ink(row.lines, lines, layout, field.column)
+    }
+
+    ink.of_text(cell.text) == printed
+      and cell.amount == (if field.is_number { amount.parse(cell.text) } else { none })
+  }
+}
+
+spec fn record_ink(record: [Int], lines: [Line], layout: Layout, column: Int) -> List<Int> {
+  record.flat_map(at => line_ink(at, lines, layout, column))
+}
+
+spec fn line_ink(at: Int, lines: [Line], layout: Layout, column: Int) -> List<Int> {
+  line = lines.get(at) else return []
+  layout.ink_under(column, line)
+}
+
+spec fn heading_ink(heading_line: Int?, lines: [Line], layout: Layout, column: Int) -> List<Int> {
+  at = heading_line else return []
+  line = lines.get(at) else return []
+  layout.ink_under(column, without_continued(line))
+}
+
+fn fields_of(layouts: Layouts) -> List<Field> {
+  claim are_kept_columns(result, layouts)
+
+  layouts.bands.flat_map(band => band_fields(band, layouts.of(band)))
+}
+
+fn band_fields(band: Band, layout: Layout) -> List<Field> {
+  claim every field in result { field.band == band and is_kept(field, layout) }
+  claim has_columns_of(result, band, layout)
+
+  kept = layout.kept()
+  List.filled_by(kept.size, place => Field {
+    name: column_name(band, layout, kept[place]),
+    is_number: layout.columns[kept[place]].kind == :number,
     band,
-    column,
+    column: kept[place],
+    place,
   })
+}
+
+fn row_of(
+  record: [Int],
+  section: Section,
+  fields: [Field],
+  lines: [Line],
+  titles: [Title?],
+  layouts: Layouts,
+) -> Row {
+  proved require every field in fields { is_kept(field, layouts.of(field.band)) }
+  proved require if section.heading is some(at) {
+    is_titled(at, lines, titles, layouts.of(:heading))
+  }
+
+  proved require if section.subheading is some(at) {
+    is_titled(at, lines, titles, layouts.of(:subheading))
+  }
+
+  claim result.lines == record
+  claim is_filled(result, section, fields, lines, layouts)
+
+  heading = carried(section.heading, titles, layouts.of(:heading))
+  subheading = carried(section.subheading, titles, layouts.of(:subheading))
+  detail = rejoined(record, lines, layouts.of(:detail))
+  cells = fields.map(field => match field.band {
+    :heading => cell_of(heading[field.place], field)
+    :subheading => cell_of(subheading[field.place], field)
+    :detail => cell_of(detail[field.place], field)
+  })
+
+  Row { lines: record, cells }
+}
+
+// Whether line `at` has a title, which holds what's printed under each column that's kept.
+spec fn is_titled(at: Int, lines: [Line], titles: [Title?], layout: Layout) -> Bool {
+  0 <= at < titles.size
+    and titles[at] is some(title)
+    and title.cells.size == layout.kept().size
+    and every place, column in layout.kept() {
+      ink.of_text(title.cells[place]) == heading_ink(at, lines, layout, column)
+    }
 }
 
 pub fn column_name(band: Band, layout: Layout, column: Int) -> Text {
@@ -88,6 +198,12 @@ fn titles_of(lines: [Line], verdicts: [Verdict], layouts: Layouts) -> List<Title
       and (title?.level == some(:subheading)) == (verdicts[i] is :known(:subheading, _))
   }
 
+  claim every i, verdict in verdicts {
+    if band_of(verdict) is some(band) and band != :detail {
+      is_titled(i, lines, result, layouts.of(band))
+    }
+  }
+
   List.filled_by(lines.size, i => title_of(lines[i], verdicts[i], layouts))
 }
 
@@ -100,11 +216,22 @@ fn title_of(line: Line, verdict: Verdict, layouts: Layouts) -> Title? {
   }
 
   plain = without_continued(line)
-  cells = kept_cells(plain, layouts.of(band)).map(cell => cell.words().list().join(" "))
+  cells = kept_cells(plain, layouts.of(band)).map(cell => single_spaced(cell))
   Title { level, cells, is_continued: plain.text != line.text }
 }
 
+fn single_spaced(text: Str) -> Text {
+  claim ink.of_text(result) == ink.of_text(text)
+
+  proof ink.survives_squeezing(text)
+  text.words().list().join(" ")
+}
+
 pub fn kept_cells(line: Line, layout: Layout) -> List<Text> {
+  claim result.size == layout.kept().size and every place, column in layout.kept() {
+    ink.of_text(result[place]) == layout.ink_under(column, line)
+  }
+
   cells = layout.cells(line)
   layout.kept().map(column => copy cells[column])
 }
@@ -116,19 +243,41 @@ fn carried(heading_line: Int?, titles: [Title?], layout: Layout) -> List<Text> {
 }
 
 fn rejoined(record: [Int], lines: [Line], layout: Layout) -> List<Text> {
+  spec kept = layout.kept()
+  claim result.size == kept.size and every place, column in kept {
+    ink.of_text(result[place]) == record_ink(record, lines, layout, column)
+  }
+
   var cells = kept_cells(lines[record[0]], layout)
-  for wrap in record[1..] {
-    for column, piece in kept_cells(lines[wrap], layout) { rejoin(edit cells[column], piece) }
+  for wrap in 1..record.size {
+    invariant cells.size == kept.size and every place, column in kept {
+      ink.of_text(cells[place]) == record_ink(record[..wrap], lines, layout, column)
+    }
+
+    rejoin_each(edit cells, kept_cells(lines[record[wrap]], layout))
   }
 
   cells
 }
 
+fn rejoin_each(edit cells: List<Text>, pieces: [Text]) {
+  require pieces.size == cells.size
+  claim cells.size == pieces.size and every i, piece in pieces {
+    ink.of_text(cells[i]) == ink.of_text((old cells)[i]) + ink.of_text(piece)
+  }
+
+  for place, piece in pieces { rejoin(edit cells[place], piece) }
+}
+
 // A line may break at a space or after a hyphen, as in "HOT-" and "DIPPED".
 fn rejoin(edit text: Text, piece: Str) {
+  claim ink.of_text(text) == ink.of_text(old text) + ink.of_text(piece)
+
   if piece.is_empty() { return }
+  proof ink.survives_joining(text, " ")
   is_hyphenated = text.char_list().last_items(2) is [before, '-'] and is_letter(before)
   if not text.is_empty() and not is_hyphenated { text.add(" ") }
+  proof ink.survives_joining(text, piece)
   text.add(piece)
 }
 

@@ -1,6 +1,6 @@
 import ../samples/samples
 import ./printout { read_lines }
-import ./role { Example }
+import ./role { Example, Role }
 
 fn table_of(found: Extraction) -> List<Text> {
   found.rows.map(row => row.cells.map(cell => cell.text).join("|"))
@@ -91,4 +91,32 @@ test "any text with any marks gives rows of the same length" (marks: List<(Examp
 
   found = extract(lines, marked)
   expect found.rows.all(row => row.cells.size == found.fields.size)
+}
+
+test "a wrap's text is joined in every column that's kept" {
+  lines = read_lines("A1 B1 C1 D1 E1 F1\nA2 B2 C2 D2 E2 F2\nPAGE 2\n      C3       F3 AND ON")
+  var marked = Recipe {}, columns = Layout.with_edges([3, 6, 9, 12, 15])
+  for i, role in [Role.detail, :wrap, :header, :wrap] { marked.mark(lines[i].text, role) }
+
+  left_out = each(0..6)
+  columns.set_kind(left_out, :left_out)
+  marked.layouts[:detail] = columns
+  var expected: List<Text> = ["A1 A2", "B1 B2", "C1 C2 C3", "D1 D2", "E1 E2", "F1 F2 F3 AND ON"]
+  expected.remove(left_out)
+  expect table_of(extract(lines, marked)) == [expected.join("|")]
+}
+
+fn joined(text: Str, piece: Str) -> Text {
+  var whole = text.text()
+  rejoin(edit whole, piece)
+  whole
+}
+
+test joined {
+  "HOT-", "DIPPED" => "HOT-DIPPED"
+  "BOLT -", "ZINC" => "BOLT - ZINC"
+  "12-", "34"      => "12- 34"
+  "12", "34"       => "12 34"
+  "", "ZINC"       => "ZINC"
+  "BOLT", ""       => "BOLT"
 }

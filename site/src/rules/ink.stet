@@ -44,3 +44,23 @@ pub proof fn survives_splitting(text: [u8], separator: u8) {
     survives_splitting(text[at + 1..], separator)
   }
 }
+
+pub proof fn survives_squeezing(text: [u8]) {
+  require is_utf8(text)
+  decreases text.size
+  claim of_text(text.word_list().join(" ")) == of_text(text)
+
+  start = text.word_start(0)
+  is_not_in_spaces(text[..start])
+  if start < text.size {
+    end = text.word_end(start + 1)
+    utf8_chars_cut(text, start)
+    utf8_chars_cut(text[start..], end - start)
+    (word, rest) = (text[start..end], text[end..])
+    survives_squeezing(rest)
+    survives_joining(text[..start], text[start..])
+    survives_joining(word, rest)
+    survives_joining(word, " ")
+    survives_joining(word + " ", rest.word_list().join(" "))
+  }
+}

@@ -1,5 +1,6 @@
 // The columns that one kind of line is cut into.
 import json { Json }
+import ./ink
 import ./printout { Line, text_of }
 
 pub table Kind | label: Str {
@@ -44,6 +45,10 @@ pub fn Layout.end_of(self, column: Int, width: Int) -> Int {
 
 // The columns that aren't left out.
 pub fn Layout.kept(self) -> List<Int> {
+  claim every column in result { 0 <= column < @columns.size }
+  claim every i, column in @columns { result.has(i) == (column.kind != :left_out) }
+  claim every k in 1..result.size { result[k - 1] < result[k] }
+
   List.filled_by(@columns.size, i => Int(i)).filter(i => @columns[i].kind != :left_out)
 }
 
@@ -89,6 +94,7 @@ pub fn Layout.cut(self, chars: [Char]) -> List<List<Char>> {
 
   // No character is lost or repeated, wherever the edges are.
   claim result.flat_map(piece => piece) == chars
+  claim every column, piece in result { piece == @under(column, chars) }
 
   var pieces = List<List<Char>>(), done = 0
   for next in 1..@columns.size {
@@ -101,6 +107,30 @@ pub fn Layout.cut(self, chars: [Char]) -> List<List<Char>> {
   pieces
 }
 
+// The part of a line that lies between a column's two edges.
+pub spec fn Layout.under(self, column: Int, chars: [Char]) -> [Char] {
+  if not 0 <= column < @columns.size { return [] }
+  start = min(@columns[column].start, chars.size)
+  if column + 1 == @columns.size { return chars[start..] }
+
+  chars[start..min(@columns[column + 1].start, chars.size)]
+}
+
+pub spec fn Layout.ink_under(self, column: Int, line: Line) -> List<Int> {
+  ink.of_chars(@under(column, line.chars))
+}
+
 pub fn Layout.cells(self, line: Line) -> List<Text> {
-  @cut(line.chars).map(piece => text_of(piece).trim().text())
+  claim result.size == @columns.size
+  claim every column, cell in result { ink.of_text(cell) == @ink_under(column, line) }
+
+  @cut(line.chars).map(piece => trimmed(piece))
+}
+
+fn trimmed(piece: [Char]) -> Text {
+  claim ink.of_text(result) == ink.of_chars(piece)
+
+  text = text_of(piece)
+  proof utf8_chars_trimmed(text, ink.is_ink)
+  text.trim()
 }

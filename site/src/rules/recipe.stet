@@ -75,6 +75,7 @@ pub fn Recipe.pinned(self, layouts: Layouts) -> Recipe {
 
 // The columns that are in use on one report. `bands` are those that it has any lines of.
 pub type Layouts { pub readonly bands: List<Band>, by_band: List<Layout> }
+  claim @by_band.size == Band.all.size
 
 pub fn Layouts.new(recipe: Recipe, lines: [Line], verdicts: [Verdict]) -> Layouts {
   Layouts {
