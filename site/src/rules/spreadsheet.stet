@@ -1,10 +1,12 @@
 // The table as it leaves the page: every row, in the report's order.
 import csv
-import ./extraction { Extraction }
+import ./extraction { Cell, Extraction }
 
 // The first row has the columns' names. Amounts are written so that a spreadsheet can add them.
 pub fn grid(found: Extraction) -> List<List<Text>> {
   claim result.size == found.rows.size + 1
+  claim result[0] == found.fields.map(field => field.name)
+  claim every i, row in found.rows { are_written(result[i + 1], row.cells) }
 
   var rows: List<List<Text>> = [found.fields.map(field => copy field.name)]
   for row in found.rows {
@@ -14,15 +16,54 @@ pub fn grid(found: Extraction) -> List<List<Text>> {
   rows
 }
 
+pub spec fn are_written(texts: [Text], cells: [Cell]) -> Bool {
+  texts.size == cells.size and every i, cell in cells {
+    if cell.amount is some(value) { texts[i] == value.plain() } else { texts[i] == cell.text }
+  }
+}
+
 // Excel needs the byte-order mark to read anything but ASCII.
 pub fn to_csv(found: Extraction) -> Text {
+  // A reader of the file gets back the grid, but for the marks that keep a cell from being run.
+  claim if every row in grid(found) { row.size > 0 } {
+    reads_back(csv.rows(result, ','), grid(found))
+  }
+
   var sheet = csv.Writer.for_people(',', found.fields.map(field => if field.is_number {
     :general
   } else {
     :words
   }))
 
-  for row in grid(found) { sheet.write_row(row) }
+  rows = grid(found)
+  spec has_columns = every row in rows { row.size > 0 }
+  for at, row in rows {
+    invariant sheet.escapes_formulas() and sheet.separator_byte() == ','
+    invariant if has_columns {
+      csv.is_written_table(sheet.pending_text(), rows[..at], ',', true)
+    }
+
+    spec before = sheet.pending_text()
+    sheet.write_row(row)
+    prove if has_columns {
+      csv.is_written_table(sheet.pending_text(), rows[..at + 1], ',', true)
+    } by {
+      csv.written_table_grows(sheet.pending_text(), before, rows, at, sheet)
+    }
+  }
+
+  proof {
+    if has_columns {
+      csv.written_table_reads_back(sheet.pending_text(), rows, ',', true)
+    }
+  }
 
   "\u{feff}{sheet.take_text()}"
+}
+
+pub spec fn reads_back(found: [List<Text>], written: [List<Text>]) -> Bool {
+  found.size == written.size and every i, row in written {
+    found[i].size == row.size
+      and every j, cell in row { csv.reads_back_as(found[i][j], cell, true) }
+  }
 }

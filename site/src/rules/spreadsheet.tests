@@ -1,0 +1,26 @@
+import ./layout { Layout }
+import ./printout
+import ./recipe { Recipe }
+
+// Every line is a detail, with a column of text and one of numbers.
+fn extracted(report: Str) -> Extraction {
+  lines = printout.read_lines(report)
+  var marked = Recipe {}, columns = Layout.with_edges([8])
+  for line in lines { marked.mark(line.text, :detail) }
+
+  columns.rename(0, "Item")
+  columns.set_kind(1, :number)
+  marked.layouts[:detail] = columns
+  extraction.extract(lines, marked)
+}
+
+test "a spreadsheet can add the amounts, and neither runs nor changes the text" {
+  file = to_csv(extracted("""
+    007     1,200.50-
+    =A1     (0.0125)
+    CAFÉ 6" *****
+    """))
+  expect file.starts_with("\u{feff}")
+  expect csv.rows(file, ',')
+    == [["Item", "Column 2"], ["'007", "-1200.50"], ["'=A1", "-0.0125"], [`CAFÉ 6"`, "*****"]]
+}
