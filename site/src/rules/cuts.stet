@@ -6,7 +6,7 @@ pub data Cut { edge: Int, through: Through }
 
 pub fn in_line(line: Line, edges: [Int]) -> List<Cut> {
   claim every edge in edges {
-    if is_inside_digits(line, edge) { result.has(Cut { edge, through: :number }) }
+    if is_inside_number(line, edge) { result.has(Cut { edge, through: :number }) }
   }
 
   // An edge that has a space on either side is never said to cut a number.
@@ -29,8 +29,23 @@ pub fn in_line(line: Line, edges: [Int]) -> List<Cut> {
   found
 }
 
+pub spec fn is_inside_number(line: Line, edge: Int) -> Bool {
+  opaque
+  is_inside_digits(line, edge) or parts_sign(line, edge)
+}
+
+// Whether an edge is between a credit's digits and its sign, as in 12-, 12CR, -12 or (12).
+spec fn parts_sign(line: Line, edge: Int) -> Bool {
+  if not 0 < edge < line.chars.size { return false }
+  (left, right) = (line.chars[edge - 1], line.chars[edge])
+  (left is '0'..='9' and (right is '-' | ')' or (right == 'C' and line.chars.get(edge + 1) == 'R')))
+    or (right is '0'..='9'
+      and left is '-' | '('
+      and (edge == 1 or line.chars[edge - 2] is ' ' | '$'))
+}
+
 // Whether an edge is between two digits, which may have a comma or a point between them.
-pub spec fn is_inside_digits(line: Line, edge: Int) -> Bool {
+spec fn is_inside_digits(line: Line, edge: Int) -> Bool {
   any first in edge - 2..edge {
     any last in edge..=first + 2 {
       0 <= first

@@ -32,7 +32,11 @@ pub fn Layout.with_edges(positions: [Int]) -> Layout {
 }
 
 // An edge is known by the column on its right, so the first column has none.
-pub fn Layout.edges(self) -> List<Int> { @columns[1..].map(column => Int(column.start)) }
+pub fn Layout.edges(self) -> List<Int> {
+  claim every column in 1..@columns.size { result.has(@columns[column].start) }
+
+  @columns[1..].map(column => Int(column.start))
+}
 
 pub fn Layout.column_at(self, position: Int) -> Int {
   @columns[1..].count(column => column.start <= position)

@@ -1,6 +1,6 @@
 // What a clerk should look at before she trusts the table.
 import ./cuts { Cut }
-import ./extraction { Extraction, kept_cells }
+import ./extraction { Extraction, Row, kept_cells }
 import ./printout { Line }
 import ./recipe { Band, band_of }
 import ./totals { Check }
@@ -18,34 +18,136 @@ pub type Fault =
 pub data Problem { fault: Fault, lines: List<Int> }
 
 pub fn find(lines: [Line], found: Extraction, checks: [Check]) -> List<Problem> {
+  require found.verdicts.size == lines.size
+
+  // Every line that's left out of the table, and may hold data, is listed.
+  claim every i, verdict in found.verdicts {
+    if found.assembly.loose.has(i) {
+      is_listed(
+        result,
+        if verdict is :unlike_any | :torn(_, _) { :unrecognized } else { :stranded },
+        i,
+      )
+    }
+  }
+
+  // So is every number that an edge cuts, on each kind of line that has edges.
+  claim is_band_listed(result, lines, found, :heading)
+    and is_band_listed(result, lines, found, :subheading)
+    and is_band_listed(result, lines, found, :detail)
+
+  // So is every row that's missing from a column's sum, and every total that doesn't agree.
+  claim every i, field in found.fields {
+    every row in found.rows {
+      if field.is_number and is_unreadable(row, i) and row.lines.first() is some(line) {
+        is_listed(result, :not_a_number(i), line)
+      }
+    }
+  }
+
+  claim every check in checks { check.agrees() or is_mismatch(result, check.line) }
+
   loose = found.assembly.loose
   var problems: List<Problem> = [
     Problem { fault: :unrecognized, lines: loose.filter(i => found.verdicts[i].is_unrecognized()) },
     Problem { fault: :stranded, lines: loose.filter(i => not found.verdicts[i].is_unrecognized()) },
     Problem { fault: :empty_heading, lines: empty_headings(lines, found) },
   ]
-  for band in Band.all {
-    for cut, cut_lines in lines_by_cut(
-      lines,
-      found.verdicts,
-      band,
-      found.layouts.of(band).edges(),
-    ) {
-      problems.push(Problem { fault: :cut(band, cut), lines: cut_lines })
+  by_band = Band.all.map(band => cut_problems(lines, found, band))
+  problems.append(by_band.flat_map(band_problems => band_problems))
+  problems.append(number_problems(found))
+  problems.append(total_problems(checks))
+  listed = problems.filter(problem => not problem.lines.is_empty())
+  proof cuts_stay_listed(by_band[0], listed, lines, found, :heading)
+  proof cuts_stay_listed(by_band[1], listed, lines, found, :subheading)
+  proof cuts_stay_listed(by_band[2], listed, lines, found, :detail)
+  listed
+}
+
+pub spec fn is_listed(problems: [Problem], fault: Fault, line: Int) -> Bool {
+  any problem in problems { problem.fault == fault and problem.lines.has(line) }
+}
+
+spec fn are_cuts_listed(
+  problems: [Problem],
+  found: Extraction,
+  band: Band,
+  line: Line,
+  at: Int,
+) -> Bool {
+  every edge in found.layouts.of(band).edges() {
+    if cuts.is_inside_number(line, edge) {
+      is_listed(problems, :cut(band, Cut { edge, through: :number }), at)
+    }
+  }
+}
+
+spec fn is_unreadable(row: Row, field: Int) -> Bool {
+  row.cells.get(field) is some(cell) and cell.text != "" and cell.amount is none
+}
+
+spec fn is_mismatch(problems: [Problem], line: Int) -> Bool {
+  any problem in problems { problem.fault is :mismatch(_) and problem.lines.has(line) }
+}
+
+pub spec fn is_band_listed(
+  problems: [Problem],
+  lines: [Line],
+  found: Extraction,
+  band: Band,
+) -> Bool {
+  found.verdicts.size == lines.size and every i, line in lines {
+    if band_of(found.verdicts[i]) == band {
+      are_cuts_listed(problems, found, band, band.as_read(line), i)
+    }
+  }
+}
+
+proof fn cuts_stay_listed(
+  few: [Problem],
+  all: [Problem],
+  lines: [Line],
+  found: Extraction,
+  band: Band,
+) {
+  require is_band_listed(few, lines, found, band)
+  require every problem in few { problem.lines.is_empty() or all.has(problem) }
+  claim is_band_listed(all, lines, found, band)
+}
+
+fn cut_problems(lines: [Line], found: Extraction, band: Band) -> List<Problem> {
+  require found.verdicts.size == lines.size
+  claim is_band_listed(result, lines, found, band)
+
+  lines_by_cut(lines, found.verdicts, band, found.layouts.of(band).edges())
+    .map((cut, cut_lines) => Problem { fault: :cut(band, cut), lines: cut_lines })
+}
+
+fn number_problems(found: Extraction) -> List<Problem> {
+  claim every i, field in found.fields {
+    every row in found.rows {
+      if field.is_number and is_unreadable(row, i) and row.lines.first() is some(line) {
+        is_listed(result, :not_a_number(i), line)
+      }
     }
   }
 
-  for i, field in found.fields {
-    if field.is_number {
-      problems.push(Problem { fault: :not_a_number(i), lines: unreadable(found, i) })
-    }
-  }
+  List.filled_by(found.fields.size, i => Problem {
+    fault: :not_a_number(i),
+    lines: if found.fields[i].is_number { unreadable(found, i) } else { [] },
+  })
+}
 
-  for _, wrong in checks.filter(check => not check.agrees()).group_by(check => check.field) {
-    problems.push(Problem { fault: :mismatch(wrong[0]), lines: wrong.map(check => check.line) })
-  }
+fn total_problems(checks: [Check]) -> List<Problem> {
+  claim every check in checks { check.agrees() or is_mismatch(result, check.line) }
 
-  problems.filter(problem => not problem.lines.is_empty())
+  checks
+    .filter(check => not check.agrees())
+    .group_by(check => check.field)
+    .map((_, wrong) => Problem {
+      fault: :mismatch(wrong[0]),
+      lines: wrong.map(check => check.line),
+    })
 }
 
 // A heading that's printed in a new way can fall wholly under the label that's left out.
@@ -69,16 +171,16 @@ fn lines_by_cut(
   edges: [Int],
 ) -> Map<Cut, List<Int>> {
   // Every line that goes into a row is tried against every edge.
-  claim if band == :detail { are_flagged(result, lines, verdicts, edges, lines.size) }
+  claim are_flagged(result, lines, verdicts, band, edges, lines.size)
 
   var by_cut = Map<Cut, List<Int>>()
   for i, line in lines {
-    invariant if band == :detail { are_flagged(by_cut, lines, verdicts, edges, i) }
+    invariant are_flagged(by_cut, lines, verdicts, band, edges, i)
 
     if band_of(verdicts[i]) != band { continue }
     found = cuts.in_line(band.as_read(line), edges)
     for done, cut in found {
-      invariant if band == :detail { are_flagged(by_cut, lines, verdicts, edges, i) }
+      invariant are_flagged(by_cut, lines, verdicts, band, edges, i)
       invariant every k in 0..done { by_cut.get(found[k]) is some(flagged) and flagged.has(i) }
 
       by_cut.get_or_insert(cut, []).push(i)
@@ -88,17 +190,18 @@ fn lines_by_cut(
   by_cut
 }
 
-// Whether each detail or wrap above line `end` is listed under every edge that parts its digits.
+// Whether each line of the band above line `end` is listed under every edge that parts its digits.
 spec fn are_flagged(
   by_cut: Map<Cut, List<Int>>,
   lines: [Line],
   verdicts: [Verdict],
+  band: Band,
   edges: [Int],
   end: Int,
 ) -> Bool {
   every i in 0..end {
     every edge in edges {
-      if verdicts[i] is :known(:detail | :wrap, _) and cuts.is_inside_digits(lines[i], edge) {
+      if band_of(verdicts[i]) == band and cuts.is_inside_number(band.as_read(lines[i]), edge) {
         by_cut.get(Cut { edge, through: :number }) is some(flagged) and flagged.has(i)
       }
     }

@@ -1,6 +1,7 @@
 import ../samples/samples
 import ./layout { Layout }
 import ./recipe { Recipe }
+import ./role { Role }
 
 fn problems_of(report: Str, marked: Recipe) -> List<Problem> {
   lines = printout.read_lines(report)
@@ -43,4 +44,20 @@ test "a heading that falls wholly in a column that's left out is reported" {
   var marked = samples.finished_recipe()
   marked.mark("YARD 9", :heading)
   expect problems_of("YARD 9", marked) == [Problem { fault: :empty_heading, lines: [0] }]
+}
+
+test "a number that's cut is listed on every kind of line that has edges" {
+  (band, role) = each(
+    (Band.heading, Role.heading),
+    (Band.subheading, Role.subheading),
+    (Band.detail, Role.detail),
+    (Band.detail, Role.wrap),
+  )
+  var marked = Recipe {}
+  marked.mark("NUT", :detail)
+  marked.mark("BAY 1,200", role)
+  edge = each(5..9)
+  marked.layouts[band] = Layout.with_edges([4, edge])
+  expect problems_of("NUT\nBAY 1,200", marked)
+    == [Problem { fault: :cut(band, Cut { edge, through: :number }), lines: [1] }]
 }

@@ -19,10 +19,16 @@ pub table Band | label: Str    | role: Role {
 
 // A heading's "(CONTINUED)" is no part of its columns.
 pub fn Band.as_read(self, line: Line) -> Line {
+  claim if self == :detail { result == line } else { result == without_continued(line) }
+
   if self == :detail { line } else { without_continued(line) }
 }
 
 pub fn band_of(verdict: Verdict) -> Band? {
+  claim (result == some(:heading)) == (verdict is :known(:heading, _))
+  claim (result == some(:subheading)) == (verdict is :known(:subheading, _))
+  claim (result == some(:detail)) == (verdict is :known(:detail | :wrap, _))
+
   match try verdict.role() {
     :heading => :heading
     :subheading => :subheading
