@@ -19,7 +19,10 @@ pub view ExportButtons() {
 action download() {
   skip if running
 
-  if not await accepts_problems("Download anyway") { return }
+  if await accepts_problems("Download anyway") { save_csv() }
+}
+
+fn save_csv() {
   Files.download(File([spreadsheet.to_csv(workspace.extracted)], "{workspace.report.name}.csv"))
 }
 
@@ -38,8 +41,10 @@ action copy_table() {
   }
 }
 
+fn count_problems() -> Int { workspace.problems_found.size }
+
 fn accepts_problems(accept: Str) -> Bool {
-  count = workspace.problems_found.size
+  count = count_problems()
   if count == 0 { return true }
 
   loose = workspace.extracted.assembly.loose.size

@@ -33,3 +33,29 @@ test "a table that leaves out a line isn't downloaded without a warning" {
   tab.click("Download anyway")
   expect tab.downloads().size == 1
 }
+
+test "a table that leaves out a line isn't copied without a warning" {
+  tab = open_marked(two_pages + each("\n ** RECOUNT **", "\nDEPOT: EAST\n      STEEL"))
+  tab.click("Copy")
+  expect tab.is_visible("It leaves out 1 line that may hold data.")
+  tab.click("Cancel")
+  expect tab.copied() is none
+  tab.click("Copy")
+  tab.click("Copy anyway")
+  expect csv.rows(tab.copied() else "", '\t').map(row => row.join("|")) == [
+    "Depot|Column 1|Column 2|Column 3",
+    "NORTH|A-1|BOLT|1200",
+    "NORTH|A-2|WING NUT, BRASS|-5",
+    "SOUTH|B-7|HINGE|40",
+  ]
+}
+
+test "a table with a number that's cut isn't taken without a warning" {
+  tab = open_marked()
+  for _ in 0..4 { tab.press_in("Edge 2", "right") }
+
+  tab.click(each("Copy", "Download CSV"))
+  expect tab.is_visible("Some of its values may be wrong.")
+  tab.press("escape")
+  expect tab.copied() is none and tab.downloads().is_empty()
+}
