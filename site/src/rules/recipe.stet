@@ -71,21 +71,48 @@ pub fn Recipe.fit(self, lines: [Line]) -> Int {
 
 // Fixes the guessed columns where they are, so that next month's table has the same ones.
 pub fn Recipe.pinned(self, layouts: Layouts) -> Recipe {
+  claim result.name == @name and result.examples == @examples
+  claim every band in layouts.bands { result.layouts.get(band) == some(layouts.of(band)) }
+
   var pinned = self
-  for band in Band.all {
-    if layouts.bands.has(band) { pinned.layouts[band] = layouts.of(band) }
-  }
+  for band in layouts.bands { pinned.layouts[band] = layouts.of(band) }
 
   pinned
 }
 
-// The columns that are in use on one report. `bands` are those that it has any lines of.
+// Whatever next month's report holds, it has all of this month's columns, just as they were.
+pub proof fn pinned_columns_last(recipe: Recipe, this_month: [Line], next_month: [Line]) {
+  claim if classify.classify(this_month, recipe.examples) returns verdicts
+      and Layouts(recipe, this_month, verdicts) returns now
+      and recipe.pinned(now) returns saved
+      and classify.classify(next_month, saved.examples) returns next_verdicts
+      and Layouts(saved, next_month, next_verdicts) returns later {
+    every band in now.bands { later.bands.has(band) and later.of(band) == now.of(band) }
+  }
+}
+
+// The columns that are in use on one report. `bands` are those that it has any lines of, and those
+// that are marked and have chosen columns, so that a month without subheadings keeps their column.
 pub type Layouts { pub readonly bands: List<Band>, by_band: List<Layout> }
   claim @by_band.size == Band.all.size
 
 pub fn Layouts.new(recipe: Recipe, lines: [Line], verdicts: [Verdict]) -> Layouts {
+  claim every band in Band.all {
+    result.bands.has(band)
+      == ((any verdict in verdicts { verdict is :known(role, _) and role == band.role })
+        or (recipe.layouts.has(band)
+          and any example in recipe.examples { example.role == band.role }))
+  }
+
+  claim every band in Band.all {
+    if recipe.layouts.get(band) is some(chosen) { result.of(band) == chosen }
+  }
+
   Layouts {
-    bands: Band.all.filter(band => verdicts.any(verdict => verdict.role() == band.role)),
+    bands: Band.all.filter(
+      band => verdicts.any(verdict => verdict.role() == band.role)
+        or (recipe.layouts.has(band) and recipe.examples.any(example => example.role == band.role))
+    ),
     by_band: Band.all.map(band => if recipe.layouts.get(band) is some(chosen) {
       copy chosen
     } else {

@@ -30,3 +30,24 @@ test "a pinned recipe keeps its columns on another report, and through being sav
   saved = json.decode<Recipe>(json.encode(samples.marked_recipe().pinned(january)))
   expect layouts_for(saved, samples.february) == january
 }
+
+test "a pinned recipe keeps the columns of headings that would be guessed another way" {
+  (band, label) = each((Band.heading, "WAREHOUSE: 02"), (Band.subheading, "CLASS: PAINT"))
+  january = layouts_for(samples.marked_recipe(), samples.january)
+  shifted = samples.february.replace(label, " {label}")
+  expect layouts_for(samples.marked_recipe(), shifted).of(band) != january.of(band)
+  expect layouts_for(samples.marked_recipe().pinned(january), shifted) == january
+}
+
+test "a pinned recipe keeps its columns in a month that has no lines of some kind" {
+  label = each("WAREHOUSE:", "CLASS:")
+  without = samples.february.lines().filter(line => not line.contains(label)).join("\n")
+  january = layouts_for(samples.marked_recipe(), samples.january)
+  expect layouts_for(samples.marked_recipe().pinned(january), without) == january
+}
+
+test "a kind of line loses its columns with its last mark" {
+  var recipe = samples.finished_recipe()
+  recipe.unmark(" CLASS: FASTENERS")
+  expect layouts_for(recipe, samples.january).bands == [:heading, :detail]
+}

@@ -1,5 +1,5 @@
 import test_tabs { BrowserTab, css, open_tab }
-import ../helpers { open_marked, open_pasted, rows, save_as, selected_line }
+import ../helpers { column_names, open_marked, open_pasted, rows, save_as, selected_line }
 
 with test_tabs
 
@@ -65,4 +65,12 @@ test "a saved recipe keeps a column that's empty next month" {
   save_as(open_marked(), "Stock")
   tab = open_pasted("DEPOT: WEST\nC-3                      7")
   expect rows(tab) == ["2|WEST|C-3||7"]
+}
+
+test "a saved recipe keeps a heading's column in a month that has no headings" {
+  first = open_marked()
+  save_as(first, "Stock")
+  tab = open_pasted("C-3   HASP               7")
+  expect column_names(tab) == column_names(first)
+  expect rows(tab) == ["1||C-3|HASP|7"]
 }
