@@ -43,3 +43,21 @@ test "what's written reads back" (cents: i32) {
   written = Amount { millionths: i128(cents) * 10_000, places: 2 }
   expect parse(written.plain()) == written and parse(written.grouped()) == written
 }
+
+type Whole = Int where 0 <= it < 1_000_000_000_000_000_000
+type Decimals = Int where 0 <= it <= 6
+
+test "an amount is exported with the digits and the sign that were printed" (
+  whole: Whole,
+  fraction: u32,
+  decimals: Decimals,
+) {
+  after_point = (Int(fraction) % 1_000_000).zero_pad(6)
+  digits = if decimals == 0 { "{whole}" } else { "{whole}.{after_point[..decimals]}" }
+  credit = if digits.char_list().any(c => '1' <= c <= '9') { "-{digits}" } else { digits }
+  printed = each("", "$") + each(digits, digits.with_commas())
+  expect plain(printed) == digits
+  for signed in ["-{printed}", "{printed}-", "({printed})", "{printed}CR"] {
+    expect plain(signed) == credit
+  }
+}

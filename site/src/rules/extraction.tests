@@ -25,6 +25,15 @@ type Word = bolt | washer | page | depot | total
 data Item { opens_depot: Bool, name: Word, wraps: List<Word>, quantity: i16 }
 type PageLength = Int where 1 <= it <= 7
 
+// What else a page may end with, above its footer, or begin with, below its banner.
+table Extra     | role: Role | text: Str {
+  dashes        | :note      | "----------------------------"
+  equals_signs  | :note      | "============================"
+  page_total    | :total     | "** PAGE TOTAL            120"
+  running_total | :total     | "** RUNNING TOTAL       4,500"
+}
+
+fn printed_extras(extras: [Extra]) -> Text { extras.map(extra => "{extra.text}\n").join("") }
 fn banner(page: Int) -> Text { "ACME STOCK LIST            PAGE {page}" }
 fn footer(page: Int) -> Text { "                - {page} -" }
 
@@ -33,7 +42,12 @@ fn detail(code: Int, name: Word, quantity: Int) -> Text {
 }
 
 // Prints the items as the old system would, and returns that with the rows that it should give.
-fn print(items: [Item], page_length: PageLength) -> (Text, List<Text>) {
+fn print(
+  items: [Item],
+  page_length: PageLength,
+  foot: [Extra],
+  top: [Extra],
+) -> (Text, List<Text>) {
   var report = "{banner(1)}\nDEPOT: 1\n", rows = List<Text>()
   var depot = 1, printed = 0
   for code, item in items {
@@ -53,7 +67,8 @@ fn print(items: [Item], page_length: PageLength) -> (Text, List<Text>) {
       printed += 1
       if printed % page_length == 0 {
         page = printed / page_length
-        report.add("\n{footer(page)}\n\u{c}{banner(page + 1)}\nDEPOT: {depot} (CONT)\n")
+        report.add("{printed_extras(foot)}\n{footer(page)}\n")
+        report.add("\u{c}{banner(page + 1)}\nDEPOT: {depot} (CONT)\n{printed_extras(top)}")
       }
     }
   }
@@ -64,6 +79,8 @@ fn print(items: [Item], page_length: PageLength) -> (Text, List<Text>) {
 test "a report reads back as its items, wherever the pages break" (
   items: List<Item>,
   page_length: PageLength,
+  foot: List<Extra>,
+  top: List<Extra>,
 ) {
   var marked = Recipe {
     examples: [
@@ -75,8 +92,10 @@ test "a report reads back as its items, wherever the pages break" (
     ],
   }
 
+  for extra in Extra.all { marked.mark(extra.text, extra.role) }
+
   marked.layouts[:detail] = Layout.with_edges([8, 20])
-  (report, expected) = print(items, page_length)
+  (report, expected) = print(items, page_length, foot, top)
   found = extract(read_lines(report), marked)
   expect table_of(found) == expected
   expect found.assembly.loose.is_empty()

@@ -55,6 +55,9 @@ spec fn is_in_force(titles: [Title?], level: Level, line: Int?, start: Int, end:
 // A heading that says it's continued may be cut short, as to its code alone. One that only adds a
 // bare CONT is a repeat too.
 fn is_repeat(titles: [Title?], title: Title, earlier_line: Int?) -> Bool {
+  // The claims above call this too, so they'd hold even if it never found a repeat.
+  claim if earlier_line is some(line) and titles[line]?.cells == some(title.cells) { result }
+
   at = earlier_line else return false
   earlier = titles[at] else return false
   if title.cells == earlier.cells { return true }

@@ -21,6 +21,22 @@ test "another heading is new, even if it says that it's continued" {
     == Section { heading: 1 }
 }
 
+test "a heading is only a repeat if each of its cells is the same" (cells: List<(u8, u8)>) {
+  earlier = Title {
+    level: each(Level.heading, Level.subheading),
+    cells: cells.map(cell => "{cell.0}"),
+  }
+
+  for changed, (was, now) in cells {
+    var later = earlier
+    later.cells[changed] = "{now}"
+    for is_continued in [false, true] {
+      later.is_continued = is_continued
+      expect (section_after([earlier, later]) == section_after([earlier])) == (was == now)
+    }
+  }
+}
+
 fn plain(text: Str) -> Text { without_continued(Line(text)).text }
 
 test "the marker is taken off a heading" {
@@ -32,3 +48,14 @@ expect plain("É (CONT)  BAY: 4") == "É         BAY: 4"
 expect plain("PARTS DISCONTINUED") == "PARTS DISCONTINUED"
 expect plain("PEST CONT") == "PEST CONT"
 expect plain("  (CONTINUED)") == "  (CONTINUED)"
+
+test "the rest of a heading stays where it was printed" (code: u16, bay: u16, gap: u8) {
+  marker = each("(CONTINUED)", "- CONT'D", "(CONTINUED FROM PAGE 12)")
+  (before, after) = ("DÉPÔT {code} ", "{" ".repeat(Int(gap) + 2)}BAY: {bay}")
+  expect plain(before + marker + after) == before + " ".repeat(marker.size) + after
+}
+
+test "a heading that doesn't say CONT is left alone" (text: Text) {
+  line = Line(text)
+  if not line.text.upper_ascii().contains("CONT") { expect without_continued(line) == line }
+}
