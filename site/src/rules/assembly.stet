@@ -163,6 +163,8 @@ fn page_breaks(verdicts: [Verdict], sections: [Section]) -> List<Bool> {
   var found = List<Bool>(), is_below = false, is_above = false
   for i, verdict in verdicts {
     invariant is_below == follows_banner(verdicts, sections, i - 1)
+
+    // This pass finds the lines below a banner, and the next adds those above one.
     invariant every done in 0..i { found[done] == follows_banner(verdicts, sections, done) }
 
     is_below = sign_of_break(verdict, sections[i], i) else is_below

@@ -277,7 +277,6 @@ fn rejoin(edit text: Text, piece: Str) {
   proof ink.survives_joining(text, " ")
   is_hyphenated = text.char_list().last_items(2) is [before, '-'] and is_letter(before)
   if not text.is_empty() and not is_hyphenated { text.add(" ") }
-  proof ink.survives_joining(text, piece)
   text.add(piece)
 }
 

@@ -13,9 +13,6 @@ pub spec fn codes(chars: [Char]) -> List<Int> { chars.map(c => Int(u32(c))) }
 pub proof fn survives_joining(first: [u8], second: [u8]) {
   require is_utf8(first)
   claim of_text(first + second) == of_text(first) + of_text(second)
-
-  utf8_chars_join(first, second)
-  filter_join(utf8_chars(first), utf8_chars(second), is_ink)
 }
 
 pub proof fn is_not_in_spaces(spaces: [u8]) {

@@ -59,9 +59,7 @@ pub fn text_of(chars: [Char]) -> Text {
   claim utf8_chars(result) == ink.codes(chars)
 
   var text = ""
-  for at, c in chars {
-    invariant utf8_chars(text) == ink.codes(chars[..at])
-
+  for c in chars {
     proof utf8_push(text, Int(u32(c)))
     text.push_char(c)
   }

@@ -39,6 +39,8 @@ pub fn to_csv(found: Extraction) -> Text {
   spec has_columns = every row in rows { row.size > 0 }
   for at, row in rows {
     invariant sheet.escapes_formulas() and sheet.separator_byte() == ','
+
+    // What's written so far is the CSV of the rows so far.
     invariant if has_columns {
       csv.is_written_table(sheet.pending_text(), rows[..at], ',', true)
     }
