@@ -33,3 +33,8 @@ test "an edge beside a number isn't flagged" {
 
 expect cut_at_bar("WASH|ER") == :word
 expect cut_at_bar("CAF|É") == :word
+
+test "an edge between a credit and a sign that stands off from it is flagged" {
+  expect cut_at_bar(each("12| CR", "12 |CR", "12 C|R", "12 |-", "-| 12", "-|$.50", "12.|-"))
+    == :number
+}

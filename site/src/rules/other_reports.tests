@@ -145,3 +145,12 @@ test "a page total between two rules in the middle of a record" {
   expect work_through(report, 6)
     == ["Description|Bin|Count", "PAPER, A4|B12|40", "TONER FOR THE LARGE PRINTER|C3|2"]
 }
+
+test "credits with a space before their sign" {
+  report = """
+    p ITEM  NAME     VALUE
+    d A-1   BOLT     40.00
+    d A-2   NUT      12.00 {each("CR", "-")}
+    """
+  expect work_through(report, 2) == ["Item|Name|Value", "A-1|BOLT|40.00", "A-2|NUT|-12.00"]
+}
