@@ -1,4 +1,5 @@
 import ../samples/samples
+import ./amount
 import ./layout { Layout }
 import ./recipe { Recipe }
 import ./role { Role }
@@ -60,4 +61,42 @@ test "a number that's cut is listed on every kind of line that has edges" {
   marked.layouts[band] = Layout.with_edges([4, edge])
   expect problems_of("NUT\nBAY 1,200", marked)
     == [Problem { fault: :cut(band, Cut { edge, through: :number }), lines: [1] }]
+}
+
+// Whether the table has the amount that's printed, and whether an edge is said to cut a number.
+fn read_with_edge(printed: Str, edge: Int) -> (Bool, Bool) {
+  (lines, found) = with_edge(printed, edge)
+  amounts = found.rows[0].cells.filter_map(cell => cell.amount)
+  is_flagged = is_listed_as_cut(find(lines, found, []), edge)
+  (amounts.size == 1 and amounts.first() == amount.parse(printed), is_flagged)
+}
+
+fn is_listed_as_cut(listed: [Problem], edge: Int) -> Bool {
+  listed.any(problem => problem.fault == :cut(:detail, Cut { edge, through: :number }))
+}
+
+// A report of one detail, with a column of numbers on each side of the edge.
+fn with_edge(printed: Str, edge: Int) -> (List<Line>, Extraction) {
+  lines = printout.read_lines("  {printed}")
+  var marked = Recipe {}, columns = Layout.with_edges([edge])
+  for column in 0..2 { columns.set_kind(column, :number) }
+
+  marked.mark(lines[0].text, :detail)
+  marked.layouts[:detail] = columns
+  found = extraction.extract(lines, marked)
+  (lines, found)
+}
+
+test "an edge that changes an amount is flagged, and is moved to where it doesn't" {
+  size = each("", "$", "£ ") + each("7", "1,200", "4.50", ".50", "12.")
+  gap = each("", " ")
+  printed = each(size, "-{gap}{size}", "{size}{gap}-", "{size}{gap}CR", "({gap}{size}{gap})")
+  for edge in 1..printed.size + 4 {
+    (is_right, is_flagged) = read_with_edge(printed, edge)
+    expect is_right or is_flagged
+
+    (lines, found) = with_edge(printed, edge)
+    clear = clear_position(lines, found, :detail, edge) else panic("the margin is clear")
+    expect read_with_edge(printed, clear) == (true, false)
+  }
 }
