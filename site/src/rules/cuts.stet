@@ -1,6 +1,9 @@
 // Finds the column edges that run through a number or a word.
 import ./printout { Line, is_letter }
 
+// This much can be printed before a number's first digit.
+const longest_lead = "- $ .".size
+
 pub type Through = number | word
 pub data Cut { edge: Int, through: Through }
 
@@ -9,10 +12,13 @@ pub fn in_line(line: Line, edges: [Int]) -> List<Cut> {
     if is_inside_number(line, edge) { result.has(Cut { edge, through: :number }) }
   }
 
-  // An edge that has a space on either side is never said to cut a number.
+  // An edge beside a space is only said to cut a number if there's a sign near it, and one between
+  // two spaces never is.
   claim every cut in result {
-    if cut.through == :number {
-      line.chars[cut.edge - 1] != ' ' and line.chars[cut.edge] != ' '
+    (left, right) = (line.chars[cut.edge - 1], line.chars[cut.edge])
+    if cut.through == :number and (left == ' ' or right == ' ') {
+      left != right
+        and any at in cut.edge - 5..=cut.edge + 2 { line.at(at) is '-' | '(' | ')' | 'C' }
     }
   }
 
@@ -31,7 +37,7 @@ pub fn in_line(line: Line, edges: [Int]) -> List<Cut> {
 
 pub spec fn is_inside_number(line: Line, edge: Int) -> Bool {
   opaque
-  is_inside_digits(line, edge) or parts_sign(line, edge)
+  is_inside_digits(line, edge) or parts_sign(line, edge) or parts_spaced_sign(line, edge)
 }
 
 // Whether an edge is between a credit's digits and its sign, as in 12-, 12CR, -12 or (12).
@@ -42,6 +48,16 @@ spec fn parts_sign(line: Line, edge: Int) -> Bool {
     or (right is '0'..='9'
       and left is '-' | '('
       and (edge == 1 or line.chars[edge - 2] is ' ' | '$'))
+}
+
+// Whether an edge is on either side of the space in 12 CR, or in a 12 - that no word follows.
+spec fn parts_spaced_sign(line: Line, edge: Int) -> Bool {
+  0 < edge < line.chars.size and any space in edge - 1..=edge {
+    (first, second, third) = (line.at(space + 1), line.at(space + 2), line.at(space + 3))
+    line.at(space - 1) is '0'..='9'
+      and line.at(space) == ' '
+      and (first, second, third) is ('C', 'R', ' ') | ('-', ' ', ' ')
+  }
 }
 
 // Whether an edge is between two digits, which may have a comma or a point between them.
@@ -58,7 +74,12 @@ spec fn is_inside_digits(line: Line, edge: Int) -> Bool {
 }
 
 // A number includes its sign, since a credit that's parted from its minus reads as a debit.
-fn splits_number(line: Line, edge: Int) -> Bool {
+pub fn splits_number(line: Line, edge: Int) -> Bool {
+  for start in edge - longest_lead..edge {
+    if sign_after(line, start) is some(last) and edge <= last { return true }
+    if digit_after(line, start) is some(last) and edge <= last { return true }
+  }
+
   (before, left) = (line.at(edge - 2), line.at(edge - 1))
   (right, after) = (line.at(edge), line.at(edge + 1))
   if left.is_digit() {
@@ -78,5 +99,36 @@ fn splits_number(line: Line, edge: Int) -> Bool {
     and (right.is_digit() or (is_prefix(right) and after.is_digit()))
 }
 
+// If a credit's last digit is at `digit`, returns where its sign's last character is.
+fn sign_after(line: Line, digit: Int) -> Int? {
+  if not line.at(digit).is_digit() { return none }
+  var at = digit + 1
+  if line.at(at) == '.' { at += 1 }
+  if line.at(at) == ' ' { at += 1 }
+  match (line.at(at), line.at(at + 1), line.at(at + 2)) {
+    ('C', 'R', ' ') => at + 1
+    (')', _, _) => at
+    // The dash in "01 - NORTH" is no sign.
+    ('-', ' ', next) if line.at(at - 1) != ' ' or not is_letter(next) => at
+    else => none
+  }
+}
+
+// If a credit begins with a sign at `sign`, as -$ .50 does, returns where its first digit is.
+fn digit_after(line: Line, sign: Int) -> Int? {
+  if line.at(sign) is not '-' | '(' or line.at(sign - 1) != ' ' { return none }
+  var at = sign + 1
+
+  // The dash in "BOLT - 12" is no sign.
+  if line.at(at) == ' ' and line.at(sign - 2) == ' ' { at += 1 }
+  if is_currency(line.at(at)) {
+    at += if line.at(at + 1) == ' ' { 2 } else { 1 }
+  }
+
+  if line.at(at) == '.' { at += 1 }
+  if line.at(at).is_digit() { at } else { none }
+}
+
+fn is_currency(c: Char) -> Bool { c is '$' | '£' | '€' }
 fn is_separator(c: Char) -> Bool { c is ',' | '.' | '/' | ':' | '-' }
-fn is_prefix(c: Char) -> Bool { c is '-' | '+' | '(' | '.' | '$' | '£' | '€' }
+fn is_prefix(c: Char) -> Bool { c is '-' | '+' | '(' | '.' or is_currency(c) }

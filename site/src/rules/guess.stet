@@ -55,6 +55,7 @@ fn edges_between(blocks: [Block], details: [Line]) -> List<Int> {
     starting_here = details.count(line => line.at(to) != ' ')
     is_regular = starting_here >= enough_lines and starting_here * 2 > details.size
     if to - from == 1 and not (numeric[i - 1] or numeric[i] or is_regular) { continue }
+    if to - from == 1 and numeric[i - 1] and are_signs(blocks[i], details) { continue }
 
     edges.push(
       if not numeric[i] { to } else if numeric[i - 1] { from + 1 } else { (from + to) / 2 }
@@ -68,6 +69,12 @@ fn edges_between(blocks: [Block], details: [Line]) -> List<Int> {
 fn is_numeric(block: Block, details: [Line]) -> Bool {
   details.count(line => amount.parse(line.between(block.start, block.end)) is not none) * 2
     > details.size
+}
+
+// Only the credits have a sign. If every line has a dash, it may stand for an empty column.
+fn are_signs(block: Block, details: [Line]) -> Bool {
+  texts = details.map(line => line.between(block.start, block.end))
+  texts.all(text => text is "" | "-" | "CR") and 0 < texts.count(text => text == "") < texts.size
 }
 
 // Item numbers aren't amounts. They have leading zeros, or else are long and all of one length.

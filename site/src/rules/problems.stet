@@ -215,7 +215,7 @@ fn unreadable(found: Extraction, field: Int) -> List<Int> {
   })
 }
 
-// The nearest place between its neighbors where an edge would part no two characters, on any line.
+// The nearest place between its neighbors where an edge would part no word or number, on any line.
 pub fn clear_position(lines: [Line], found: Extraction, band: Band, edge: Int) -> Int? {
   chosen = found.layouts.of(band)
   column = chosen.column_at(edge)
@@ -225,7 +225,10 @@ pub fn clear_position(lines: [Line], found: Extraction, band: Band, edge: Int) -
   for i, line in lines {
     if band_of(found.verdicts[i]) != band { continue }
     as_read = band.as_read(line)
-    clear.retain(at => as_read.at(at - 1) == ' ' or as_read.at(at) == ' ')
+    clear.retain(
+      at => (as_read.at(at - 1) == ' ' or as_read.at(at) == ' ')
+        and not cuts.splits_number(as_read, at)
+    )
   }
 
   clear.min_by(at => (at - edge).abs())
