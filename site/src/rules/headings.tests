@@ -45,6 +45,7 @@ test "the marker is taken off a heading" {
 }
 
 expect plain("É (CONT)  BAY: 4") == "É         BAY: 4"
+expect plain("ACCT 12 (CONT)  -500.00") == "ACCT 12         -500.00"
 expect plain("PARTS DISCONTINUED") == "PARTS DISCONTINUED"
 expect plain("PEST CONT") == "PEST CONT"
 expect plain("  (CONTINUED)") == "  (CONTINUED)"

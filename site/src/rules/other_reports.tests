@@ -154,3 +154,16 @@ test "credits with a space before their sign" {
     """
   expect work_through(report, 2) == ["Item|Name|Value", "A-1|BOLT|40.00", "A-2|NUT|-12.00"]
 }
+
+test "headings whose own text is like the marker of a continued one" {
+  name = each("GRADE A-", "CONTINUED CARE", "LINES CONTINUED FROM LAST YEAR")
+  report = """
+    p ITEM  NAME         QTY
+    h CLASS: {name}
+    d A-1   WING NUT      40
+    p ITEM  NAME         QTY
+    h CLASS: {name} (CONTINUED)
+    w       BRASS
+    """
+  expect work_through(report, 4)[1..] == ["{name}|A-1|WING NUT BRASS|40"]
+}
