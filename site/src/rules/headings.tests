@@ -60,3 +60,28 @@ test "a heading that doesn't say CONT is left alone" (text: Text) {
   line = Line(text)
   if not line.text.upper_ascii().contains("CONT") { expect without_continued(line) == line }
 }
+
+table Phrase | text: Str {
+  name       | "NORTH"
+  grade      | "A-"
+  starred    | "*NEW*"
+  debit      | "-500.00"
+  credit     | "500.00-"
+  gauge      | ".50"
+  remark     | "(OLD)"
+  care       | "CONTINUED CARE"
+  last_year  | "CONTINUED FROM LAST YEAR"
+  code       | "CONTD1"
+}
+
+test "a heading loses its marker, and nothing else" (left: List<Phrase>, right: List<Phrase>) {
+  before = "CLASS:" + left.map(phrase => " {phrase.text}").join("")
+  after = right.map(phrase => " {phrase.text}").join("")
+  markers: List<Text> = [
+    "", " (CONTINUED)", "(CONT)", "   (CONT'D)  ", " [CONTINUED]", " - CONTINUED ", ", CONTD. ",
+    " ** CONTINUED **", " ( CONTINUED )", " (CONTINUED FROM PAGE 2)", " CONTINUED FROM PAGE 2 ",
+  ]
+  for marker in markers {
+    expect plain(before + marker + after) == (before + " ".repeat(marker.size) + after).trim_end()
+  }
+}
