@@ -63,36 +63,90 @@ fn is_repeat(titles: [Title?], title: Title, earlier_line: Int?) -> Bool {
   if title.cells == earlier.cells { return true }
 
   (was, now) = ("{earlier.cells.join(" ").trim()} ", "{title.cells.join(" ").trim()} ")
-  (title.is_continued and was.starts_with(now))
-    or [" CONT ", " CONT. ", " Cont. ", " cont. "].any(marker => now.replace(marker, " ") == was)
+  (title.is_continued
+      and (was.starts_with(now) or was.starts_with("{now.trim_end_chars(ascii_set(" -*."))} ")))
+    or bare_markers.any(marker => now.replace(" {marker} ", " ") == was)
 }
 
 // CONT alone could be short for anything, so it only counts in parentheses.
 const markers: List<Text> = ["CONTINUED", "CONT'D", "CONTD", "(CONT)", "(CONT.)"]
 
+// These count anywhere in a heading that's otherwise the same as the last.
+const bare_markers: List<Text> = [
+  "CONT", "CONT.", "Cont.", "cont.", "CONTINUED", "Continued", "continued", "CONT'D", "CONTD",
+]
+
 // Blanks out a "(CONTINUED)" that follows other text, and leaves the rest where it was.
 pub fn without_continued(line: Line) -> Line {
-  (start, end) = find_marker(line) else return line
-  before = text_of(line.chars[..start]).trim_end_chars(ascii_set(" -*,(")).text()
-  after = text_of(line.chars[end..]).trim_start_chars(ascii_set(" -*.)")).text()
-  if before.is_empty() { return line }
-
-  Line(before + " ".repeat(line.chars.size - before.char_count() - after.char_count()) + after)
-}
-
-fn find_marker(line: Line) -> (Int, Int)? {
   upper = line.text.upper_ascii()
-  for marker in markers {
-    (before, some(after)) = upper.cut_last_text(marker) else continue
-    start = before.char_count()
-    end = start + marker.size
-    is_inside_word = is_letter(line.at(start)) and is_letter(line.at(start - 1))
-    if is_inside_word or is_letter(line.at(end)) { continue }
+  if not upper.contains("CONT") { return line }
 
-    // It may go on, as in "(CONTINUED FROM PAGE 1)".
-    rest = if after.starts_with(" FROM ") { after.cut_text("  ").0 } else { "" }
-    return (start, end + rest.char_count())
+  in_capitals = Line(upper)
+  first = line.chars.find_where(is_in_word) else panic("CONT is a word")
+  for start in reverse first + 1..line.chars.size {
+    end = marker_end(in_capitals, start) else continue
+    return line.without(marker_start(line, start), end)
   }
 
-  none
+  line
 }
+
+// If one of the markers is at `start`, returns where it ends, with any marks that close it.
+fn marker_end(line: Line, start: Int) -> Int? {
+  if line.at(start) != '(' and (line.at(start) != 'C' or is_letter(line.at(start - 1))) {
+    return none
+  }
+
+  rest = text_of(line.chars[start..])
+  marker = try markers.first_where(marker => rest.starts_with(marker))
+  var end = start + marker.size
+  if is_in_word(line.at(end)) { return none }
+
+  // It may go on, as in "(CONTINUED FROM PAGE 1)".
+  source = rest[marker.size..].cut_text("  ").0.cut(')').0
+  names_page = [" PAGE", " PG", " P.", " PREV"].any(word => source.contains(word))
+  if source.starts_with(" FROM ") and (names_page or line.at(start - 1) == '(') {
+    end += source.char_count()
+  }
+
+  if line.at(end) == '.' { end += 1 }
+  var closed = end
+  while line.at(closed) is ')' | ']' | '*' { closed += 1 }
+  closed = past_ornaments(line, closed, 1)
+
+  // A bare word that runs on, as in "CONTINUED CARE", is part of the name.
+  if closed == end and not marker.ends_with(")") and line.at(end + 1) != ' ' {
+    none
+  } else {
+    closed
+  }
+}
+
+// Takes in the marks that open a marker, but not the dash of "GRADE A- (CONTINUED)".
+fn marker_start(line: Line, word_start: Int) -> Int {
+  var at = word_start - 1
+  if line.at(at) is '(' | '[' {
+    at -= 1
+  } else if line.at(word_start) != '(' {
+    while line.at(at) is '-' | '*' { at -= 1 }
+  }
+
+  at = past_ornaments(line, at, -1)
+  if line.at(at) == ' ' { at -= 1 }
+  if line.at(at) == ',' { at } else { at + 1 }
+}
+
+// Steps over any words such as ** or -, as far as the end of the field.
+fn past_ornaments(line: Line, from: Int, step: Int) -> Int {
+  var at = from
+  loop {
+    var next = if line.at(at) == ' ' { at + step } else { at }
+    if not is_ornament(line.at(next)) { return at }
+    while is_ornament(line.at(next)) { next += step }
+    if line.at(next) != ' ' { return at }
+    at = next
+  }
+}
+
+fn is_ornament(c: Char) -> Bool { c is '-' | '*' | '.' | '(' | ')' }
+fn is_in_word(c: Char) -> Bool { is_letter(c) or c.is_digit() }

@@ -11,7 +11,13 @@ test "a new heading clears the subheading" {
 }
 
 test "a heading that's repeated on a new page changes nothing" {
-  again = each(heading("01 North"), continued("01 North"), continued("01"))
+  again = each(
+    heading("01 North"),
+    continued("01 North"),
+    continued("01"),
+    continued("01 North-"),
+    heading("01 CONTINUED North"),
+  )
   expect section_after([heading("01 North"), subheading("Bolts"), again, none])
     == Section { heading: 0, subheading: 1 }
 }
@@ -84,4 +90,24 @@ test "a heading loses its marker, and nothing else" (left: List<Phrase>, right: 
   for marker in markers {
     expect plain(before + marker + after) == (before + " ".repeat(marker.size) + after).trim_end()
   }
+}
+
+table Scrap | text: Str {
+  space     | " "
+  letter    | "é"
+  dash      | "-"
+  comma     | ","
+  point     | "."
+  opening   | "("
+  closing   | ")"
+  short     | "CONT"
+  long      | "Continued"
+  source    | " FROM PAGE"
+}
+
+test "taking off a marker moves nothing, however it's printed" (scraps: List<Scrap>) {
+  line = Line(scraps.map(scrap => scrap.text).join(""))
+  found = without_continued(line)
+  expect found.is_blank() == line.is_blank()
+  for at, c in found.chars { expect c == ' ' or c == line.chars[at] }
 }

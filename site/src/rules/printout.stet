@@ -55,6 +55,11 @@ pub fn Line.between(self, start: Int, end: Int) -> Text {
   text_of(@chars[from..end.clamp(from, @chars.size)]).trim()
 }
 
+// The line with nothing printed from `start` up to `end`.
+pub fn Line.without(self, start: Int, end: Int) -> Line {
+  Line(text_of(@chars[..start]) + " ".repeat(end - start) + text_of(@chars[end..]))
+}
+
 pub fn text_of(chars: [Char]) -> Text {
   claim utf8_chars(result) == ink.codes(chars)
 
