@@ -167,3 +167,27 @@ test "headings whose own text is like the marker of a continued one" {
     """
   expect work_through(report, 4)[1..] == ["{name}|A-1|WING NUT BRASS|40"]
 }
+
+test "a heading whose page number is padded, as in the sample's banner" {
+  report = """
+    h DEPOT: NORTH              PAGE   1
+    s  CLASS: BOLTS
+    d A-1   HEX BOLT      40
+    h DEPOT: NORTH              PAGE   2
+    w       BRASS
+    d A-2   EYE BOLT       5
+    """
+  expect work_through(report, 4)[1..]
+    == ["NORTH|BOLTS|A-1|HEX BOLT BRASS|40", "NORTH|BOLTS|A-2|EYE BOLT|5"]
+}
+
+test "a heading that follows its page number" {
+  report = """
+    h PAGE 1    DEPOT 01 NORTH
+    d A-1   HEX BOLT      40
+    h PAGE 2    DEPOT 02 SOUTH
+    d A-2   EYE BOLT       5
+    """
+  expect work_through(report, 2)[1..]
+    == ["DEPOT 01 NORTH|A-1|HEX BOLT|40", "DEPOT 02 SOUTH|A-2|EYE BOLT|5"]
+}
