@@ -139,3 +139,80 @@ test joined {
   "", "ZINC"       => "ZINC"
   "BOLT", ""       => "BOLT"
 }
+
+type PageStyle = unnumbered | plain | padded | with_colon | with_no | of_pages
+type PagePlace = first | middle | last | flush_right
+type FirstPage = Int where 1 <= it <= 120
+
+// `has_class` is only read where a depot opens.
+data Page { opens_depot: Bool, has_class: Bool }
+
+fn depot_heading(depot: Int, page: Int, style: PageStyle, place: PagePlace) -> Text {
+  number = match style {
+    :unnumbered => ""
+    :plain => "PAGE {page}"
+    :padded => "PAGE{"{page}".pad_start(5)}"
+    :with_colon => "Page:{page}"
+    :with_no => "PAGE NO. {page}"
+    :of_pages => "PAGE {page} OF 500"
+  }
+
+  name = "DEPOT: {depot}".pad_end(14)
+  match place {
+    :first => number.pad_end(20) + name
+    :middle => name + number.pad_end(20) + "STOCK"
+    :last => name + number
+    :flush_right => name + number.pad_start(20)
+  }
+}
+
+// Prints pages whose only banner is a heading, and marks every line. Returns those with the depot,
+// the class and the description that each row should have.
+fn print_depots(
+  pages: [Page],
+  first: FirstPage,
+  style: PageStyle,
+  place: PagePlace,
+) -> (List<Line>, Recipe, List<List<Text>>) {
+  var printed = List<(Role, Text)>(), rows = List<List<Text>>(), depot = 0, class = ""
+  for i, page in pages {
+    is_new = page.opens_depot or i == 0
+    if is_new {
+      depot += 1
+      class = if page.has_class { "C{depot}" } else { "" }
+    }
+
+    printed.push((:heading, depot_heading(depot, first + i, style, place)))
+    if not is_new {
+      printed.push((:wrap, "ZINC"))
+      rows[i - 1][2].add(" ZINC")
+    } else if page.has_class {
+      printed.push((:subheading, " CLASS: {class}"))
+    }
+
+    printed.push((:detail, "BOLT"))
+    rows.push(["{depot}", class, "BOLT"])
+  }
+
+  lines = printed.map(((_, text)) => Line(text))
+  var marked = Recipe {}
+  for i, (role, _) in printed { marked.mark(lines[i].text, role) }
+
+  (lines, marked, rows)
+}
+
+// A column that the table lacks is read as empty.
+fn columns_named(found: Extraction, names: [Text]) -> List<List<Text>> {
+  places = names.map(name => found.fields.find_where(field => field.name == name))
+  found.rows.map(row => places.map(place => place.map(at => copy row.cells[at].text) else ""))
+}
+
+test "a page number on a heading changes nothing in the table" (
+  pages: List<Page>,
+  first: FirstPage,
+  style: PageStyle,
+  place: PagePlace,
+) {
+  (lines, marked, expected) = print_depots(pages, first, style, place)
+  expect columns_named(extract(lines, marked), ["Depot", "Class", "Column 1"]) == expected
+}
