@@ -160,7 +160,7 @@ fn depot_heading(depot: Int, page: Int, style: PageStyle, place: PagePlace) -> T
   name = "DEPOT: {depot}".pad_end(14)
   match place {
     :first => number.pad_end(20) + name
-    :middle => name + number.pad_end(20) + "STOCK"
+    :middle => name + number.pad_end(20) + "MANAGER: AL"
     :last => name + number
     :flush_right => name + number.pad_start(20)
   }

@@ -128,12 +128,12 @@ fn inked_under(ink: [Bool], words: [Word]) -> Int? {
 
 // Each label that all the headings share, such as "WAREHOUSE:", names the column that follows it.
 pub fn heading_layout(headings: [Line]) -> Layout {
-  var found = Layout()
+  var found = with_page_left_out(headings)
   first = headings.first() else return found
   for i, field in Shape(first).fields {
     start = field[0].start
-    is_page = first.between(start, field[0].end).upper_ascii() is "PAGE" | "PAGE:"
-    label_end = if i == 0 or is_page {
+    if shape.page_number(first)?.0 == start { continue }
+    label_end = if i == 0 {
       shape.heading_label_end(first, field)
     } else {
       shape.colon_label_end(first, field)
@@ -153,11 +153,26 @@ pub fn heading_layout(headings: [Line]) -> Layout {
 
     found.set_kind(found.column_at(start), :left_out)
     found.rename(found.column_at(end), as_name(label))
-
-    // A page number would make each repeat of a heading look like a new one.
-    if is_page { found.set_kind(found.column_at(end), :left_out) }
   }
 
+  found
+}
+
+// A page number would make each repeat of a heading look like a new one. Its column is only left
+// out if no heading prints anything else there.
+fn with_page_left_out(headings: [Line]) -> Layout {
+  numbers = headings.filter_map(shape.page_number)
+  var start = numbers.map(number => number.0).min() else return Layout()
+  end = numbers.map(number => number.1).max() else panic("there's a page number")
+  ink = ink_of(headings.map(shape.without_page_number))
+  next = ink[min(start, ink.size)..].find(true).map(at => start + at)
+  if next is some(at) and at < end { return Layout() }
+  if not ink.first_items(start).has(true) { start = 0 }
+
+  var found = Layout.with_edges([start])
+  if next is some(at) { found.add_edge(at) }
+  found.set_kind(found.column_at(start), :left_out)
+  found.rename(found.column_at(start), "Page")
   found
 }
 

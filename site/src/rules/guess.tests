@@ -25,12 +25,14 @@ test "a proposed edge never has print on both sides" (rows: List<List<Bool>>) {
 
 test "a heading's labels name its columns, and are left out with its page number" {
   lines = read_lines(" DEPOT 01  NORTH   MANAGER: AL   PAGE 1\n DEPOT 02  SOUTH")
-  expect described(heading_layout(lines)) == [
-    "0 left_out", "6 text Depot", "19 left_out", "27 text Manager", "33 left_out",
-    "37 left_out Page",
-  ]
+  expect described(heading_layout(lines))
+    == ["0 left_out", "6 text Depot", "19 left_out", "27 text Manager", "33 left_out Page"]
 }
 
 test "nothing is left out if the headings' labels differ" {
   expect described(heading_layout(read_lines("DEPOT: NORTH\nYARD: 7"))) == ["0 text"]
+}
+
+test "a page number isn't left out if another heading's name is under it" {
+  expect described(heading_layout(read_lines("NORTH  PAGE 1\nSOUTH DOCK"))) == ["0 text"]
 }

@@ -155,3 +155,31 @@ pub fn heading_label_end(line: Line, field: [Word]) -> Int? {
     none
   }
 }
+
+// Where a field such as "PAGE   2" or "Page No. 2 of 9" starts and ends.
+pub fn page_number(line: Line) -> (Int, Int)? {
+  for field in fields_of(words_of(line)) {
+    text = line.between(field[0].start, line.chars.size).upper_ascii()
+    after_label = text.strip_prefix("PAGE") else continue
+    after_no = after_label.trim_prefix(" NUMBER").trim_prefix(" NO")
+    var rest = after_number(after_no.trim_start_chars(ascii_set(" .:#"))) else continue
+    if rest.trim_start().strip_prefix("OF ") is some(count) {
+      rest = after_number(count.trim_start()) else rest
+    }
+
+    return (field[0].start, line.chars.size - rest.char_count())
+  }
+
+  none
+}
+
+pub fn without_page_number(line: Line) -> Line {
+  (start, end) = page_number(line) else return line
+  line.without(start, end)
+}
+
+// What follows the first word, if that has a digit.
+fn after_number(text: Str) -> Str? {
+  word = text.cut(' ').0
+  if word.bytes.any(byte => byte.is_digit()) { text[word.size..] } else { none }
+}
