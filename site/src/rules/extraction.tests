@@ -216,3 +216,13 @@ test "a page number on a heading changes nothing in the table" (
   (lines, marked, expected) = print_depots(pages, first, style, place)
   expect columns_named(extract(lines, marked), ["Depot", "Class", "Column 1"]) == expected
 }
+
+test "a subheading ends at a new heading whose columns are all left out" {
+  var marked = samples.marked_recipe(), columns = Layout()
+  columns.set_kind(0, :left_out)
+  marked.layouts[:heading] = columns
+  found = extract(read_lines(samples.january.replace(" CLASS: PAINT", "")), marked)
+  expect columns_named(found, ["Class", "Item"])[9..11]
+    == [["ROPE AND CHAIN", "RX-2210"], ["", "PA-2500"]]
+  expect found.assembly.loose.is_empty()
+}
