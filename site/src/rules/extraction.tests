@@ -226,3 +226,19 @@ test "a subheading ends at a new heading whose columns are all left out" {
     == [["ROPE AND CHAIN", "RX-2210"], ["", "PA-2500"]]
   expect found.assembly.loose.is_empty()
 }
+
+test "leaving out the heading changes no other column" (
+  pages: List<Page>,
+  first: FirstPage,
+  style: PageStyle,
+  place: PagePlace,
+  edges: List<u8>,
+) {
+  (lines, recipe, expected) = print_depots(pages, first, style, place)
+  var marked = recipe, columns = Layout.with_edges(edges.map(edge => Int(edge)))
+  for column in 0..columns.columns.size { columns.set_kind(column, :left_out) }
+
+  marked.layouts[:heading] = columns
+  expect columns_named(extract(lines, marked), ["Class", "Column 1"])
+    == expected.map(row => row[1..].list())
+}
