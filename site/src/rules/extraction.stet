@@ -8,6 +8,7 @@ import ./layout { Layout }
 import ./printout { Line, is_letter }
 import ./recipe { Band, Layouts, Recipe, band_of }
 import ./records
+import ./shape
 
 // A column of the table, and the column of the report that it comes from. `place` is like
 // `column`, but doesn't count those that are left out.
@@ -217,7 +218,8 @@ fn title_of(line: Line, verdict: Verdict, layouts: Layouts) -> Title? {
 
   plain = without_continued(line)
   cells = kept_cells(plain, layouts.of(band)).map(cell => single_spaced(cell))
-  Title { level, cells, is_continued: plain.text != line.text }
+  whole = single_spaced(shape.without_page_number(plain).text)
+  Title { level, cells, whole, is_continued: plain.text != line.text }
 }
 
 fn single_spaced(text: Str) -> Text {

@@ -3,8 +3,15 @@ import ./printout { Line, is_letter, text_of }
 
 pub type Level = heading | subheading
 
-// `cells` are what a heading gives each row. `is_continued` means that it says "(CONTINUED)".
-pub data Title { level: Level, cells: List<Text>, is_continued: Bool = false }
+// `cells` are what a heading gives each row. `is_continued` means that it says "(CONTINUED)", and
+// `whole` is all else that it says, but for a page number.
+pub data Title { level: Level, cells: List<Text>, whole: Text = "", is_continued: Bool = false }
+
+// What tells it from other headings. Columns that are left out may change from page to page, so
+// they only count if there are no others.
+fn Title.name(self) -> Text {
+  if @cells.is_empty() { @whole } else { @cells.join(" ").trim() }
+}
 
 // The lines of the heading and the subheading that are in force.
 pub data Section { heading: Int? = none, subheading: Int? = none }
@@ -56,13 +63,15 @@ spec fn is_in_force(titles: [Title?], level: Level, line: Int?, start: Int, end:
 // bare CONT is a repeat too.
 fn is_repeat(titles: [Title?], title: Title, earlier_line: Int?) -> Bool {
   // The claims above call this too, so they'd hold even if it never found a repeat.
-  claim if earlier_line is some(line) and titles[line]?.cells == some(title.cells) { result }
+  claim if earlier_line is some(line) and titles[line] is some(same) and same.cells == title.cells {
+    result or (title.cells.is_empty() and title.whole != same.whole)
+  }
 
   at = earlier_line else return false
   earlier = titles[at] else return false
-  if title.cells == earlier.cells { return true }
+  if title.name() == earlier.name() { return true }
 
-  (was, now) = ("{earlier.cells.join(" ").trim()} ", "{title.cells.join(" ").trim()} ")
+  (was, now) = ("{earlier.name()} ", "{title.name()} ")
   (title.is_continued
       and (was.starts_with(now) or was.starts_with("{now.trim_end_chars(ascii_set(" -*."))} ")))
     or bare_markers.any(marker => now.replace(" {marker} ", " ") == was)
