@@ -65,3 +65,15 @@ test "a line that could be either of two roles is given neither" {
   expect verdict("  NUTS", examples) is :torn(_, _)
   expect verdict("  PLATED", examples) == :known(:wrap, 1)
 }
+
+test "data isn't dropped for a chance likeness to another kind of line" {
+  (other_role, other, text) = each(
+    (Role.header, "      01/31/27", "        500"),
+    (Role.footer, "           1", "        500"),
+    (Role.total, "        TOTAL             1,200", "        TOTAL LENGTH 12"),
+    (Role.total, "        TOTAL             1,200", "102     TOTAL CARE            0"),
+    (Role.heading, "        STORE 12 EAST", "        STORE UPRIGHT"),
+  )
+  examples = marked[2..4].list() + [Example { role: other_role, text: other }]
+  expect verdict(text, examples).is_unrecognized()
+}
