@@ -77,3 +77,51 @@ test "data isn't dropped for a chance likeness to another kind of line" {
   examples = marked[2..4].list() + [Example { role: other_role, text: other }]
   expect verdict(text, examples).is_unrecognized()
 }
+
+// A kind of line that has no row, as it's marked and as it's printed later on.
+table Other   | role: Role | first: Str                   | later: Str {
+  banner      | :header    | "ACME STOCK LIST    PAGE 1"  | "ACME STOCK LIST   PAGE 12"
+  date        | :header    | "01/31/27"                   | "02/28/27"
+  month       | :header    | "JANUARY 2027"               | "MAY 2027"
+  page_number | :footer    | "1"                          | "12"
+  dashed      | :footer    | "- 1 -"                      | "- 12 -"
+  store       | :heading   | "STORE 12 EAST"              | "STORE 7 WEST"
+  total       | :total     | "TOTAL EAST           1,200" | "TOTAL WEST              90"
+  count       | :total     | "STORE ITEMS             20" | "STORE ITEMS              7"
+}
+
+table Wrapped | text: Str {
+  word        | "PLATED"
+  figure      | "500"
+  size        | "3/8"
+  expiry      | "12 MAR"
+  length      | "TOTAL LENGTH 12"
+  pack        | "4 BAGS, TOTAL 48"
+  advice      | "STORE UPRIGHT"
+  reference   | "SEE PAGE 4"
+}
+
+type Indent = Int where 0 <= it <= 12
+
+fn indented(by: Int, text: Str) -> Text { " ".repeat(by) + text }
+
+test "a wrap is a wrap or is unrecognized, whatever else is marked and wherever it's printed" (
+  other_indent: Indent,
+  wrap_indent: Indent,
+  marked_wrap: Wrapped,
+) {
+  for other in Other.all {
+    examples = [
+      Example { role: other.role, text: indented(other_indent, other.first) },
+      Example { role: :wrap, text: indented(wrap_indent, marked_wrap.text) },
+    ]
+    expect verdict(indented(other_indent, other.later), examples[..1]).role() == other.role
+    for wrap in Wrapped.all {
+      // Nothing tells a bare figure from a bare page number that starts or ends at the same place.
+      shift = other_indent - wrap_indent
+      if other == :page_number and wrap == :figure and shift is 0 | 2 { continue }
+
+      expect verdict(indented(wrap_indent, wrap.text), examples).role() is none | some(:wrap)
+    }
+  }
+}
