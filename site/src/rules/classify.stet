@@ -70,13 +70,39 @@ fn verdict_for(line: Line, examples: [Example], outlines: [Outline]) -> Verdict 
   scores = List.filled_by(examples.size, i => score(outline, outlines[i], examples[i].role))
   best = scores.find_max_by(points => points) else return :unlike_any
   if scores[best] < least_score { return :unlike_any }
+
+  is_doubtful = may_be_chance(outline, outlines[best], examples[best].role)
   for i, rival in examples {
-    if rival.role != examples[best].role and scores[i] >= scores[best] - too_close {
+    is_data = rival.role is :detail | :wrap
+    enough = if is_doubtful and is_data { least_score } else { scores[best] - too_close }
+    if rival.role != examples[best].role and scores[i] >= enough {
       return :torn(examples[best].role, rival.role)
     }
   }
 
   :known(examples[best].role, best)
+}
+
+// Whether a description could be this like the example. Then a higher score isn't enough to keep a
+// line that has the shape of data out of its row.
+fn may_be_chance(line: Outline, example: Outline, role: Role) -> Bool {
+  match role {
+    :header | :footer | :note => line.shape.is_wordless and not has_same_figures(line, example)
+    :heading | :subheading =>
+      example.heading_label != "" and line.heading_label != example.heading_label
+    :detail | :wrap | :total => false
+  }
+}
+
+// Two dates or page numbers have the same form, and line up.
+fn has_same_figures(line: Outline, example: Outline) -> Bool {
+  line.shape.wording == example.shape.wording
+    and punctuation(line.text) == punctuation(example.text)
+    and layout_score(line.shape, example.shape) >= least_score
+}
+
+fn punctuation(text: Str) -> List<Char> {
+  text.char_list().filter(c => c != ' ' and not c.is_digit() and not printout.is_letter(c))
 }
 
 fn score(line: Outline, example: Outline, role: Role) -> Int {
@@ -148,6 +174,10 @@ fn total_score(line: Shape, example: Shape) -> Int {
   is_named_alike =
     (line.says_total() and example.says_total()) or line.wording.first() == example.wording.first()
   if not is_named_alike { return 0 }
+
+  // A description may say TOTAL too, but its figures don't stand apart, or an item's code is first.
+  if example.has_figure_apart() and not line.has_figure_apart() { return 0 }
+  if line.begins_with_code() and not example.begins_with_code() { return 0 }
 
   // Its label may start anywhere, so the name makes up for one field that doesn't line up.
   min(layout_score(line, example) + 15, 100)

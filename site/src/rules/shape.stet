@@ -15,6 +15,8 @@ pub type Shape {
   pub readonly fields: List<List<Word>>,
   // What stays the same from page to page, and from month to month.
   pub readonly wording: List<Text>,
+  // A line with no plain words, such as a rule or "- 2 -", has its marks for its wording.
+  pub readonly is_wordless: Bool,
 }
 
 const total_words: List<Text> = ["TOTAL", "TOTALS", "SUBTOTAL", "SUBTOTALS"]
@@ -28,10 +30,12 @@ const calendar_words = Set.of(
 
 pub fn Shape.new(line: Line) -> Shape {
   words = words_of(line)
+  plain = plain_words(line, words)
   Shape {
     indent: words.first()?.start else 0,
     fields: fields_of(words),
-    wording: wording_of(line, words),
+    wording: if plain.is_empty() { words.map(word => outline(line, word)) } else { plain },
+    is_wordless: plain.is_empty(),
   }
 }
 
@@ -73,8 +77,7 @@ pub fn fields_of(words: [Word]) -> List<List<Word>> {
   fields
 }
 
-// A line with no plain words, such as a rule or "- 2 -", is known by its marks instead.
-fn wording_of(line: Line, words: [Word]) -> List<Text> {
+fn plain_words(line: Line, words: [Word]) -> List<Text> {
   var wording = List<Text>()
   for word in words {
     if word.texture != :letters { continue }
@@ -82,7 +85,7 @@ fn wording_of(line: Line, words: [Word]) -> List<Text> {
     if not letters.is_empty() and not calendar_words.has(letters) { wording.push(letters) }
   }
 
-  if wording.is_empty() { words.map(word => outline(line, word)) } else { wording }
+  wording
 }
 
 fn outline(line: Line, word: Word) -> Text {
@@ -91,6 +94,14 @@ fn outline(line: Line, word: Word) -> Text {
 
 pub fn Shape.has_digits(self) -> Bool {
   @fields.any(field => field.any(word => word.texture is :number | :code))
+}
+
+pub fn Shape.has_figure_apart(self) -> Bool {
+  @fields.any(field => field[0].start > @indent and field.any(word => word.texture == :number))
+}
+
+pub fn Shape.begins_with_code(self) -> Bool {
+  @fields.first() is some(field) and field[0].texture is :number | :code
 }
 
 // Whether it has a word such as TOTAL, and a figure that stands apart or comes last.
