@@ -242,3 +242,13 @@ test "leaving out the heading changes no other column" (
   expect columns_named(extract(lines, marked), ["Class", "Column 1"])
     == expected.map(row => row[1..].list())
 }
+
+test "a footer that isn't marked yet isn't joined to a row" {
+  lines = read_lines(samples.january)
+  var marked = samples.marked_recipe()
+  marked.unmark(lines[24].text)
+  marked.mark(lines[21].text, :wrap)
+  found = extract(lines, marked)
+  expect found.rows[9].cells[4].text.ends_with("RATED")
+  expect found.verdicts[24].is_unrecognized()
+}
