@@ -125,3 +125,20 @@ test "a wrap is a wrap or is unrecognized, whatever else is marked and wherever 
     }
   }
 }
+
+test "a line is only a wrap if it starts where the marked wrap does" (phrases: List<Wrapped>) {
+  text = indented(8, "PLATED" + phrases.map(phrase => " {phrase.text}").join(""))
+  for other in Other.all {
+    for indent in 0..40 {
+      is_wrap =
+        verdict(indented(indent, other.first), [Example { role: :wrap, text }]).role() == :wrap
+      expect indent == 8 or not is_wrap
+    }
+  }
+}
+
+test "a wrap may have any of its example's fields" {
+  examples = [Example { role: :wrap, text: "   PLATED   BIN A   1,200" }]
+  expect verdict(each("   ZINC", "            BIN B", "                        5"), examples).role()
+    == :wrap
+}
