@@ -167,6 +167,9 @@ fn wrap_score(line: Shape, example: Shape) -> Int {
     return 0
   }
 
+  // The later words of a description fall anywhere, so a banner may well start under one of them.
+  if not line.starts_at_field_of(example) { return 0 }
+
   layout_score(line, example)
 }
 

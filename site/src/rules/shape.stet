@@ -117,6 +117,16 @@ pub fn Shape.alignment_with(self, other: Shape) -> Int {
   if @fields.is_empty() { 0 } else { @fields.sum(field => other.fit_of(field)) / @fields.size }
 }
 
+// Whether this line's first word lines up with the first word of any field of the other.
+pub fn Shape.starts_at_field_of(self, other: Shape) -> Bool {
+  own = @fields.first() else return false
+  other.fields.any(field => field[0].start == own[0].start or end_together(field[0], own[0]))
+}
+
+fn end_together(a: Word, b: Word) -> Bool {
+  a.texture == :number and b.texture == :number and a.digits_end == b.digits_end
+}
+
 // Text lines up on the left and numbers on the right. Any word will do, and not just a field's
 // first, since a long description can run up against the next field.
 fn Shape.fit_of(self, field: [Word]) -> Int {
@@ -124,10 +134,7 @@ fn Shape.fit_of(self, field: [Word]) -> Int {
   for own in @fields {
     for word in own {
       if word.start == field[0].start { best = max(best, likeness(word.texture, field[0].texture)) }
-      if word.texture == :number
-          and field.any(other => other.texture == :number and other.digits_end == word.digits_end) {
-        return 100
-      }
+      if field.any(other => end_together(word, other)) { return 100 }
     }
   }
 
