@@ -1,5 +1,7 @@
 import test_tabs { BrowserTab, css, open_tab }
-import ../helpers { column_names, open_marked, open_pasted, rows, save_as, selected_line }
+import ../helpers {
+  column_names, mark, open_marked, open_pasted, rows, save_as, selected_line, two_pages,
+}
 
 with test_tabs
 
@@ -73,4 +75,25 @@ test "a saved recipe keeps a heading's column in a month that has no headings" {
   tab = open_pasted("C-3   HASP               7")
   expect column_names(tab) == column_names(first)
   expect rows(tab) == ["1||C-3|HASP|7"]
+}
+
+test "two reports of one system are each read with their own recipe" {
+  orders = two_pages.replace("STOCK", "ORDER")
+  first = open_marked()
+  second = open_marked(orders)
+  save_as(first, "Stock")
+  save_as(second, "Orders")
+  expect open_pasted(orders).screen().contains("Read with the recipe “Orders”.")
+}
+
+test "an unsaved change doesn't keep a recipe that fits better from being used" {
+  orders = two_pages.replace("DEPOT", "BUYER")
+  tab = open_marked()
+  save_as(open_marked(orders), "Orders")
+  save_as(tab, "Stock")
+  mark(tab, 1, "footer")
+  open_another(tab, orders)
+  expect tab.is_visible("Your recipe isn't saved")
+  tab.click("Open without saving")
+  expect tab.screen().contains("Read with the recipe “Orders”.")
 }
