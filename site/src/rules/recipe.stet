@@ -6,6 +6,7 @@ import ./headings { without_continued }
 import ./layout { Layout }
 import ./printout { Line }
 import ./role { Example, Role }
+import ./shape { Shape }
 
 // A banner is seldom taller than this, so the columns' titles are looked for no further up.
 const banner_height = 12
@@ -67,6 +68,20 @@ pub fn Recipe.fit(self, lines: [Line]) -> Int {
   if printed.is_empty() { return 0 }
 
   100 * printed.count(verdict => not verdict.is_unrecognized()) / printed.size
+}
+
+// One system's reports may differ only by a word of their banners. So a line counts once if it's
+// recognized, and again if it has just the words of its header, footer or note.
+pub fn Recipe.closeness(self, lines: [Line]) -> Int {
+  var points = 0
+  for i, verdict in classify.classify(lines, @examples) {
+    :known(role, example) = verdict else continue
+    is_word_for_word = role is :header | :footer | :note
+      and Shape(lines[i]).wording == Shape(Line(@examples[example].text)).wording
+    points += if is_word_for_word { 2 } else { 1 }
+  }
+
+  points
 }
 
 // Fixes the guessed columns where they are, so that next month's table has the same ones.

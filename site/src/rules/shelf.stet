@@ -39,9 +39,10 @@ pub fn Shelf.remove(edit self, name: Str) { @recipes.retain(saved => saved.name 
 
 // If several fit equally well, it's the first of them.
 pub fn best_fit(recipes: [Recipe], lines: [Line]) -> Recipe? {
-  fits = recipes.map(candidate => candidate.fit(lines.first_items(lines_to_try)))
-  best = try fits.max()
-  if best < least_fit { none } else { recipes[try fits.find(best)] }
+  first_pages = lines.first_items(lines_to_try)
+  fitting = recipes.filter(candidate => candidate.fit(first_pages) >= least_fit)
+  scores = fitting.map(candidate => candidate.closeness(first_pages))
+  fitting[try scores.find(try scores.max())]
 }
 
 pub fn read_recipe_file(text: Str) -> Recipe? {

@@ -66,16 +66,15 @@ fn open(report: Report) {
 // It's none if the clerk would rather go back and save her work.
 fn recipe_for(lines: [Line]) -> Recipe? {
   current = copy workspace.draft
-  if best_fit([current], lines) is not none and not library.is_draft_saved { return current }
-
   chosen = best_fit([current].list() + library.recipes, lines) else Recipe {}
+  if chosen == current { return chosen }
   if current.examples.is_empty() or library.is_draft_saved or current == samples.finished_recipe() {
     return chosen
   }
 
   may_discard = await dialog.confirm(
     "Your recipe isn't saved",
-    detail: "It doesn't fit the new report, so it would be put aside.",
+    detail: "The new report needs another, so this one would be put aside.",
     accept: "Open without saving",
   )
   if may_discard { chosen } else { none }
