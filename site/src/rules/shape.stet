@@ -34,8 +34,8 @@ pub fn Shape.new(line: Line) -> Shape {
   Shape {
     indent: words.first()?.start else 0,
     fields: fields_of(words),
-    wording: if plain.is_empty() { words.map(word => outline(line, word)) } else { plain },
     is_wordless: plain.is_empty(),
+    wording: if plain.is_empty() { words.map(word => outline(line, word)) } else { plain },
   }
 }
 
