@@ -97,3 +97,10 @@ test "an unsaved change doesn't keep a recipe that fits better from being used" 
   tab.click("Open without saving")
   expect tab.screen().contains("Read with the recipe “Orders”.")
 }
+
+test "a file from Windows keeps its dashes, quotes and euros" {
+  tab = open_tab("/")
+  tab.add_file("stock.prn", "text/plain", concat(["PIPE 6", [0x94], "  ", [0x96, 0x80], "12"]))
+  tab.drop_files("Report text", ["stock.prn"])
+  expect tab.texts(css(".print")) == ["PIPE 6” –€12"]
+}
