@@ -139,4 +139,11 @@ pub fn is_letter(c: Char) -> Bool {
 }
 
 // Old systems seldom write UTF-8, and Latin-1 at least keeps one character to a position.
-pub fn from_latin_1(bytes: [u8]) -> Text { text_of(bytes.map(byte => Char(byte))) }
+pub fn from_latin_1(bytes: [u8]) -> Text {
+  // Every byte is printed in its place, but for the spaces and ASCII's control codes.
+  claim utf8_chars(result).size == bytes.size and every i, byte in bytes {
+    ink.is_ink(utf8_chars(result)[i]) == (byte > ' ' and byte is not 0x7f | 0xa0)
+  }
+
+  text_of(bytes.map(byte => Char(byte)))
+}
