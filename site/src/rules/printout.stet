@@ -138,12 +138,15 @@ pub fn is_letter(c: Char) -> Bool {
   if c <= '\u{7f}' { c is 'A'..='Z' | 'a'..='z' } else { unicode.is_letter(c) }
 }
 
-// Old systems seldom write UTF-8, and Latin-1 at least keeps one character to a position.
-pub fn from_latin_1(bytes: [u8]) -> Text {
+// What Windows has from 0x80 on, where Latin-1 has control codes.
+const windows_extras = "€�‚ƒ„…†‡ˆ‰Š‹Œ�Ž��‘’“”•–—˜™š›œ�žŸ".char_list()
+
+// Old systems seldom write UTF-8, and Windows-1252 at least keeps one character to a position.
+pub fn from_windows_1252(bytes: [u8]) -> Text {
   // Every byte is printed in its place, but for the spaces and ASCII's control codes.
   claim utf8_chars(result).size == bytes.size and every i, byte in bytes {
     ink.is_ink(utf8_chars(result)[i]) == (byte > ' ' and byte is not 0x7f | 0xa0)
   }
 
-  text_of(bytes.map(byte => Char(byte)))
+  text_of(bytes.map(byte => if byte is 0x80..=0x9f { windows_extras[byte - 0x80] } else { Char(byte) }))
 }

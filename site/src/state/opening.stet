@@ -31,9 +31,9 @@ pub action open_file(file: File) {
     return refuse("{name} isn't plain text. Open it elsewhere, and paste its text here.")
   }
 
-  text = if bytes.utf8() is some(decoded) { decoded.text() } else { printout.from_latin_1(bytes) }
+  text = if bytes.utf8() is some(decoded) { decoded.text() } else { printout.from_windows_1252(bytes) }
   if bytes.utf8() is none {
-    toasts.show("{name} was read as Latin-1, so check its accents.", kind: :warning)
+    toasts.show("{name} was read as Windows-1252, so check its accents.", kind: :warning)
   }
 
   await open(Report { name: name.cut_last('.').0, text })

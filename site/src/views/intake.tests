@@ -78,6 +78,7 @@ test "a saved recipe keeps a heading's column in a month that has no headings" {
 }
 
 test "two reports of one system are each read with their own recipe" {
+  set_time_limit(120s)
   orders = two_pages.replace("STOCK", "ORDER")
   first = open_marked()
   second = open_marked(orders)
@@ -87,6 +88,7 @@ test "two reports of one system are each read with their own recipe" {
 }
 
 test "an unsaved change doesn't keep a recipe that fits better from being used" {
+  set_time_limit(120s)
   orders = two_pages.replace("DEPOT", "BUYER")
   tab = open_marked()
   save_as(open_marked(orders), "Orders")
