@@ -1,4 +1,4 @@
-import test_tabs { css }
+import test_tabs { BrowserTab, css }
 import ../helpers { mark, open_marked, rows, save_as }
 
 with test_tabs
@@ -60,4 +60,15 @@ test "two tabs keep their own work, and neither loses the other's recipe" {
   first.click("Recipes")
   expect first.is_visible("Use Stock") and first.is_visible("Use Parts")
   expect first.count(css(".line.role-footer")) == 0 and second.count(css(".line.role-footer")) == 2
+}
+
+// A browser treats a reload as it does closing the tab, and a closed tab can't be asked what it
+// showed.
+fn asks_before_leaving(tab: BrowserTab) -> Bool {
+  tab.reload()
+  tab.browser_messages().has("Leave site?")
+}
+
+test "a tab with unsaved marks isn't closed without asking" {
+  expect asks_before_leaving(open_marked())
 }
