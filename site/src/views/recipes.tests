@@ -72,3 +72,34 @@ fn asks_before_leaving(tab: BrowserTab) -> Bool {
 test "a tab with unsaved marks isn't closed without asking" {
   expect asks_before_leaving(open_marked())
 }
+
+type LastStep = nothing | mark | move_edge | undo | delete | fail_to_save | start_over
+
+test "leaving is questioned just when there's a recipe to lose" {
+  set_time_limit(120s)
+  step = each(LastStep.all)
+  tab = open_marked()
+  tab.set_storage_full(step == :fail_to_save)
+  save_as(tab, "Stock")
+  match step {
+    :nothing | :fail_to_save => {}
+    :mark => mark(tab, 1, "footer")
+    :move_edge => tab.press_in("Edge 2", "left")
+    :undo => {
+      mark(tab, 1, "footer")
+      tab.click("Undo")
+    }
+    :delete | :start_over => {
+      tab.click("Recipes")
+      tab.click(if step == :delete { "Delete Stock" } else { "Start a blank recipe" })
+    }
+  }
+
+  expect asks_before_leaving(tab) == (step is not :nothing | :undo | :start_over)
+}
+
+test "the finished example can be left without a question" {
+  tab = test_tabs.open_tab("/")
+  tab.click("See a finished example")
+  expect not asks_before_leaving(tab)
+}
