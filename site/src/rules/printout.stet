@@ -148,5 +148,9 @@ pub fn from_windows_1252(bytes: [u8]) -> Text {
     ink.is_ink(utf8_chars(result)[i]) == (byte > ' ' and byte is not 0x7f | 0xa0)
   }
 
-  text_of(bytes.map(byte => if byte is 0x80..=0x9f { windows_extras[byte - 0x80] } else { Char(byte) }))
+  text_of(bytes.map(byte => if byte is 0x80..=0x9f {
+    windows_extras[byte - 0x80]
+  } else {
+    Char(byte)
+  }))
 }

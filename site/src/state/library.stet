@@ -1,16 +1,29 @@
 // The recipes that this browser keeps.
 import browser
 import json
+import router
 import storage
 import widgets/toasts
 import ../rules/recipe { Recipe }
 import ../rules/shelf { Shelf }
+import ../samples/samples
 import ./workspace
 
 live kept = storage.slot("recipes", Shelf {})
 
 pub live recipes = @kept.value.recipes
 pub live is_draft_saved = not @kept.has_failed and @recipes.has(workspace.draft)
+
+pub live has_unsaved_work = not workspace.draft.examples.is_empty()
+  and not @is_draft_saved
+  and workspace.draft != samples.finished_recipe()
+
+// The draft is only kept for as long as its tab is open.
+task warn_before_leaving {
+  run while @has_unsaved_work
+
+  await router.ask_before_leaving("Leave without saving your recipe?")
+}
 
 pub fn has_name(name: Str) -> Bool { @kept.value.has_name(name) }
 

@@ -31,7 +31,12 @@ pub action open_file(file: File) {
     return refuse("{name} isn't plain text. Open it elsewhere, and paste its text here.")
   }
 
-  text = if bytes.utf8() is some(decoded) { decoded.text() } else { printout.from_windows_1252(bytes) }
+  text = if bytes.utf8() is some(decoded) {
+    decoded.text()
+  } else {
+    printout.from_windows_1252(bytes)
+  }
+
   if bytes.utf8() is none {
     toasts.show("{name} was read as Windows-1252, so check its accents.", kind: :warning)
   }
@@ -67,10 +72,7 @@ fn open(report: Report) {
 fn recipe_for(lines: [Line]) -> Recipe? {
   current = copy workspace.draft
   chosen = best_fit([current].list() + library.recipes, lines) else Recipe {}
-  if chosen == current { return chosen }
-  if current.examples.is_empty() or library.is_draft_saved or current == samples.finished_recipe() {
-    return chosen
-  }
+  if chosen == current or not library.has_unsaved_work { return chosen }
 
   may_discard = await dialog.confirm(
     "Your recipe isn't saved",
