@@ -72,9 +72,14 @@ fn is_repeat(titles: [Title?], title: Title, earlier_line: Int?) -> Bool {
   if title.name() == earlier.name() { return true }
 
   (was, now) = ("{earlier.name()} ", "{title.name()} ")
-  (title.is_continued
-      and (was.starts_with(now) or was.starts_with("{now.trim_end_chars(ascii_set(" -*."))} ")))
+  (title.is_continued and unadorned(was).starts_with(unadorned(now)))
     or bare_markers.any(marker => now.replace(" {marker} ", " ") == was)
+}
+
+// A marker may leave a dash or a star behind, as in "NORTH  -  CONTINUED".
+fn unadorned(name: Str) -> Text {
+  words = name.words().list().map(word => word.trim_end_chars(ascii_set("-*.")))
+  words.filter(word => not word.is_empty()).join(" ") + " "
 }
 
 // CONT alone could be short for anything, so it only counts in parentheses.

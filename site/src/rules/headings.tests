@@ -16,6 +16,7 @@ test "a heading that's repeated on a new page changes nothing" {
     continued("01 North"),
     continued("01"),
     continued("01 North-"),
+    continued("01 - North"),
     heading("01 CONTINUED North"),
   )
   expect section_after([heading("01 North"), subheading("Bolts"), again, none])
