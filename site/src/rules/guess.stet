@@ -1,6 +1,7 @@
 // Proposes columns, so that there are edges to adjust and not a blank ruler to fill.
 import unicode
 import ./amount
+import ./cuts
 import ./layout { Layout }
 import ./printout { Line, is_letter }
 import ./shape { Shape, Word }
@@ -55,7 +56,7 @@ fn edges_between(blocks: [Block], details: [Line]) -> List<Int> {
     starting_here = details.count(line => line.at(to) != ' ')
     is_regular = starting_here >= enough_lines and starting_here * 2 > details.size
     if to - from == 1 and not (numeric[i - 1] or numeric[i] or is_regular) { continue }
-    if to - from == 1 and numeric[i - 1] and are_signs(blocks[i], details) { continue }
+    if numeric[i - 1] and are_signs(blocks[i], details) { continue }
 
     edges.push(
       if not numeric[i] { to } else if numeric[i - 1] { from + 1 } else { (from + to) / 2 }
@@ -74,7 +75,9 @@ fn is_numeric(block: Block, details: [Line]) -> Bool {
 // Only the credits have a sign. If every line has a dash, it may stand for an empty column.
 fn are_signs(block: Block, details: [Line]) -> Bool {
   texts = details.map(line => line.between(block.start, block.end))
-  texts.all(text => text is "" | "-" | "CR") and 0 < texts.count(text => text == "") < texts.size
+  texts.all(text => text is "" | "-" | "CR")
+    and texts.has("")
+    and details.any(line => cuts.splits_number(line, block.start))
 }
 
 // Item numbers aren't amounts. They have leading zeros, or else are long and all of one length.

@@ -36,3 +36,8 @@ test "nothing is left out if the headings' labels differ" {
 test "a page number isn't left out if another heading's name is under it" {
   expect described(heading_layout(read_lines("NORTH  PAGE 1\nSOUTH DOCK"))) == ["0 text"]
 }
+
+test "a dash between a code and its name isn't taken for the code's sign" {
+  lines = read_lines("1001 - BOLT\n1002 - NUT\n1003")
+  expect described(detail_layout(lines, [], [])) == ["0 text", "5 text"]
+}
