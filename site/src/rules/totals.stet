@@ -1,5 +1,5 @@
-// Checks the totals that the report prints against the rows that were extracted. If they agree, it's
-// unlikely that a row with a figure in it has been lost or misread.
+// Checks the totals that the report prints against the rows that were extracted. If they agree,
+// it's unlikely that a row with a figure in it has been lost or misread.
 import ./amount { Amount }
 import ./extraction { Extraction, Row }
 import ./printout { Line }
