@@ -133,9 +133,10 @@ fn inked_under(ink: [Bool], words: [Word]) -> Int? {
 pub fn heading_layout(headings: [Line]) -> Layout {
   var found = with_page_left_out(headings)
   first = headings.first() else return found
+  page_start = shape.page_number(first)?.0
   for i, field in Shape(first).fields {
     start = field[0].start
-    if shape.page_number(first)?.0 == start { continue }
+    if page_start == start { continue }
     label_end = if i == 0 {
       shape.heading_label_end(first, field)
     } else {

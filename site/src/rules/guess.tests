@@ -41,3 +41,8 @@ test "a dash between a code and its name isn't taken for the code's sign" {
   lines = read_lines("1001 - BOLT\n1002 - NUT\n1003")
   expect described(detail_layout(lines, [], [])) == ["0 text", "5 text"]
 }
+
+test "a page number is found after hundreds of fields" {
+  expect described(heading_layout([Line("A  ".repeat(331) + "PAGE 1")]))
+    == ["0 text", "993 left_out Page"]
+}

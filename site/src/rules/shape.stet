@@ -177,15 +177,17 @@ pub fn heading_label_end(line: Line, field: [Word]) -> Int? {
 // Where a field such as "PAGE   2" or "Page No. 2 of 9" starts and ends.
 pub fn page_number(line: Line) -> (Int, Int)? {
   for field in fields_of(words_of(line)) {
-    text = line.between(field[0].start, line.chars.size).upper_ascii()
-    after_label = text.strip_prefix("PAGE") else continue
+    start = field[0].start
+    if line.between(start, start + "PAGE".size).upper_ascii() != "PAGE" { continue }
+
+    after_label = line.between(start, line.chars.size).upper_ascii().trim_prefix("PAGE").text()
     after_no = after_label.trim_prefix(" NUMBER").trim_prefix(" NO")
     var rest = after_number(after_no.trim_start_chars(ascii_set(" .:#"))) else continue
     if rest.trim_start().strip_prefix("OF ") is some(count) {
       rest = after_number(count.trim_start()) else rest
     }
 
-    return (field[0].start, line.chars.size - rest.char_count())
+    return (start, line.chars.size - rest.char_count())
   }
 
   none
