@@ -52,3 +52,16 @@ pub fn save_as(tab: BrowserTab, name: Str) {
   tab.type(css("dialog input"), name)
   tab.press("enter")
 }
+
+pub const two_details = """
+  A-100  HEX BOLT   10      25.00
+  A-200  WING NUT    4       8.00
+  """
+
+// The third line is marked as a total if it begins with TOTAL, and otherwise as a detail.
+pub fn open_with_third_line(third: Str) -> BrowserTab {
+  tab = open_pasted("{two_details}\n{third}")
+  mark(tab, 1, "detail")
+  mark(tab, 3, if third.starts_with("TOTAL") { "total" } else { "detail" })
+  tab
+}

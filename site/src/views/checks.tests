@@ -1,5 +1,8 @@
+import csv
 import test_tabs { BrowserTab, css }
-import ../helpers { click_line, mark, open_marked, rows, selected_line, two_pages }
+import ../helpers {
+  click_line, mark, open_marked, open_with_third_line, rows, selected_line, two_pages,
+}
 
 with test_tabs
 
@@ -68,4 +71,32 @@ test "a subheading says how many rows it covers, and its repeat says that it's o
   expect story(tab, 12) == "Line 12 is carried down to 7 rows."
   click_line(tab, 22)
   expect story(tab, 32) == "Line 32 repeats an earlier heading, so its group carries on."
+}
+
+fn downloaded(tab: BrowserTab) -> List<Text> {
+  tab.click("Download CSV")
+  csv.rows(tab.downloads()[0].text(), ',')[1..].map(row => row.join("|"))
+}
+
+test "a column of signs is a problem until the edge by its figures is removed" {
+  set_time_limit(120s)
+  (value, column) =
+    each(("-    8.00", 4), ("     8.00  CR", 5), ("(    8.00)", 4), ("-$   8.00", 4))
+  tab = open_with_third_line("A-900  RETURN      1  {value}")
+  expect titles(tab) == ["Column {column} has signs with no figures"]
+  expect tab.texts(css(".problem .link")) == ["Line 3"]
+  tab.click("Download CSV")
+  tab.click("Cancel")
+  tab.click("Remove edge 4")
+  expect titles(tab).is_empty()
+  expect downloaded(tab)
+    == ["A-100|HEX BOLT|10|25.00", "A-200|WING NUT|4|8.00", "A-900|RETURN|1|-8.00"]
+}
+
+test "a column of signs can be left out, and then its figures stay as they are" {
+  tab = open_with_third_line("A-900  RETURN      1  -    8.00")
+  tab.click("Leave it out")
+  expect titles(tab).is_empty()
+  expect downloaded(tab)
+    == ["A-100|HEX BOLT|10|25.00", "A-200|WING NUT|4|8.00", "A-900|RETURN|1|8.00"]
 }
