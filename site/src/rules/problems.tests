@@ -100,3 +100,45 @@ test "an edge that changes an amount is flagged, and is moved to where it doesn'
     expect read_with_edge(printed, clear) == (true, false)
   }
 }
+
+// What's printed on each side of a credit, and before a debit.
+table Style    | before: Str | after: Str | debit: Str {
+  dash_first   | "-"         | ""         | ""
+  dash_or_plus | "-"         | ""         | "+"
+  dash_dollar  | "-$"        | ""         | ""
+  pound_dash   | "£-"        | ""         | "£"
+  dash_last    | ""          | "-"        | ""
+  letters      | ""          | "CR"       | ""
+  brackets     | "("         | ")"        | ""
+}
+
+type Gap = Int where 0 <= it <= 6
+type Values = List<i16> where 1 <= it.size <= 12
+
+fn signed(value: Int, style: Style, gap: Gap) -> Text {
+  (before, after) = if value < 0 { (style.before, style.after) } else { (style.debit, "") }
+  before.pad_end(2) + "{value.abs()}.00".pad_start(9) + " ".repeat(gap) + after
+}
+
+// A detail for each value, with a quantity on its left.
+fn ledger(values: Values, style: Style, gap: Gap) -> (List<Line>, Recipe) {
+  lines = values.map(value => Line("BOLT   4  {signed(value, style, gap)}"))
+  var marked = Recipe {}
+  for line in lines { marked.mark(line.text, :detail) }
+
+  (lines, marked)
+}
+
+test "a credit is negative or is on the list, wherever its sign is printed" (
+  values: Values,
+  style: Style,
+  gap: Gap,
+) {
+  (lines, marked) = ledger(values, style, gap)
+  found = extraction.extract(lines, marked)
+  listed = find(lines, found, []).flat_map(problem => problem.lines)
+  for i, value in values {
+    if value >= 0 { continue }
+    expect listed.has(i) or found.rows[i].cells.any(cell => cell.amount?.plain() == "{value}.00")
+  }
+}
