@@ -244,7 +244,7 @@ fn carried(heading_line: Int?, titles: [Title?], layout: Layout) -> List<Text> {
   List.filled(layout.kept().size, "")
 }
 
-fn rejoined(record: [Int], lines: [Line], layout: Layout) -> List<Text> {
+pub fn rejoined(record: [Int], lines: [Line], layout: Layout) -> List<Text> {
   spec kept = layout.kept()
   claim result.size == kept.size and every place, column in kept {
     ink.of_text(result[place]) == record_ink(record, lines, layout, column)

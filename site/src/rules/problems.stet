@@ -3,6 +3,7 @@ import ./cuts { Cut }
 import ./extraction { Extraction, Row, kept_cells }
 import ./printout { Line }
 import ./recipe { Band, band_of }
+import ./signs
 import ./totals { Check }
 import ./classify { Verdict }
 
@@ -11,6 +12,7 @@ pub type Fault =
   | stranded
   | empty_heading
   | cut(Band, Cut)
+  | bare_signs(field: Int)
   | not_a_number(field: Int)
   | mismatch(first: Check)
 
@@ -55,6 +57,7 @@ pub fn find(lines: [Line], found: Extraction, checks: [Check]) -> List<Problem> 
   ]
   by_band = Band.all.map(band => cut_problems(lines, found, band))
   problems.append(by_band.flat_map(band_problems => band_problems))
+  problems.append(sign_problems(lines, found))
   problems.append(number_problems(found))
   problems.append(total_problems(checks))
   listed = problems.filter(problem => not problem.lines.is_empty())
@@ -121,6 +124,16 @@ fn cut_problems(lines: [Line], found: Extraction, band: Band) -> List<Problem> {
 
   lines_by_cut(lines, found.verdicts, band, found.layouts.of(band).edges())
     .map((cut, cut_lines) => Problem { fault: :cut(band, cut), lines: cut_lines })
+}
+
+fn sign_problems(lines: [Line], found: Extraction) -> List<Problem> {
+  List.filled_by(found.fields.size, i => {
+    field = found.fields[i]
+    Problem {
+      fault: :bare_signs(i),
+      lines: if field.band == :detail { signs.bare_lines(lines, found, field.column) } else { [] },
+    }
+  })
 }
 
 fn number_problems(found: Extraction) -> List<Problem> {

@@ -142,3 +142,30 @@ test "a credit is negative or is on the list, wherever its sign is printed" (
     expect listed.has(i) or found.rows[i].cells.any(cell => cell.amount?.plain() == "{value}.00")
   }
 }
+
+// Removes every edge but the two beside the quantity, starting from either end.
+fn join_values(lines: [Line], edit marked: Recipe, starts_at_right: Bool) {
+  loop {
+    found = extraction.extract(lines, marked)
+    last = found.fields.size - 1
+    if last == 2 { return }
+    marked.layouts[:detail] =
+      signs.without_edge(lines, found, :detail, if starts_at_right { last } else { 3 })
+  }
+}
+
+test "once signs are joined to their figures, every amount is right and nothing is listed" (
+  values: Values,
+  style: Style,
+  gap: Gap,
+  starts_at_right: Bool,
+) {
+  if values.all(value => value >= 0) { return }
+  (lines, recipe) = ledger(values, style, gap)
+  var marked = recipe
+  join_values(lines, edit marked, starts_at_right)
+  found = extraction.extract(lines, marked)
+  expect found.rows.map(row => row.cells[2].amount?.plain() else "")
+    == values.map(value => "{value}.00")
+  expect find(lines, found, []).is_empty()
+}

@@ -1,6 +1,7 @@
 // Changes to the columns of the band that's on the ruler.
 import ../rules/layout { Kind, Layout }
 import ../rules/recipe { Band }
+import ../rules/signs
 import ./workspace
 
 // An edge that's being dragged. The recipe only changes when it's let go, so a drag is one step to
@@ -47,7 +48,11 @@ pub fn move_edge(band: Band, from: Int, to: Int) {
 }
 
 pub fn add_edge(band: Band, position: Int) { change(band, it => it.add_edge(position)) }
-pub fn remove_edge(band: Band, column: Int) { change(band, it => it.remove_edge(column)) }
+
+pub fn remove_edge(band: Band, column: Int) {
+  change(band, it => it = signs.without_edge(workspace.lines, workspace.extracted, band, column))
+}
+
 pub fn rename(band: Band, column: Int, name: Str) { change(band, it => it.rename(column, name)) }
 
 pub fn set_kind(band: Band, column: Int, kind: Kind) {

@@ -18,3 +18,4 @@ li > :global(svg) { margin-top: 2px; color: var(--tone); }
 .links { display: flex; flex-wrap: wrap; align-items: center; gap: 2px 10px; margin-top: 4px; }
 .links .link { text-decoration: underline; }
 .links .small { margin-left: auto; }
+.choices { display: flex; flex-wrap: wrap; gap: 6px; margin-top: 6px; }

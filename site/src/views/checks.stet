@@ -1,5 +1,6 @@
 // Says whether the table can be trusted, and leads to each line that needs a look.
 import icons { Icon }
+import ../rules/extraction { column_name }
 import ../rules/problems { Fault, Problem }
 import ../rules/recipe { Band }
 import ../rules/role { Role }
@@ -64,6 +65,9 @@ view Finding(problem: Problem) {
         }
         if problem.fault is :cut(band, cut) { <MoveClear band={band} edge={cut.edge}/> }
       </p>
+      if problem.fault is :bare_signs(field) {
+        <SignChoices column={workspace.extracted.fields[field].column}/>
+      }
     </div>
   </li>
 }
@@ -76,6 +80,23 @@ view MoveClear(band: Band, edge: Int) {
   }
 }
 
+// A dash between two figures may be the sign of either, so both sides are offered.
+view SignChoices(column: Int) {
+  live details = copy workspace.extracted.layouts.of(:detail)
+
+  <p class="choices">
+    for side in [column - 1, column + 1] {
+      if not 0 <= side < @details.columns.size { continue }
+      <button class="small" on.click={columns.remove_edge(:detail, max(side, column))}>
+        "Join to {column_name(:detail, @details, side)}"
+      </button>
+    }
+    <button class="small" on.click={columns.set_kind(:detail, column, :left_out)}>
+      "Leave it out"
+    </button>
+  </p>
+}
+
 fn field_name(field: Int) -> Text { workspace.extracted.fields[field].name }
 
 fn title_of(problem: Problem) -> Text {
@@ -86,6 +107,7 @@ fn title_of(problem: Problem) -> Text {
     :empty_heading => count.with_noun("heading has no text", "headings have no text")
     :cut(_, cut) =>
       "An edge cuts through {count.with_noun(cut.through.name, "{cut.through.name}s")}"
+    :bare_signs(field) => "{field_name(field)} has signs with no figures"
     :not_a_number(field) => "{field_name(field)} isn't a number in {count.with_noun("row", "rows")}"
     :mismatch(check) => "{field_name(check.field)} doesn't add up"
   }
@@ -99,6 +121,7 @@ fn advice_for(fault: Fault) -> Text {
     :empty_heading => "All of it is in columns that are left out. Select it, and move its edges."
     :cut(band, _) =>
       "It's one of the {band.label.lower_ascii()}' edges. Drag it into a gap, or remove it."
+    :bare_signs(_) => "If they mark credits, remove the edge between them and their figures. If not, leave the column out."
     :not_a_number(_) => "The text is kept, but it isn't counted in the sums."
     :mismatch(check) => "Line {check.line + 1} says {check.printed.grouped()}, but the rows come to {check.sum.grouped()}."
   }

@@ -100,3 +100,12 @@ test "a column of signs can be left out, and then its figures stay as they are" 
   expect downloaded(tab)
     == ["A-100|HEX BOLT|10|25.00", "A-200|WING NUT|4|8.00", "A-900|RETURN|1|8.00"]
 }
+
+test "signs can be joined to the figures on either side, from Checks" {
+  tab = open_with_third_line("A-900  RETURN      1  -    8.00")
+  tab.click("Join to Column 3")
+  expect titles(tab).is_empty() and rows(tab)[2] == "3|A-900|RETURN|-1|8.00"
+  tab.click("Undo")
+  tab.click("Join to Column 5")
+  expect titles(tab).is_empty() and rows(tab)[2] == "3|A-900|RETURN|1|-8.00"
+}
