@@ -169,3 +169,29 @@ test "once signs are joined to their figures, every amount is right and nothing 
     == values.map(value => "{value}.00")
   expect find(lines, found, []).is_empty()
 }
+
+// The problems of a ledger whose values are one column, and whose total is printed as they are.
+fn problems_with_total(values: Values, total: Int, style: Style, gap: Gap) -> List<Problem> {
+  (details, recipe) = ledger(values, style, gap)
+  lines = details + [Line("TOTAL     {signed(total, style, gap)}")]
+  var marked = recipe, columns = Layout.with_edges([5, 9])
+  columns.set_kind(2, :number)
+  marked.layouts[:detail] = columns
+  marked.mark(lines[values.size].text, :total)
+  found = extraction.extract(lines, marked)
+  checks = totals.check(lines, found)
+  expect checks.size == 1
+  find(lines, found, checks)
+}
+
+expect problems_with_total([-8], -8, :dash_first, 0).is_empty()
+
+test "a total agrees just when its sign is right, wherever that's printed" (
+  values: Values,
+  style: Style,
+  gap: Gap,
+) {
+  sum = values.sum(value => Int(value))
+  expect problems_with_total(values, sum, style, gap).is_empty()
+  expect problems_with_total(values, -sum, style, gap).is_empty() == (sum == 0)
+}
