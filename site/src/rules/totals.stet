@@ -2,6 +2,7 @@
 // it's unlikely that a row with a figure in it has been lost or misread.
 import ./amount { Amount }
 import ./extraction { Extraction, Row }
+import ./layout { Layout }
 import ./printout { Line }
 import ./shape { Word }
 
@@ -22,7 +23,7 @@ pub fn check(lines: [Line], found: Extraction) -> List<Check> {
     starts = [section.subheading else 0, section.heading else 0, last_total, last_header, 0]
     end = found.rows_above(line)
     firsts = starts.map(start => found.rows_above(start))
-    for (position, printed) in figures(lines[line]) {
+    for (position, printed) in figures(lines[line], found.layouts.of(:detail)) {
       field = number_field_at(found, position) else continue
       sums = firsts.map(first => running[field][end].minus(running[field][first]))
       sum = sums.min_by(sum => sum.minus(printed).millionths.abs()) else panic("there are five")
@@ -54,13 +55,29 @@ fn number_field_at(found: Extraction, position: Int) -> Int? {
 
 // Each figure, with where its last digit is. A total is often wider than its column, so it's read
 // whole, and isn't cut at the edges.
-fn figures(line: Line) -> List<(Int, Amount)> {
-  shape.fields_of(shape.words_of(line)).flat_map(field => {
-    words = without_label(line, field)
+fn figures(line: Line, columns: Layout) -> List<(Int, Amount)> {
+  by_column = shape.fields_of(shape.words_of(line))
+    .group_by(field => columns.column_at(field[field.size - 1].end - 1))
+  by_column.values().flat_map(fields => {
+    // As in a row, a sign belongs to the figure in its column, however far apart they are.
+    words = fields.flat_map(field => field.filter(word => not is_starred(line, word)))
     if figure(line, words) is some(whole) { return [whole] }
 
-    words.filter_map(word => figure(line, [word]))
+    fields.flat_map(field => field_figures(line, field))
   })
+}
+
+fn field_figures(line: Line, field: [Word]) -> List<(Int, Amount)> {
+  words = without_label(line, field)
+  if figure(line, words) is some(whole) { return [whole] }
+
+  words.filter_map(word => figure(line, [word]))
+}
+
+// That's a word such as ** or $*,***.**CR, but not *TOTAL*.
+fn is_starred(line: Line, word: Word) -> Bool {
+  text = line.between(word.start, word.end)
+  text.has('*') and not text.trim_suffix("CR").char_list().any(printout.is_letter)
 }
 
 // The 01 of "TOTAL WAREHOUSE 01" is part of its label, but the 12 of "TOTAL: 12" is a figure.

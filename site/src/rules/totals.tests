@@ -23,8 +23,16 @@ test "a row that's missing shows in the totals that cover it" {
 }
 
 test "a label's number isn't a figure" {
-  found = figures(Line("* TOTAL BAY 01   QTY: 12   3 4.50   $ 7.00 CR"))
+  found = figures(Line("* TOTAL BAY 01   QTY: 12   3 4.50   $ 7.00 CR"), Layout())
   expect found.map(((_, figure)) => figure.plain()) == ["12", "3", "4.50", "-7.00"]
+}
+
+test "a sign that stands apart is a figure's only if they're in one column" {
+  line = Line("TOTAL  14  -   8.00 **")
+  expect figures(line, Layout.with_edges([6, 10])).map(found => found.1.plain()) == ["14", "-8.00"]
+  expect figures(line, Layout.with_edges([6, 13])).map(found => found.1.plain()) == ["-14", "8.00"]
+  expect figures(line, Layout.with_edges([6, 10, 13])).map(found => found.1.plain())
+    == ["14", "8.00"]
 }
 
 test "a total may be that of one subheading" {
