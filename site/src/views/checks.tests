@@ -109,3 +109,20 @@ test "signs can be joined to the figures on either side, from Checks" {
   tab.click("Join to Column 5")
   expect titles(tab).is_empty() and rows(tab)[2] == "3|A-900|RETURN|1|-8.00"
 }
+
+test "a total that can't be checked is remarked on, and Download doesn't ask" {
+  set_time_limit(120s)
+  tab = open_with_third_line(each("TOTAL             14   ********", "TOTAL: 99.00"))
+  expect tab.texts(css(".remark h3")) == ["1 total line isn't fully checked"]
+  expect titles(tab).is_empty() and not tab.has_text(css(".checks"), "1 of 1")
+  expect tab.count(css(".tick")) == 0
+  click_line(tab, 1)
+  tab.click("Line 3")
+  expect selected_line(tab) == "3" and downloaded(tab).size == 2
+}
+
+test "stars beside a total's figure aren't remarked on" {
+  tab = open_with_third_line("TOTAL             14      33.00 **")
+  expect tab.count(css(".remark")) == 0 and tab.texts(css(".tick")) == ["✓"]
+  expect tab.is_visible("The rows add up to 2 of 2 printed totals.")
+}
