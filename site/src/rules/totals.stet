@@ -36,6 +36,21 @@ pub fn check(lines: [Line], found: Extraction) -> List<Check> {
   checks
 }
 
+// The total lines that have no figure under any column of numbers, or have stars in place of one.
+pub fn not_fully_checked(lines: [Line], found: Extraction, checks: [Check]) -> List<Int> {
+  // Every total line is either checked or said not to be.
+  claim every line, verdict in found.verdicts {
+    if verdict is :known(:total, _) {
+      result.has(line) or any done in checks { done.line == line }
+    }
+  }
+
+  claim every line in result { found.verdicts.get(line) is some(:known(:total, _)) }
+
+  _ = lines
+  []
+}
+
 // The sum of the rows before each position, and then of them all.
 fn running_sums(rows: [Row], field: Int) -> List<Amount> {
   var sums: List<Amount> = [amount.zero]

@@ -1,4 +1,5 @@
 import ../samples/samples
+import ./recipe { Recipe }
 
 fn checked(report: Str) -> List<Text> {
   lines = printout.read_lines(report)
@@ -39,4 +40,70 @@ test "a total may be that of one subheading" {
   subtotal = "    TOTAL PUMPS".pad_end(57) + "69"
   report = samples.january.replace("    TOTAL WAREHOUSE 02", "{subtotal}\n    TOTAL WAREHOUSE 02")
   expect checked(report)[2..4] == ["46: 69 ok", "47: 251 ok"]
+}
+
+fn is_fully_checked(detail: Str, total: Str) -> Bool {
+  lines = [Line(detail), Line(total)]
+  var marked = Recipe {}
+  marked.mark(lines[0].text, :detail)
+  marked.mark(lines[1].text, :total)
+  found = extraction.extract(lines, marked)
+  not_fully_checked(lines, found, check(lines, found)).is_empty()
+}
+
+// What a total may print under a column. `after` follows the place of the last digit.
+table Slot   | text: Str   | after: Str | has_figure: Bool | overflows: Bool {
+  empty      | ""          | ""         | false            | false
+  plain      | "33.00"     | ""         | true             | false
+  flagged    | "33.00"     | " **"      | true             | false
+  stars      | "******"    | ""         | false            | true
+  one_star   | "*"         | ""         | false            | true
+  masked     | "$*,***.**" | ""         | false            | true
+  credit     | "*****"     | "CR"       | false            | true
+  full_width | "*"         | ""         | false            | true
+}
+
+table Label | text: Str {
+  plain     | "TOTAL"
+  numbered  | "TOTAL BAY 01"
+  colon     | "TOTAL:"
+  opened    | "** TOTAL"
+  closed    | "GRAND TOTAL **"
+  framed    | "*** GRAND TOTAL ***"
+}
+
+test "a total is fully checked just when it has a figure, and none has overflowed" (
+  label: Label,
+  first: Slot,
+  second: Slot,
+  third: Slot,
+) {
+  slots = [first, second, third]
+  var detail = "BOLT", total = label.text.text()
+  for i, slot in slots {
+    end = 32 + 14 * i
+    text = if slot == :full_width {
+      slot.text.repeat(end - total.size - 1)
+    } else {
+      slot.text.text()
+    }
+
+    detail = detail.pad_end(end - 5) + "33.00"
+    total = (total.pad_end(end - text.size) + text + slot.after).trim_end()
+  }
+
+  expect is_fully_checked(detail, total)
+    == (slots.any(slot => slot.has_figure) and not slots.any(slot => slot.overflows))
+}
+
+test is_fully_checked {
+  "10  BOLT    25.00", "** TOTAL    25.00"            => true
+  "10  BOLT    25.00", "**  TOTAL   25.00"            => false
+  "BOLT     10   25.00", "** TOTAL **   25.00"        => true
+  "BOLT     10   25.00", "TOTAL:   **   25.00"        => false
+  "BOLT     10 250", "TOTAL    10 ***"                => false
+  "BOLT     10   25.00", "TOTAL    10   25.00  **"    => true
+  "BOLT     10   25.00", "TOTAL    10           ****" => false
+  "BOLT     EA   25.00", "TOTAL    **   25.00"        => true
+  "BOLT     EA", "TOTAL    10"                        => false
 }
