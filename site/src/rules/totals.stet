@@ -6,6 +6,8 @@ import ./layout { Layout }
 import ./printout { Line }
 import ./shape { Word }
 
+const longest_flag = "***".size
+
 // `sum` is that of the group of rows above that comes nearest to what's printed.
 pub data Check { line: Int, field: Int, printed: Amount, sum: Amount }
 
@@ -47,8 +49,50 @@ pub fn not_fully_checked(lines: [Line], found: Extraction, checks: [Check]) -> L
 
   claim every line in result { found.verdicts.get(line) is some(:known(:total, _)) }
 
-  _ = lines
-  []
+  by_line = checks.group_by(done => done.line)
+  last_digits = List.filled_by(found.fields.size, field => last_digit_of(field, lines, found))
+  List.filled_by(found.verdicts.size, line => Int(line)).filter(line => {
+    if found.verdicts[line].role() != :total { return false }
+    own = by_line.get(line) else return true
+    starred_fields(lines[line], found, last_digits)
+      .any(field => own.all(done => done.field != field))
+  })
+}
+
+// Where the details' figures end in a column of numbers, going by the first of them.
+fn last_digit_of(field: Int, lines: [Line], found: Extraction) -> Int? {
+  row = try found.rows.first_where(row => row.cells[field].amount is not none)
+  row.lines
+    .flat_map(line => shape.words_of(lines[line]))
+    .filter(word => word.texture == :number)
+    .map(word => word.digits_end - 1)
+    .first_where(position => number_field_at(found, position) == field)
+}
+
+// The columns of numbers under which a total has stars that may stand for a figure.
+fn starred_fields(line: Line, found: Extraction, last_digits: [Int?]) -> List<Int> {
+  var fields = List<Int>()
+  for words in shape.fields_of(shape.words_of(line)) {
+    for i, word in words {
+      if not is_starred(line, word) or frames_label(line, words, word) { continue }
+      for field, last_digit in last_digits {
+        if last_digit is some(at) and word.start <= at < word.end { fields.push(field) }
+      }
+
+      // The flag of "TOTAL **" or "14 **" may reach into a column that has no total.
+      is_flag = i > 0 and word.end - word.start <= longest_flag
+      if not is_flag and number_field_at(found, word.end - 1) is some(field) { fields.push(field) }
+    }
+  }
+
+  fields
+}
+
+// Whether these are the stars that open a label such as "*** TOTAL ***", or are just like them.
+fn frames_label(line: Line, field: [Word], stars: Word) -> Bool {
+  line.at(stars.start) == '*'
+    and line.between(stars.start, stars.end) == line.between(0, field[0].end)
+    and field.any(word => printout.is_letter(line.at(word.start)))
 }
 
 // The sum of the rows before each position, and then of them all.
@@ -89,9 +133,10 @@ fn field_figures(line: Line, field: [Word]) -> List<(Int, Amount)> {
   words.filter_map(word => figure(line, [word]))
 }
 
-// That's a word such as ** or $*,***.**CR, but not *TOTAL*.
+// That's a word such as **, $*,***.**CR or QTY:****, but not *TOTAL*.
 fn is_starred(line: Line, word: Word) -> Bool {
-  text = line.between(word.start, word.end)
+  whole = line.between(word.start, word.end)
+  text = whole.cut_last(':').1 else whole
   text.has('*') and not text.trim_suffix("CR").char_list().any(printout.is_letter)
 }
 

@@ -101,6 +101,7 @@ test is_fully_checked {
   "10  BOLT    25.00", "**  TOTAL   25.00"            => false
   "BOLT     10   25.00", "** TOTAL **   25.00"        => true
   "BOLT     10   25.00", "TOTAL:   **   25.00"        => false
+  "BOLT     10   25.00", "TOTAL:*****   25.00"        => false
   "BOLT     10 250", "TOTAL    10 ***"                => false
   "BOLT     10   25.00", "TOTAL    10   25.00  **"    => true
   "BOLT     10   25.00", "TOTAL    10           ****" => false

@@ -26,6 +26,7 @@ pub live lines = printout.read_lines(@report.text)
 pub live width = printout.width_of(@lines) + 2
 pub live extracted = extract(@lines, @draft)
 pub live total_checks = totals.check(@lines, @extracted)
+pub live totals_not_fully_checked = totals.not_fully_checked(@lines, @extracted, @total_checks)
 pub live problems_found = problems.find(@lines, @extracted, @total_checks)
 
 pub live selected_detail = if @selected is some(line) {
@@ -46,10 +47,11 @@ pub live band: Band? = if @extracted.layouts.bands.has(@chosen_band) {
 
 pub fn choose_band(chosen: Band) { @chosen_band = chosen }
 
-// It's none for a line that has no figure to check.
+// It's none for a line that isn't fully checked, unless one of its figures is wrong.
 pub fn total_agrees(line: Int) -> Bool? {
-  checks = @total_checks.filter(check => check.line == line)
-  if checks.is_empty() { none } else { checks.all(check => check.agrees()) }
+  if @total_checks.any(check => check.line == line and not check.agrees()) { return false }
+
+  if @totals_not_fully_checked.has(line) { none } else { true }
 }
 
 pub fn open(opened: Report, chosen: Recipe) {

@@ -12,7 +12,9 @@ li { display: grid; grid-template-columns: 16px 1fr; gap: 8px; margin: 0; paddin
 li > :global(svg) { margin-top: 2px; color: var(--tone); }
 
 .assurance { --tone: var(--success); }
-.problem { --tone: var(--warning); padding-block: 10px; border-radius: 8px; background: var(--warning-soft); }
+.problem, .remark { padding-block: 10px; border-radius: 8px; }
+.remark { --tone: var(--muted-foreground); background: var(--secondary); }
+.problem { --tone: var(--warning); background: var(--warning-soft); }
 .problem.serious { --tone: var(--destructive); background: var(--destructive-soft); }
 .problem :is(h3, .link) { color: var(--tone); }
 .links { display: flex; flex-wrap: wrap; align-items: center; gap: 2px 10px; margin-top: 4px; }

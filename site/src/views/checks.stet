@@ -17,6 +17,7 @@ pub view Checks() {
   if @has_rows {
     <ul class="checks" tabindex="-1">
       for i, problem in workspace.problems_found key i { <Finding problem={problem}/> }
+      <UncheckedTotals/>
       <Assurances/>
     </ul>
   }
@@ -57,12 +58,7 @@ view Finding(problem: Problem) {
       <h3>{title_of(problem)}</h3>
       <p>{advice_for(problem.fault)}</p>
       <p class="links">
-        for line in problem.lines.first_items(most_links) {
-          <button class="link" on.click={workspace.go_to(line)}>"Line {line + 1}"</button>
-        }
-        if problem.lines.size > most_links {
-          <span>"and {(problem.lines.size - most_links).with_commas()} more"</span>
-        }
+        <LineLinks lines={problem.lines}/>
         if problem.fault is :cut(band, cut) { <MoveClear band={band} edge={cut.edge}/> }
       </p>
       if problem.fault is :bare_signs(field) {
@@ -70,6 +66,15 @@ view Finding(problem: Problem) {
       }
     </div>
   </li>
+}
+
+view LineLinks(lines: List<Int>) {
+  for line in lines.first_items(most_links) {
+    <button class="link" on.click={workspace.go_to(line)}>"Line {line + 1}"</button>
+  }
+  if lines.size > most_links {
+    <span>"and {(lines.size - most_links).with_commas()} more"</span>
+  }
 }
 
 view MoveClear(band: Band, edge: Int) {
@@ -127,6 +132,22 @@ fn advice_for(fault: Fault) -> Text {
   }
 }
 
+// This is no problem, since the clerk can't cure it.
+view UncheckedTotals() {
+  lines = workspace.totals_not_fully_checked
+
+  if lines.is_empty() { return }
+
+  <li class="remark">
+    <Icon name={icons.info}/>
+    <div>
+      <h3>"{lines.size.with_noun("total line isn't", "total lines aren't")} fully checked"</h3>
+      <p>"A figure is printed as stars, or there's none under a column of numbers."</p>
+      <p class="links"><LineLinks lines={lines}/></p>
+    </div>
+  </li>
+}
+
 view Assurances() {
   live rejoined = workspace.extracted.rows.count(row => workspace.extracted.crosses_page(row))
   live agreeing = workspace.total_checks.count(check => check.agrees())
@@ -138,7 +159,12 @@ view Assurances() {
     <Assurance text="No edge cuts through a number."/>
   }
   if @agreeing > 0 and @agreeing == workspace.total_checks.size {
-    <Assurance text="The rows add up to {@agreeing.with_commas()} of {workspace.total_checks.size.with_noun("printed total", "printed totals")}."/>
+    printed = @agreeing.with_noun("printed total", "printed totals")
+    if workspace.totals_not_fully_checked.is_empty() {
+      <Assurance text="The rows add up to {@agreeing.with_commas()} of {printed}."/>
+    } else {
+      <Assurance text="The rows add up to the {printed} that could be checked."/>
+    }
   }
   if @rejoined > 0 {
     <Assurance text="{@rejoined.with_noun("record was", "records were")} rejoined across a page break."/>

@@ -126,3 +126,19 @@ test "stars beside a total's figure aren't remarked on" {
   expect tab.count(css(".remark")) == 0 and tab.texts(css(".tick")) == ["✓"]
   expect tab.is_visible("The rows add up to 2 of 2 printed totals.")
 }
+
+test "the other figures of a total with stars are still checked" {
+  tab = open_with_third_line("TOTAL             14   ********\nTOTAL             **   ********")
+  mark(tab, 4, "total")
+  expect tab.texts(css(".remark :is(h3, .link)"))
+    == ["2 total lines aren't fully checked", "Line 3", "Line 4"]
+  expect tab.is_visible("The rows add up to the 1 printed total that could be checked.")
+  expect story(tab, 3)
+    == "Line 3 is a total with stars in place of a figure, so it isn't fully checked."
+}
+
+test "a total can be wrong as well as not fully checked" {
+  tab = open_with_third_line("TOTAL             15   ********")
+  expect titles(tab) == ["Column 3 doesn't add up"] and tab.texts(css(".tick")) == ["✗"]
+  expect tab.is_visible("1 total line isn't fully checked")
+}

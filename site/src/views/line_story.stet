@@ -56,7 +56,9 @@ fn total_story(line: Int) -> Text {
     return "is a total with no figure under a column of numbers, so it isn't checked."
   }
 
+  if workspace.total_agrees(line) == true { return "is a total, and the rows add up to it." }
+
   wrong = checks.first_where(check => not check.agrees())
-    else return "is a total, and the rows add up to it."
+    else return "is a total with stars in place of a figure, so it isn't fully checked."
   "is a total of {wrong.printed.grouped()}, but the rows come to {wrong.sum.grouped()}."
 }
