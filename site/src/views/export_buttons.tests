@@ -1,6 +1,6 @@
 import csv
 import test_tabs
-import ../helpers { open_marked, two_pages }
+import ../helpers { open_marked, open_with_third_line, two_pages }
 
 with test_tabs
 
@@ -58,4 +58,12 @@ test "a table with a number that's cut isn't taken without a warning" {
   expect tab.is_visible("Some of its values may be wrong.")
   tab.press("escape")
   expect tab.copied() is none and tab.downloads().is_empty()
+}
+
+test "Copy protects codes as the CSV does" {
+  tab = open_with_third_line("007    1-2         1       8.00-")
+  tab.click("Copy")
+  tab.click("Download CSV")
+  expect csv.rows(tab.downloads()[0].text(), ',')[3] == ["'007", "'1-2", "1", "-8.00"]
+  expect csv.rows(tab.copied() else "", '\t')[3] == ["'007", "'1-2", "1", "-8.00"]
 }
