@@ -1,5 +1,6 @@
 // The table as it leaves the page: every row, in the report's order.
 import csv
+import extra/data_table/clipboard_text
 import ./extraction { Cell, Extraction }
 
 // The first row has the columns' names. Amounts are written so that a spreadsheet can add them.
@@ -62,6 +63,8 @@ pub fn to_csv(found: Extraction) -> Text {
 
   "\u{feff}{sheet.take_text()}"
 }
+
+pub fn to_clipboard(found: Extraction) -> Text { clipboard_text.write(grid(found)) }
 
 pub spec fn reads_back(found: [List<Text>], written: [List<Text>]) -> Bool {
   found.size == written.size and every i, row in written {

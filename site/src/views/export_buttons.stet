@@ -1,7 +1,6 @@
 // Takes the table away, but never without a word about what's wrong with it.
 import browser
 import icons { Icon }
-import extra/data_table/clipboard_text
 import widgets/dialog
 import widgets/toasts
 import ../rules/spreadsheet
@@ -31,7 +30,7 @@ action copy_table() {
 
   if not await accepts_problems("Copy anyway") { return }
   count = workspace.extracted.rows.size
-  if await Clipboard.write(clipboard_text.write(spreadsheet.grid(workspace.extracted))) {
+  if await Clipboard.write(spreadsheet.to_clipboard(workspace.extracted)) {
     toasts.show(
       "Copied {count.with_noun("row", "rows")}, to paste into a spreadsheet.",
       kind: :success,
