@@ -1,6 +1,5 @@
 // The table as it leaves the page: every row, in the report's order.
 import csv
-import extra/data_table/clipboard_text
 import ./extraction { Cell, Extraction }
 
 // The first row has the columns' names. Amounts are written so that a spreadsheet can add them.
@@ -30,7 +29,24 @@ pub fn to_csv(found: Extraction) -> Text {
     reads_back(csv.rows(result, ','), grid(found))
   }
 
-  var sheet = csv.Writer.for_people(',', found.fields.map(field => if field.is_number {
+  "\u{feff}{separated(found, ',')}"
+}
+
+// A spreadsheet has tabs between the cells that it pastes.
+pub fn to_clipboard(found: Extraction) -> Text {
+  claim if every row in grid(found) { row.size > 0 } {
+    reads_back(csv.rows(result, '\t'), grid(found))
+  }
+
+  separated(found, '\t')
+}
+
+fn separated(found: Extraction, separator: csv.Separator) -> Text {
+  claim if every row in grid(found) { row.size > 0 } {
+    reads_back(csv.rows(result, separator), grid(found)) and not result.starts_with("\u{feff}")
+  }
+
+  var sheet = csv.Writer.for_people(separator, found.fields.map(field => if field.is_number {
     :general
   } else {
     :words
@@ -39,17 +55,17 @@ pub fn to_csv(found: Extraction) -> Text {
   rows = grid(found)
   spec has_columns = every row in rows { row.size > 0 }
   for at, row in rows {
-    invariant sheet.escapes_formulas() and sheet.separator_byte() == ','
+    invariant sheet.escapes_formulas() and sheet.separator_byte() == separator
 
     // What's written so far is the CSV of the rows so far.
     invariant if has_columns {
-      csv.is_written_table(sheet.pending_text(), rows[..at], ',', true)
+      csv.is_written_table(sheet.pending_text(), rows[..at], separator, true)
     }
 
     spec before = sheet.pending_text()
     sheet.write_row(row)
     prove if has_columns {
-      csv.is_written_table(sheet.pending_text(), rows[..at + 1], ',', true)
+      csv.is_written_table(sheet.pending_text(), rows[..at + 1], separator, true)
     } by {
       csv.written_table_grows(sheet.pending_text(), before, rows, at, sheet)
     }
@@ -57,14 +73,12 @@ pub fn to_csv(found: Extraction) -> Text {
 
   proof {
     if has_columns {
-      csv.written_table_reads_back(sheet.pending_text(), rows, ',', true)
+      csv.written_table_reads_back(sheet.pending_text(), rows, separator, true)
     }
   }
 
-  "\u{feff}{sheet.take_text()}"
+  sheet.take_text()
 }
-
-pub fn to_clipboard(found: Extraction) -> Text { clipboard_text.write(grid(found)) }
 
 pub spec fn reads_back(found: [List<Text>], written: [List<Text>]) -> Bool {
   found.size == written.size and every i, row in written {
