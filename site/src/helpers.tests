@@ -65,3 +65,11 @@ pub fn open_with_third_line(third: Str) -> BrowserTab {
   mark(tab, 3, if third.starts_with("TOTAL") { "total" } else { "detail" })
   tab
 }
+
+// A text field would turn a file's carriage returns into line feeds.
+pub fn open_file(report: Str) -> BrowserTab {
+  tab = open_tab("/")
+  tab.add_file("stock.txt", "text/plain", report)
+  tab.drop_files("Report text", ["stock.txt"])
+  tab
+}

@@ -1,7 +1,8 @@
 import csv
 import test_tabs { BrowserTab, css }
 import ../helpers {
-  click_line, mark, open_marked, open_with_third_line, rows, selected_line, two_pages,
+  click_line, mark, open_file, open_marked, open_with_third_line, rows, selected_line, two_details,
+  two_pages,
 }
 
 with test_tabs
@@ -141,4 +142,23 @@ test "a total can be wrong as well as not fully checked" {
   tab = open_with_third_line("TOTAL             15   ********")
   expect titles(tab) == ["Column 3 doesn't add up"] and tab.texts(css(".tick")) == ["✗"]
   expect tab.is_visible("1 total line isn't fully checked")
+}
+
+test "an overprinted detail has its row, and is a problem" {
+  details = two_details.lines()
+  tab = open_file("{details[0]}\r{details[0]}\n{details[1]}\n")
+  mark(tab, 1, "detail")
+  expect tab.count(css(".line")) == 3 and rows(tab).size == 3
+  expect titles(tab) == ["1 line is overprinted"] and tab.texts(css(".problem .link")) == ["Line 2"]
+  tab.reload()
+  tab.click("Copy")
+  expect tab.is_visible("This table has 1 open problem") and tab.copied() is none
+}
+
+test "a carriage return that ends a line is no problem" {
+  set_time_limit(120s)
+  (details, end) = (two_details.lines(), each("\r", "\r\n"))
+  tab = open_file("{details[0]}{end}{details[0]}{end}{details[1]}{end}")
+  mark(tab, 1, "detail")
+  expect rows(tab).size == 3 and titles(tab).is_empty()
 }
