@@ -6,7 +6,8 @@ const tab_stop = 8
 const form_feed = "\u{c}"
 const byte_order_mark = "\u{feff}"
 
-pub data Line { text: Text, chars: List<Char> }
+// An overprinted line was printed on top of an earlier one, as old systems do for bold.
+pub data Line { text: Text, chars: List<Char>, is_overprinted: Bool = false }
 
 // Expands tabs, and turns whatever leaves no ink into a space.
 pub fn Line.new(raw: Str) -> Line {

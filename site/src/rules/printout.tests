@@ -46,3 +46,24 @@ test "each character is on the line and at the position where a printer would pu
   // A form feed adds no blank line.
   if not pieces.has(:new_page) { expect found == expected }
 }
+
+test "a character is overprinted just when the carriage has gone back over print" (
+  pieces: List<Piece>,
+) {
+  var expected = List<Bool>(), has_print = false, has_returned = false
+  for piece in pieces {
+    match piece {
+      :line_feed | :new_page => (has_print, has_returned) = (false, false)
+      :carriage_return => has_returned = has_print
+      :space | :tab => {}
+      :letter | :digit => {
+        has_print = true
+        expected.push(has_returned and pieces.has(:line_feed))
+      }
+    }
+  }
+
+  lines = read_lines(pieces.map(piece => piece.text).join(""))
+  expect lines.flat_map(line => line.chars.filter(c => c != ' ').map(_ => line.is_overprinted))
+    == expected
+}

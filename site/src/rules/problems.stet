@@ -11,6 +11,7 @@ pub type Fault =
   | unrecognized
   | stranded
   | empty_heading
+  | overprinted
   | cut(Band, Cut)
   | bare_signs(field: Int)
   | not_a_number(field: Int)
@@ -48,6 +49,13 @@ pub fn find(lines: [Line], found: Extraction, checks: [Check]) -> List<Problem> 
   }
 
   claim every check in checks { check.agrees() or is_mismatch(result, check.line) }
+
+  // So is every detail or wrap that's overprinted.
+  claim every i, line in lines {
+    if line.is_overprinted and found.verdicts[i] is :known(:detail | :wrap, _) {
+      is_listed(result, :overprinted, i)
+    }
+  }
 
   loose = found.assembly.loose
   var problems: List<Problem> = [

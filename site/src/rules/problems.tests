@@ -195,3 +195,16 @@ test "a total agrees just when its sign is right, wherever that's printed" (
   expect problems_with_total(values, sum, style, gap).is_empty()
   expect problems_with_total(values, -sum, style, gap).is_empty() == (sum == 0)
 }
+
+test "an overprinted line is a problem just when it's a detail or a wrap" (role: Role) {
+  var marked = Recipe {}
+  marked.mark("NUT", :detail)
+  marked.mark("BAY", role)
+  expected: List<Problem> = if role is :detail | :wrap {
+    [Problem { fault: :overprinted, lines: [2, 3] }]
+  } else {
+    []
+  }
+
+  expect problems_of("NUT\r\nBAY\rBAY\rBAY\r\r\nNUT", marked) == expected
+}

@@ -110,6 +110,7 @@ fn title_of(problem: Problem) -> Text {
     :unrecognized => count.with_noun("line is unrecognized", "lines are unrecognized")
     :stranded => count.with_noun("wrap has no row", "wraps have no row")
     :empty_heading => count.with_noun("heading has no text", "headings have no text")
+    :overprinted => count.with_noun("line is overprinted", "lines are overprinted")
     :cut(_, cut) =>
       "An edge cuts through {count.with_noun(cut.through.name, "{cut.through.name}s")}"
     :bare_signs(field) => "{field_name(field)} has signs with no figures"
@@ -124,6 +125,7 @@ fn advice_for(fault: Fault) -> Text {
     :stranded =>
       "Its text isn't in the table. Look above it for a line that's unrecognized or wrongly marked."
     :empty_heading => "All of it is in columns that are left out. Select it, and move its edges."
+    :overprinted => "It was printed on top of an earlier line, so its text may be in the table twice."
     :cut(band, _) =>
       "It's one of the {band.label.lower_ascii()}' edges. Drag it into a gap, or remove it."
     :bare_signs(_) => "If they mark credits, remove the edge between them and their figures. If not, leave the column out."
