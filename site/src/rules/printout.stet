@@ -86,6 +86,7 @@ pub fn read_lines(report: Str) -> List<Line> {
   text = with_plain_breaks(report)
   proof utf8_chars_lines(text, ink.is_ink)
   raws = text.lines()
+  overprinted = overprints(report)
   var lines = List<Line>()
   for at, raw in raws {
     invariant ink_of(lines) == raws[..at].flat_map(done => ink.of_text(done))
@@ -93,7 +94,8 @@ pub fn read_lines(report: Str) -> List<Line> {
       lines.size == at and every i in 0..at { ink.of_chars(lines[i].chars) == ink.of_text(raws[i]) }
     }
 
-    parts = split_at_form_feeds(raw)
+    var parts = split_at_form_feeds(raw)
+    parts[0].is_overprinted = overprinted[at]
     proof flat_map_join(lines, parts, line => ink.of_chars(line.chars))
     lines.append(parts)
   }
@@ -112,6 +114,25 @@ fn with_plain_breaks(report: Str) -> Text {
   proof utf8_chars_replaced(unmarked.replace("\r\n", "\n"), "\r", "\n", ink.is_ink)
   unmarked.replace("\r\n", "\n").replace("\r", "\n")
 }
+
+// Whether each line that an editor would show begins with text that's on top of other print. In a
+// report with no line feed, as from an old Mac, a carriage return moves the paper too.
+fn overprints(report: Str) -> List<Bool> {
+  paper = report.replace(byte_order_mark, "").replace("\r\n", "\n").split_text("\n")
+  var found = List<Bool>()
+  for passes in paper {
+    var is_inked = false
+    for pass in passes.split_text("\r") {
+      pages = pass.split_text(form_feed)
+      found.push(paper.size > 1 and is_inked and leaves_ink(pages[0]))
+      is_inked = (is_inked and pages.size == 1) or leaves_ink(pages[pages.size - 1])
+    }
+  }
+
+  found
+}
+
+fn leaves_ink(text: Str) -> Bool { text.chars.any(c => not leaves_no_ink(c)) }
 
 // A form feed only adds a line if there's text on both sides, so that line numbers match an
 // editor's.

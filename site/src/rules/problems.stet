@@ -62,6 +62,7 @@ pub fn find(lines: [Line], found: Extraction, checks: [Check]) -> List<Problem> 
     Problem { fault: :unrecognized, lines: loose.filter(i => found.verdicts[i].is_unrecognized()) },
     Problem { fault: :stranded, lines: loose.filter(i => not found.verdicts[i].is_unrecognized()) },
     Problem { fault: :empty_heading, lines: empty_headings(lines, found) },
+    Problem { fault: :overprinted, lines: overprinted(lines, found.verdicts) },
   ]
   by_band = Band.all.map(band => cut_problems(lines, found, band))
   problems.append(by_band.flat_map(band_problems => band_problems))
@@ -183,6 +184,12 @@ fn empty_headings(lines: [Line], found: Extraction) -> List<Int> {
   }
 
   empty
+}
+
+fn overprinted(lines: [Line], verdicts: [Verdict]) -> List<Int> {
+  List
+    .filled_by(lines.size, i => Int(i))
+    .filter(i => lines[i].is_overprinted and band_of(verdicts[i]) == :detail)
 }
 
 fn lines_by_cut(

@@ -125,7 +125,8 @@ fn advice_for(fault: Fault) -> Text {
     :stranded =>
       "Its text isn't in the table. Look above it for a line that's unrecognized or wrongly marked."
     :empty_heading => "All of it is in columns that are left out. Select it, and move its edges."
-    :overprinted => "It was printed on top of an earlier line, so its text may be in the table twice."
+    :overprinted =>
+      "It was printed on top of an earlier line, so its text may be in the table twice."
     :cut(band, _) =>
       "It's one of the {band.label.lower_ascii()}' edges. Drag it into a gap, or remove it."
     :bare_signs(_) => "If they mark credits, remove the edge between them and their figures. If not, leave the column out."
