@@ -50,6 +50,13 @@ pub fn find(lines: [Line], found: Extraction, checks: [Check]) -> List<Problem> 
 
   claim every check in checks { check.agrees() or is_mismatch(result, check.line) }
 
+  // So is every bare sign that's found in a kept column of the details.
+  claim every i, field in found.fields {
+    if field.band == :detail {
+      every line in signs.bare_lines(lines, found, field.column) { is_listed(result, :bare_signs(i), line) }
+    }
+  }
+
   // So is every detail or wrap that's overprinted.
   claim every i, line in lines {
     if line.is_overprinted and found.verdicts[i] is :known(:detail | :wrap, _) {

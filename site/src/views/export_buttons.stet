@@ -40,7 +40,12 @@ action copy_table() {
   }
 }
 
-fn count_problems() -> Int { workspace.problems_found.size }
+fn count_problems() -> Int {
+  // The claims in app.stet let the table go unasked after a 0, so no kind of problem may give one.
+  claim (result == 0) == workspace.problems_found.is_empty()
+
+  workspace.problems_found.size
+}
 
 fn accepts_problems(accept: Str) -> Bool {
   count = count_problems()

@@ -1,6 +1,12 @@
 import csv
-import test_tabs
-import ../helpers { open_marked, open_with_third_line, two_pages }
+import test_tabs { BrowserTab, css }
+import ../helpers {
+  open_file, open_marked, open_pasted, open_with_third_line, two_details, two_pages,
+}
+import ../rules/amount
+import ../rules/cuts { Cut }
+import ../rules/problems { Fault }
+import ../rules/totals { Check }
 
 with test_tabs
 
@@ -66,4 +72,62 @@ test "Copy protects codes as the CSV does" {
   tab.click("Download CSV")
   expect csv.rows(tab.downloads()[0].text(), ',')[3] == ["'007", "'1-2", "1", "-8.00"]
   expect csv.rows(tab.copied() else "", '\t')[3] == ["'007", "'1-2", "1", "-8.00"]
+}
+
+// Opens a report that has no other problem, and returns some of what Checks should say of it. A new
+// kind of fault needs an arm here, and a place in the test below.
+fn open_with_only(fault: Fault) -> (BrowserTab, Text) {
+  match fault {
+    :unrecognized => (open_marked(two_pages + "\n ** RECOUNT **"), "1 line is unrecognized")
+    :stranded => (open_marked(two_pages + "\nDEPOT: EAST\n      STEEL"), "1 wrap has no row")
+    :empty_heading => (open_marked(two_pages + "\nDEPOT:"), "1 heading has no text")
+    :overprinted => {
+      tab = open_file(two_details.replace("\n", "\r") + "\n")
+      tab.click("Mark as detail")
+      (tab, "1 line is overprinted")
+    }
+    :cut(_, cut) => {
+      tab = open_pasted(two_details)
+      tab.click("Mark as detail")
+      (key, presses) = if cut.through == :word { ("right", 1) } else { ("left", 3) }
+      for _ in 0..presses { tab.press_in("Edge 1", key) }
+
+      (tab, "An edge cuts through 2 {cut.through.name}s")
+    }
+    :bare_signs(_) => (
+      open_with_third_line("A-900  RETURN      1  -    8.00"),
+      "Column 4 has signs with no figures",
+    )
+    :not_a_number(_) =>
+      (open_marked(two_pages + "\nB-8   HASP            1,50"), "Column 3 isn't a number in 1 row")
+    :mismatch(_) => (
+      open_with_third_line("TOTAL             14      34.00"),
+      "Line 3 says 34.00, but the rows come to 33.00.",
+    )
+  }
+}
+
+test "Copy and Download each ask first, whatever kind of problem is the only one" {
+  set_time_limit(120s)
+  (tab, finding) = open_with_only(
+    each(
+      Fault.unrecognized,
+      Fault.stranded,
+      Fault.empty_heading,
+      Fault.overprinted,
+      Fault.cut(:detail, Cut { edge: 4, through: :number }),
+      Fault.cut(:detail, Cut { edge: 8, through: :word }),
+      Fault.bare_signs(3),
+      Fault.not_a_number(3),
+      Fault.mismatch(Check { line: 2, field: 3, printed: amount.zero, sum: amount.zero }),
+    )
+  )
+  expect tab.count(css(".problem")) == 1 and tab.is_visible(finding)
+  for button in ["Copy", "Download CSV"] {
+    tab.click(button)
+    expect tab.is_visible("This table has 1 open problem")
+    tab.click("Cancel")
+  }
+
+  expect tab.copied() is none and tab.downloads().is_empty()
 }
