@@ -53,7 +53,9 @@ pub fn find(lines: [Line], found: Extraction, checks: [Check]) -> List<Problem> 
   // So is every bare sign that's found in a kept column of the details.
   claim every i, field in found.fields {
     if field.band == :detail {
-      every line in signs.bare_lines(lines, found, field.column) { is_listed(result, :bare_signs(i), line) }
+      every line in signs.bare_lines(lines, found, field.column) {
+        is_listed(result, :bare_signs(i), line)
+      }
     }
   }
 
