@@ -1,5 +1,5 @@
 import test_tabs { BrowserTab, css }
-import ../helpers { mark, open_marked, rows, save_as }
+import ../helpers { column_names, mark, open_marked, open_pasted, rows, save_as, two_pages }
 
 with test_tabs
 
@@ -49,6 +49,26 @@ test "a deleted recipe comes back by its button, or from its file" {
   tab.type(css("dialog input[type=file]"), "stock.json")
   tab.click("Use Stock")
   expect tab.is_visible("Recipe saved") and tab.is_visible("3 rows")
+}
+
+// The page wrote this before it had second lines or Fill down.
+const earlier_recipe: Str = embed "first_format.recipe.json"
+
+test "a recipe that was saved or downloaded earlier gives the same table" {
+  tab = open_pasted(two_pages)
+  tab.click("Recipes")
+  if each(true, false) {
+    tab.store(:local, "recipes", `{"recipes":[` + earlier_recipe + "]}")
+  } else {
+    tab.add_file("stock.json", "application/json", earlier_recipe)
+    tab.type(css("dialog input[type=file]"), "stock.json")
+  }
+
+  tab.click("Use Stock")
+  expect column_names(tab) == "Lines|Depot|Column 1|Column 2|Column 3"
+  expect rows(tab)
+    == ["3|NORTH|A-1|BOLT|1,200", "4, 7|NORTH|A-2|WING NUT, BRASS|-5", "9|SOUTH|B-7|HINGE|40"]
+  expect tab.count(css(".problem, .remark")) == 0
 }
 
 test "two tabs keep their own work, and neither loses the other's recipe" {
