@@ -20,6 +20,7 @@
 .role-heading { --role-tint: light-dark(#e9e2fb, #352c52); --role-ink: light-dark(#5b3bab, #c9b8fa); }
 .role-subheading { --role-tint: light-dark(#dfebfc, #22344f); --role-ink: light-dark(#1f559f, #a7c8f7); }
 .role-detail { --role-tint: light-dark(#d7efda, #1f3d2a); --role-ink: light-dark(#1a6338, #9bdcb0); }
+.role-second_line { --role-tint: light-dark(#e9efc6, #353a17); --role-ink: light-dark(#535f0c, #cfdc86); }
 .role-wrap { --role-tint: light-dark(#d5f0ee, #1a3b3b); --role-ink: light-dark(#0e6261, #8fdad6); }
 .role-total { --role-tint: light-dark(#fae3f0, #48263a); --role-ink: light-dark(#962a66, #f2b0d4); }
 .role-none { --role-tint: light-dark(#fde8b8, #4a3812); --role-ink: light-dark(#7a4b00, #f5cd78); }

@@ -11,7 +11,7 @@ test "marking one line classifies the others of its shape, and the counts add up
   mark(tab, 3, "detail")
   expect tags(tab)
     == "Page header Unrecognized Detail Detail Page header Unrecognized Unrecognized Detail"
-  expect tab.texts(css(".mark .count")) == ["2", "0", "0", "3", "0", "0", "0", "0"]
+  expect tab.texts(css(".mark .count")) == ["2", "0", "0", "3", "0", "0", "0", "0", "0"]
   expect tab.is_visible("3 unrecognized")
 }
 

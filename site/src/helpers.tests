@@ -66,6 +66,22 @@ pub fn open_with_third_line(third: Str) -> BrowserTab {
   tab
 }
 
+pub const with_vendors = """
+  IC2040        STOCK STATUS REPORT            PAGE 1
+  ITEM     DESCRIPTION               QTY        VALUE
+           VENDOR         BIN    REORDER    LAST SOLD
+  WAREHOUSE: 01 MAIN
+  A-100    HEX BOLT, ZINC             10        25.00
+           PLATED
+           ACME CORP      B-11         5     01/11/27
+  A-200    WING NUT                    4         8.00
+           NORTHERN BOLT  B-12       120     01/12/27
+           AND SCREW
+  A-300    WASHER                      1         1.00
+           ACME CORP      C-07        30     12/30/26
+  TOTAL                               15        34.00
+  """
+
 // A text field would turn a file's carriage returns into line feeds.
 pub fn open_file(report: Str) -> BrowserTab {
   tab = open_tab("/")

@@ -10,7 +10,7 @@ pub data Assembly {
   owners: List<Int?>,
   // The lines of each record, under its detail's line.
   records: Map<Int, List<Int>>,
-  // The lines that are unrecognized, and the wraps that have no detail to join.
+  // The lines that are unrecognized, and the wraps and second lines that have no detail to join.
   loose: List<Int>,
 }
 
@@ -43,7 +43,7 @@ pub fn assemble(verdicts: [Verdict], titles: [Title?]) -> Assembly {
 }
 
 fn is_loose(verdict: Verdict, owner: Int?) -> Bool {
-  verdict.is_unrecognized() or (verdict is :known(:wrap, _) and owner is none)
+  verdict.is_unrecognized() or (verdict is :known(:wrap | :second_line, _) and owner is none)
 }
 
 // No line vanishes. A detail has a record of its own, and any other line that may hold data is
@@ -54,7 +54,7 @@ pub spec fn accounts_for_every_line(assembly: Assembly, verdicts: [Verdict]) -> 
     and every i in 0..verdicts.size {
       match verdicts[i] {
         :known(:detail, _) => is_in_record(assembly, i, i) and not assembly.loose.has(i)
-        :known(:wrap, _) => match assembly.owners[i] {
+        :known(:wrap | :second_line, _) => match assembly.owners[i] {
           some(detail) => is_in_record(assembly, detail, i) and not assembly.loose.has(i)
           none => assembly.loose.has(i)
         }
@@ -135,13 +135,14 @@ pub spec fn is_banner(verdict: Verdict, section: Section, line: Int) -> Bool {
 }
 
 pub spec fn may_hold_data(verdict: Verdict) -> Bool {
-  verdict is :known(:detail | :wrap, _) | :unlike_any | :torn(_, _)
+  verdict is :known(:detail | :second_line | :wrap, _) | :unlike_any | :torn(_, _)
 }
 
 fn effect_of(verdict: Verdict, section: Section, line: Int, is_at_page_break: Bool) -> Effect {
   match verdict {
     :known(:detail, _) => :starts
     :known(:wrap, _) => :continues
+    :known(:second_line, _) => :ends
     :blank | :known(:header | :footer | :note, _) => :interrupts
     :known(:heading, _) => if section.heading == line { :ends } else { :interrupts }
     :known(:subheading, _) => if section.subheading == line { :ends } else { :interrupts }
@@ -194,6 +195,6 @@ fn sign_of_break(verdict: Verdict, section: Section, line: Int) -> Bool? {
     :known(:heading, _) if section.heading != line => true
     :known(:subheading, _) if section.subheading != line => true
     :blank | :known(:heading | :subheading | :total | :note, _) => none
-    :known(:detail | :wrap, _) | :unlike_any | :torn(_, _) => false
+    :known(:detail | :second_line | :wrap, _) | :unlike_any | :torn(_, _) => false
   }
 }

@@ -73,7 +73,7 @@ fn verdict_for(line: Line, examples: [Example], outlines: [Outline]) -> Verdict 
 
   is_doubtful = may_be_chance(outline, outlines[best], examples[best].role)
   for i, rival in examples {
-    is_data = rival.role is :detail | :wrap
+    is_data = rival.role is :detail | :second_line | :wrap
     enough = if is_doubtful and is_data { least_score } else { scores[best] - too_close }
     if rival.role != examples[best].role and scores[i] >= enough {
       return :torn(examples[best].role, rival.role)
@@ -90,7 +90,7 @@ fn may_be_chance(line: Outline, example: Outline, role: Role) -> Bool {
     :header | :footer | :note => line.shape.is_wordless and not has_same_figures(line, example)
     :heading | :subheading =>
       example.heading_label != "" and line.heading_label != example.heading_label
-    :detail | :wrap | :total => false
+    :detail | :second_line | :wrap | :total => false
   }
 }
 
@@ -110,6 +110,7 @@ fn score(line: Outline, example: Outline, role: Role) -> Int {
     :header | :footer | :note => boilerplate_score(line, example)
     :heading | :subheading => heading_score(line, example)
     :detail => detail_score(line.shape, example.shape)
+    :second_line => second_line_score(line.shape, example.shape)
     :wrap => wrap_score(line.shape, example.shape)
     :total => total_score(line.shape, example.shape)
   }
@@ -159,6 +160,13 @@ fn detail_score(line: Shape, example: Shape) -> Int {
   if example.alignment_with(line) <= 50 { return 0 }
 
   layout_score(line, example)
+}
+
+// A long wrap is one field, but may have a word under each of the example's.
+fn second_line_score(line: Shape, example: Shape) -> Int {
+  if line.fields.size == 1 and example.fields.size > 1 { return 0 }
+
+  detail_score(line, example)
 }
 
 // A detail whose figures are blank has a field that no wrap has, and mustn't be joined to another.

@@ -142,3 +142,29 @@ test "a wrap may have any of its example's fields" {
   expect verdict(each("   ZINC", "            BIN B", "                        5"), examples).role()
     == :wrap
 }
+
+const second_line = Example { role: :second_line, text: "        ACME CORP  B-11       5" }
+
+test "a line with a second line's shape is one, and other lines keep their roles" {
+  examples = marked + [second_line]
+  expect verdict("        NORTHERN   C-7      120", examples).role() == :second_line
+  expect verdict("        NORTHERN   C-7", examples).role() == :second_line
+  expect verdict("        AND SCREW", examples).role() == :wrap
+  expect verdict("N-2     NUT                   5    12.00     60.00", examples).role() == :detail
+  expect verdict("        VENDOR     BIN  REORDER", examples) == :unlike_any
+}
+
+test "a line with one field is only like a second line that has one" {
+  text = each("        PLATED", "        ACME CORPS B-11 PACKS 5", "                   B-11")
+  expect verdict(text, [second_line]) == :unlike_any
+  one_field = Example { role: :second_line, text: "        ACME CORP" }
+  expect verdict("        NORTHERN", [one_field]).role() == :second_line
+}
+
+test "a second line isn't dropped for a chance likeness to a page number" {
+  examples = [
+    Example { role: :footer, text: "           1" },
+    Example { role: :second_line, text: "        ACME" },
+  ]
+  expect verdict("        500", examples).is_unrecognized()
+}

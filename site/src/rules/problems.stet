@@ -9,6 +9,7 @@ import ./classify { Verdict }
 
 pub type Fault =
   | unrecognized
+  | stranded_second_line
   | stranded
   | empty_heading
   | overprinted
@@ -26,11 +27,11 @@ pub fn find(lines: [Line], found: Extraction, checks: [Check]) -> List<Problem> 
   // Every line that's left out of the table, and may hold data, is listed.
   claim every i, verdict in found.verdicts {
     if found.assembly.loose.has(i) {
-      is_listed(
-        result,
-        if verdict is :unlike_any | :torn(_, _) { :unrecognized } else { :stranded },
-        i,
-      )
+      match verdict {
+        :unlike_any | :torn(_, _) => is_listed(result, :unrecognized, i)
+        :known(:second_line, _) => is_listed(result, :stranded_second_line, i)
+        else => is_listed(result, :stranded, i)
+      }
     }
   }
 
@@ -59,17 +60,17 @@ pub fn find(lines: [Line], found: Extraction, checks: [Check]) -> List<Problem> 
     }
   }
 
-  // So is every detail or wrap that's overprinted.
+  // So is every detail, second line or wrap that's overprinted.
   claim every i, line in lines {
-    if line.is_overprinted and found.verdicts[i] is :known(:detail | :wrap, _) {
+    if line.is_overprinted and found.verdicts[i] is :known(:detail | :second_line | :wrap, _) {
       is_listed(result, :overprinted, i)
     }
   }
 
-  loose = found.assembly.loose
   var problems: List<Problem> = [
-    Problem { fault: :unrecognized, lines: loose.filter(i => found.verdicts[i].is_unrecognized()) },
-    Problem { fault: :stranded, lines: loose.filter(i => not found.verdicts[i].is_unrecognized()) },
+    loose_problem(found, :unrecognized),
+    loose_problem(found, :stranded_second_line),
+    loose_problem(found, :stranded),
     Problem { fault: :empty_heading, lines: empty_headings(lines, found) },
     Problem { fault: :overprinted, lines: overprinted(lines, found.verdicts) },
   ]
@@ -136,6 +137,16 @@ proof fn cuts_stay_listed(
   claim is_band_listed(all, lines, found, band)
 }
 
+fn loose_problem(found: Extraction, fault: Fault) -> Problem {
+  Problem { fault, lines: found.assembly.loose.filter(i => why_loose(found.verdicts[i]) == fault) }
+}
+
+fn why_loose(verdict: Verdict) -> Fault {
+  if verdict.is_unrecognized() { return :unrecognized }
+
+  if verdict.role() == :second_line { :stranded_second_line } else { :stranded }
+}
+
 fn cut_problems(lines: [Line], found: Extraction, band: Band) -> List<Problem> {
   require found.verdicts.size == lines.size
   claim is_band_listed(result, lines, found, band)
@@ -198,7 +209,9 @@ fn empty_headings(lines: [Line], found: Extraction) -> List<Int> {
 fn overprinted(lines: [Line], verdicts: [Verdict]) -> List<Int> {
   List
     .filled_by(lines.size, i => Int(i))
-    .filter(i => lines[i].is_overprinted and band_of(verdicts[i]) == :detail)
+    .filter(
+      i => lines[i].is_overprinted and verdicts[i] is :known(:detail | :second_line | :wrap, _)
+    )
 }
 
 fn lines_by_cut(

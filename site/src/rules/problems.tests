@@ -196,14 +196,19 @@ test "a total agrees just when its sign is right, wherever that's printed" (
   expect problems_with_total(values, -sum, style, gap).is_empty() == (sum == 0)
 }
 
-test "an overprinted line is a problem just when it's a detail or a wrap" (role: Role) {
+test "an overprinted line is a problem just when it's a detail, a second line or a wrap" (
+  role: Role,
+) {
   var marked = Recipe {}
   marked.mark("NUT", :detail)
   marked.mark("BAY", role)
-  expected: List<Problem> = if role is :detail | :wrap {
-    [Problem { fault: :overprinted, lines: [2, 3] }]
-  } else {
-    []
+  expected: List<Problem> = match role {
+    :detail | :wrap => [Problem { fault: :overprinted, lines: [2, 3] }]
+    :second_line => [
+      Problem { fault: :stranded_second_line, lines: [1, 2, 3] },
+      Problem { fault: :overprinted, lines: [2, 3] },
+    ]
+    else => []
   }
 
   expect problems_of("NUT\r\nBAY\rBAY\rBAY\r\r\nNUT", marked) == expected

@@ -34,7 +34,7 @@ pub fn band_of(verdict: Verdict) -> Band? {
     :heading => :heading
     :subheading => :subheading
     :detail | :wrap => :detail
-    :header | :total | :footer | :note => none
+    :header | :total | :footer | :note | :second_line => none
   }
 }
 

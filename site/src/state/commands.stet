@@ -8,7 +8,7 @@ pub type Action = mark(Role) | next_unrecognized | undo | redo
 pub fn all() -> List<Command<Action>> {
   var commands = Role.all.map(kind => Command {
     id: Action.mark(kind),
-    label: "Mark as {kind.name}",
+    label: "Mark as {kind.noun()}",
     keys: "{Int(kind) + 1}",
   })
 

@@ -52,7 +52,10 @@ view Guide() {
 }
 
 view Finding(problem: Problem) {
-  <li class="problem" class.serious={problem.fault is not :unrecognized | :stranded}>
+  <li
+    class="problem"
+    class.serious={problem.fault is not :unrecognized | :stranded_second_line | :stranded}
+  >
     <Icon name={icons.triangle_alert}/>
     <div>
       <h3>{title_of(problem)}</h3>
@@ -108,6 +111,7 @@ fn title_of(problem: Problem) -> Text {
   count = problem.lines.size
   match problem.fault {
     :unrecognized => count.with_noun("line is unrecognized", "lines are unrecognized")
+    :stranded_second_line => count.with_noun("second line has no row", "second lines have no row")
     :stranded => count.with_noun("wrap has no row", "wraps have no row")
     :empty_heading => count.with_noun("heading has no text", "headings have no text")
     :overprinted => count.with_noun("line is overprinted", "lines are overprinted")
@@ -122,6 +126,8 @@ fn title_of(problem: Problem) -> Text {
 fn advice_for(fault: Fault) -> Text {
   match fault {
     :unrecognized => "An unrecognized line isn't in the table. Select it, and mark what it is."
+    :stranded_second_line =>
+      "Its text isn't in the table. It needs a detail above it that has no other second line."
     :stranded =>
       "Its text isn't in the table. Look above it for a line that's unrecognized or wrongly marked."
     :empty_heading => "All of it is in columns that are left out. Select it, and move its edges."

@@ -79,6 +79,12 @@ test "Copy protects codes as the CSV does" {
 fn open_with_only(fault: Fault) -> (BrowserTab, Text) {
   match fault {
     :unrecognized => (open_marked(two_pages + "\n ** RECOUNT **"), "1 line is unrecognized")
+    :stranded_second_line => {
+      tab = open_pasted("   ACME  B-11\n{two_details}")
+      for role in ["second line", "detail"] { tab.click("Mark as {role}") }
+
+      (tab, "1 second line has no row")
+    }
     :stranded => (open_marked(two_pages + "\nDEPOT: EAST\n      STEEL"), "1 wrap has no row")
     :empty_heading => (open_marked(two_pages + "\nDEPOT:"), "1 heading has no text")
     :overprinted => {
@@ -112,6 +118,7 @@ test "Copy and Download each ask first, whatever kind of problem is the only one
   (tab, finding) = open_with_only(
     each(
       Fault.unrecognized,
+      Fault.stranded_second_line,
       Fault.stranded,
       Fault.empty_heading,
       Fault.overprinted,

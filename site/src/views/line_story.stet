@@ -1,4 +1,5 @@
 // Says in words what became of the selected line.
+import ../rules/role { Role }
 import ../state/workspace
 
 pub view LineStory() {
@@ -16,18 +17,19 @@ fn story_of(line: Int) -> Text {
   match workspace.extracted.verdicts[line] {
     :blank => "is blank."
     :unlike_any => "is like no line that you've marked. Say what it is with a button above."
-    :torn(one, other) => "could be a {one.name} or a {other.name}. Say which with a button above."
-    :known(:detail | :wrap, _) => record_story(line)
+    :torn(one, other) =>
+      "could be a {one.noun()} or a {other.noun()}. Say which with a button above."
+    :known(kind, _) if kind is :detail | :second_line | :wrap => record_story(line, kind)
     :known(:heading | :subheading, _) => heading_story(line)
     :known(:total, _) => total_story(line)
     :known(kind, _) => "is a {kind.name}, so it stays out of the table."
   }
 }
 
-fn record_story(line: Int) -> Text {
+fn record_story(line: Int, kind: Role) -> Text {
   found = workspace.extracted
   detail = found.assembly.owners[line]
-    else return "is a wrap with no row to join, so it isn't in the table."
+    else return "is a {kind.noun()} with no row to join, so it isn't in the table."
   position = found.rows_above(detail)
   row = found.rows[position]
   if row.lines.size == 1 { return "is row {position + 1}." }

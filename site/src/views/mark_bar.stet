@@ -12,7 +12,7 @@ pub view MarkBar() {
     for choice in Role.all {
       <button
         class="plain mark role-{choice.name}"
-        aria-label="Mark as {choice.name}"
+        aria-label="Mark as {choice.noun()}"
         aria-pressed={@current == choice}
         data-tip={choice.meaning}
         disabled={not workspace.can_mark}
