@@ -1,8 +1,44 @@
 // Reports whose items have a second line, as a clerk sees them.
+import csv
 import test_tabs { BrowserTab, css }
-import ./helpers { click_line, mark, open_pasted, tags, with_vendors }
+import ./helpers { click_line, mark, open_pasted, rows, with_vendors }
 
 with test_tabs
+
+const vendor_rows: List<Text> = [
+  "01 MAIN|A-100|HEX BOLT, ZINC PLATED|10|25.00|ACME CORP|B-11|5|01/11/27",
+  "01 MAIN|A-200|WING NUT|4|8.00|NORTHERN BOLT AND SCREW|B-12|120|01/12/27",
+  "01 MAIN|A-300|WASHER|1|1.00|ACME CORP|C-07|30|12/30/26",
+]
+
+// The report with more lines after the line of this number.
+fn with_inserted(number: Int, more: Str) -> Text {
+  lines = with_vendors.lines()
+  "{lines[..number].join("\n")}\n{more}\n{lines[number..].join("\n")}"
+}
+
+// Marks the first line of each kind, wherever it has moved to.
+fn open_vendors(report: Str = with_vendors) -> BrowserTab {
+  tab = open_pasted(report)
+  for key in ["1", "1", "1", "2", "4"] { tab.press(key) }
+
+  for (text, role) in [("B-11", "second line"), ("TOTAL", "total"), ("PLATED", "wrap")] {
+    mark(
+      tab,
+      1 + (report.lines().find_where(line => line.contains(text)) else panic("it's printed")),
+      role,
+    )
+  }
+
+  tab
+}
+
+// The rows without their line numbers.
+fn cells(tab: BrowserTab) -> List<Text> { rows(tab).map(row => (row.cut('|').1 else "").text()) }
+
+fn findings(tab: BrowserTab) -> List<Text> {
+  tab.texts(css(":is(.problem, .remark) :is(h3, .link)"))
+}
 
 test "the key 9 marks a second line, and lines of its shape follow" {
   tab = open_pasted(with_vendors)
@@ -13,4 +49,48 @@ test "the key 9 marks a second line, and lines of its shape follow" {
   mark(tab, 13, "total")
   expect tab.texts(css(".line.role-second_line .line-number")) == ["7", "9", "12"]
   expect tab.texts(css(".line.unrecognized .line-number")) == ["6", "10"]
+}
+
+test "second lines have their own columns, in the table, the CSV and Copy" {
+  set_time_limit(120s)
+  tab = open_vendors()
+  expect cells(tab) == vendor_rows and findings(tab).is_empty()
+  expect tab.is_visible("The rows add up to 2 of 2 printed totals.")
+  tab.click("Download CSV")
+  tab.click("Copy")
+  file = csv.rows(tab.downloads()[0].text(), ',')
+
+  // A spreadsheet would change a date, so it's protected like any such text.
+  expect file[1..].map(row => "{row[..8].join("|")}|{row[8].strip_prefix("'") else "unprotected"}")
+    == vendor_rows
+  expect csv.rows(tab.copied() else "", '\t') == file
+}
+
+test "a page may break before a second line, after it, or before its wrap" {
+  set_time_limit(120s)
+  banner = with_vendors.lines()[..3].join("\n").replace("PAGE 1", "PAGE 2")
+  tab = open_vendors(with_inserted(each(6, 8, 9), "{banner}\nWAREHOUSE: 01 MAIN (CONTINUED)"))
+  expect cells(tab) == vendor_rows and findings(tab).is_empty()
+  expect tab.is_visible("1 record was rejoined across a page break.")
+}
+
+test "a second line that's printed twice has no row the second time" {
+  set_time_limit(120s)
+  tab = open_vendors(with_inserted(12, with_vendors.lines()[11]))
+  expect cells(tab) == vendor_rows and findings(tab) == ["1 second line has no row", "Line 13"]
+  tab.click("Line 13")
+  expect tab.has_text(css(".story"), "is a second line with no row to join")
+  tab.click("Download CSV")
+  expect tab.is_visible("It leaves out 1 line that may hold data.") and tab.downloads().is_empty()
+}
+
+test "an edge of the second lines cuts only them, and a number that it cuts is flagged" {
+  set_time_limit(120s)
+  tab = open_vendors()
+  click_line(tab, 10)
+  while tab.attribute("Edge 2", "aria-valuenow") != "36" { tab.press_in("Edge 2", "right") }
+
+  expect findings(tab) == ["An edge cuts through 1 number", "Line 9"]
+  expect tab.texts(css(".line:has(.through-number) .line-number")) == ["9"]
+  expect cells(tab) == vendor_rows.map(row => row.replace("B-12|120", "B-12 1|20"))
 }

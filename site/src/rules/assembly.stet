@@ -25,7 +25,11 @@ pub fn assemble(verdicts: [Verdict], titles: [Title?]) -> Assembly {
 
   sections = headings.carry_down(titles)
   at_break = page_breaks(verdicts, sections)
-  effects = List.filled_by(verdicts.size, i => effect_of(verdicts[i], sections[i], i, at_break[i]))
+  after_second = after_second_lines(verdicts)
+  effects = List.filled_by(
+    verdicts.size,
+    i => effect_of(verdicts[i], sections[i], i, at_break[i], after_second[i]),
+  )
   owners = records.owners(effects)
 
   var loose = List<Int>()
@@ -66,34 +70,44 @@ pub spec fn accounts_for_every_line(assembly: Assembly, verdicts: [Verdict]) -> 
 
 // A record that's broken by a page banner is still one record.
 pub spec fn keeps_records_whole(assembly: Assembly, verdicts: [Verdict]) -> Bool {
-  assembly.sections.size == verdicts.size and every wrap in 0..verdicts.size {
-    every detail in 0..wrap {
-      if is_wrap_of(verdicts, assembly.sections, detail, wrap) {
-        is_in_record(assembly, detail, wrap)
+  assembly.sections.size == verdicts.size and every line in 0..verdicts.size {
+    every detail in 0..line {
+      if belongs_to(verdicts, assembly.sections, detail, line) {
+        is_in_record(assembly, detail, line)
       }
     }
   }
 }
 
-// A record has one detail and its own wraps. So no banner gets into a row, no line is in two, and
-// no text is joined to another item's.
+// A record has one detail, and its own second line and wraps. So no banner gets into a row, no line
+// is in two, and no text is joined to another item's.
 pub spec fn keeps_records_apart(assembly: Assembly, verdicts: [Verdict]) -> Bool {
   assembly.sections.size == assembly.owners.size == verdicts.size
     and every detail, lines in assembly.records {
       0 <= detail < verdicts.size and verdicts[detail] is :known(:detail, _) and every i in lines {
         detail <= i < verdicts.size
           and assembly.owners[i] == some(detail)
-          and (i == detail or is_wrap_of(verdicts, assembly.sections, detail, i))
+          and (i == detail or belongs_to(verdicts, assembly.sections, detail, i))
       }
     }
 }
 
-pub spec fn is_wrap_of(verdicts: [Verdict], sections: [Section], detail: Int, wrap: Int) -> Bool {
-  0 <= detail < wrap < verdicts.size
+pub spec fn belongs_to(verdicts: [Verdict], sections: [Section], detail: Int, line: Int) -> Bool {
+  0 <= detail < line < verdicts.size
     and sections.size == verdicts.size
     and verdicts[detail] is :known(:detail, _)
-    and verdicts[wrap] is :known(:wrap, _)
-    and every i in detail + 1..wrap { may_be_inside_record(verdicts, sections, i) }
+    and verdicts[line] is :known(:wrap | :second_line, _)
+    and (every i in detail + 1..line { may_be_inside_record(verdicts, sections, i) })
+    and has_one_second_line_at_most(verdicts, detail, line)
+}
+
+pub spec fn has_one_second_line_at_most(verdicts: [Verdict], first: Int, last: Int) -> Bool {
+  every later in first..=last {
+    every earlier in first..later {
+      not (verdicts[earlier] is :known(:second_line, _)
+        and verdicts[later] is :known(:second_line, _))
+    }
+  }
 }
 
 pub spec fn is_in_record(assembly: Assembly, detail: Int, line: Int) -> Bool {
@@ -103,7 +117,7 @@ pub spec fn is_in_record(assembly: Assembly, detail: Int, line: Int) -> Bool {
 // A heading only counts if it's a repeat, which is to say that it doesn't begin its own section.
 pub spec fn may_be_inside_record(verdicts: [Verdict], sections: [Section], line: Int) -> Bool {
   match verdicts[line] {
-    :blank | :known(:header | :footer | :note | :wrap, _) => true
+    :blank | :known(:header | :footer | :note | :second_line | :wrap, _) => true
     :known(:heading, _) => sections[line].heading != some(line)
     :known(:subheading, _) => sections[line].subheading != some(line)
     :known(:total, _) =>
@@ -138,11 +152,17 @@ pub spec fn may_hold_data(verdict: Verdict) -> Bool {
   verdict is :known(:detail | :second_line | :wrap, _) | :unlike_any | :torn(_, _)
 }
 
-fn effect_of(verdict: Verdict, section: Section, line: Int, is_at_page_break: Bool) -> Effect {
+fn effect_of(
+  verdict: Verdict,
+  section: Section,
+  line: Int,
+  is_at_page_break: Bool,
+  is_after_second: Bool,
+) -> Effect {
   match verdict {
     :known(:detail, _) => :starts
     :known(:wrap, _) => :continues
-    :known(:second_line, _) => :ends
+    :known(:second_line, _) => if is_after_second { :ends } else { :continues }
     :blank | :known(:header | :footer | :note, _) => :interrupts
     :known(:heading, _) => if section.heading == line { :ends } else { :interrupts }
     :known(:subheading, _) => if section.subheading == line { :ends } else { :interrupts }
@@ -151,6 +171,31 @@ fn effect_of(verdict: Verdict, section: Section, line: Int, is_at_page_break: Bo
     // It may be a detail, and then the wraps below it are its own.
     :unlike_any | :torn(_, _) => :ends
   }
+}
+
+// Whether the nearest detail or second line above this one is a second line.
+pub spec fn is_after_second_line(verdicts: [Verdict], line: Int) -> Bool {
+  any second in 0..line {
+    verdicts[second] is :known(:second_line, _)
+      and every i in second + 1..line { verdicts[i] is not :known(:detail, _) }
+  }
+}
+
+pub fn after_second_lines(verdicts: [Verdict]) -> List<Bool> {
+  claim result.size == verdicts.size
+  claim every i in 0..verdicts.size { result[i] == is_after_second_line(verdicts, i) }
+
+  var found = List<Bool>(), is_after = false
+  for i, verdict in verdicts {
+    invariant is_after == is_after_second_line(verdicts, i)
+    invariant every done in 0..i { found[done] == is_after_second_line(verdicts, done) }
+
+    found.push(is_after)
+    if verdict is :known(:detail, _) { is_after = false }
+    if verdict is :known(:second_line, _) { is_after = true }
+  }
+
+  found
 }
 
 // Whether each line is at a page break, which runs from one page's last data to the next's first.

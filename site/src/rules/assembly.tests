@@ -1,10 +1,11 @@
-// Each letter is a line: a detail, a wrap, a banner, a footer, a note, a total, one of two
-// headings, or unrecognized.
+// Each letter is a line: a detail, a second line, a wrap, a banner, a footer, a note, a total, one
+// of two headings, or unrecognized.
 fn assembled(letters: Str) -> Assembly {
   var verdicts = List<Verdict>(), titles = List<Title?>()
   for letter in letters.chars {
     verdicts.push(match letter {
       'd' => :known(:detail, 0)
+      's' => :known(:second_line, 0)
       'w' => :known(:wrap, 0)
       'b' => :known(:header, 0)
       'f' => :known(:footer, 0)
@@ -49,4 +50,20 @@ test "a total in the middle of a page ends the record, even with a banner near i
   letters = each("bdttw", "bdntnw", "dbwtw", "NdttbSw")
   expect assembled(letters + "b").loose == [letters.size - 1]
   expect assembled("dtwbw").loose == [2, 4]
+}
+
+test "a second line is in its detail's record just when a wrap would be" {
+  between = each("", "w", " n", "wt bb N ", "bt", "tN", "t", "S", "?", "tw", "ntnbS")
+  (second, wrap) = (assembled("Nd{between}s"), assembled("Nd{between}w"))
+  expect second.records == wrap.records and second.loose == wrap.loose
+}
+
+test "a further second line ends the record, and has no row" {
+  found = assembled("sdwswbswsds")
+  expect found.records.values() == [[1, 2, 3, 4], [9, 10]]
+  expect found.loose == [0, 6, 7, 8]
+}
+
+test "a second line parts a total from a banner, as any data does" {
+  expect assembled("dbstw").loose == [4]
 }

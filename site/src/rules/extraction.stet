@@ -6,7 +6,7 @@ import ./headings { Level, Section, Title, without_continued }
 import ./ink
 import ./layout { Layout }
 import ./printout { Line, is_letter }
-import ./recipe { Band, Layouts, Recipe, band_of }
+import ./recipe { Band, Layouts, Recipe, are_bands_of, bands_of }
 import ./records
 import ./shape
 
@@ -17,11 +17,13 @@ pub data Field { name: Text, is_number: Bool, band: Band, column: Int, place: In
 // `amount` is none unless the cell is in a column of numbers, and reads as one.
 pub data Cell { text: Text, amount: Amount? }
 
-// `lines` are the detail and then its wraps. There's a cell for each field.
+// `lines` are the detail and then its second line and wraps. There's a cell for each field.
 pub data Row { lines: List<Int>, cells: List<Cell> }
 
 pub data Extraction {
   verdicts: List<Verdict>,
+  // The band whose edges cut each line.
+  bands: List<Band?>,
   layouts: Layouts,
   assembly: Assembly,
   fields: List<Field>,
@@ -34,6 +36,7 @@ pub fn extract(lines: [Line], recipe: Recipe) -> Extraction {
   claim result.verdicts.size == lines.size
     and every i, line in lines { classify.is_fair(result.verdicts[i], line, recipe.examples) }
 
+  claim are_bands_of(result.bands, result.verdicts)
   claim result.layouts == Layouts(recipe, lines, result.verdicts)
 
   // The assembly is that of these verdicts.
@@ -54,18 +57,20 @@ pub fn extract(lines: [Line], recipe: Recipe) -> Extraction {
   claim every row in result.rows {
     row.lines.first() is some(detail)
       and result.assembly.sections.get(detail) is some(section)
-      and is_filled(row, section, result.fields, lines, result.layouts)
+      and is_filled(row, section, result.fields, lines, result.bands, result.layouts)
   }
 
   verdicts = classify.classify(lines, recipe.examples)
+  bands = bands_of(verdicts)
   layouts = Layouts(recipe, lines, verdicts)
   titles = titles_of(lines, verdicts, layouts)
   assembled = assemble(verdicts, titles)
   fields = fields_of(layouts)
-  rows = assembled.records.values()
-    .map(record => row_of(record, assembled.sections[record[0]], fields, lines, titles, layouts))
+  rows = assembled.records.values().map(
+    record => row_of(record, assembled.sections[record[0]], fields, lines, bands, titles, layouts)
+  )
 
-  Extraction { verdicts, layouts, assembly: assembled, fields, rows }
+  Extraction { verdicts, bands, layouts, assembly: assembled, fields, rows }
 }
 
 // Each column that isn't left out has a field, and no other has.
@@ -93,6 +98,7 @@ pub spec fn is_filled(
   section: Section,
   fields: [Field],
   lines: [Line],
+  bands: [Band?],
   layouts: Layouts,
 ) -> Bool {
   row.cells.size == fields.size and every i, field in fields {
@@ -100,7 +106,8 @@ pub spec fn is_filled(
     printed = match field.band {
       :heading => heading_ink(section.heading, lines, layout, field.column)
       :subheading => heading_ink(section.subheading, lines, layout, field.column)
-      :detail => record_ink(row.lines, lines, layout, field.column)
+      :detail | :second_line =>
+        record_ink(row.lines.filter(at => bands[at] == field.band), lines, layout, field.column)
     }
 
     ink.of_text(cell.text) == printed
@@ -148,6 +155,7 @@ fn row_of(
   section: Section,
   fields: [Field],
   lines: [Line],
+  bands: [Band?],
   titles: [Title?],
   layouts: Layouts,
 ) -> Row {
@@ -161,18 +169,25 @@ fn row_of(
   }
 
   claim result.lines == record
-  claim is_filled(result, section, fields, lines, layouts)
+  claim is_filled(result, section, fields, lines, bands, layouts)
 
   heading = carried(section.heading, titles, layouts.of(:heading))
   subheading = carried(section.subheading, titles, layouts.of(:subheading))
-  detail = rejoined(record, lines, layouts.of(:detail))
+  detail = rejoined(lines_in(:detail, record, bands), lines, layouts.of(:detail))
+  second_line = rejoined(lines_in(:second_line, record, bands), lines, layouts.of(:second_line))
   cells = fields.map(field => match field.band {
     :heading => cell_of(heading[field.place], field)
     :subheading => cell_of(subheading[field.place], field)
     :detail => cell_of(detail[field.place], field)
+    :second_line => cell_of(second_line[field.place], field)
   })
 
   Row { lines: record, cells }
+}
+
+// A record's detail or its second line, and then that line's wraps.
+pub fn lines_in(band: Band, record: [Int], bands: [Band?]) -> List<Int> {
+  record.filter(at => bands[at] == band)
 }
 
 // Whether line `at` has a title, which holds what's printed under each column that's kept.
@@ -200,8 +215,10 @@ fn titles_of(lines: [Line], verdicts: [Verdict], layouts: Layouts) -> List<Title
   }
 
   claim every i, verdict in verdicts {
-    if band_of(verdict) is some(band) and band != :detail {
-      is_titled(i, lines, result, layouts.of(band))
+    match verdict {
+      :known(:heading, _) => is_titled(i, lines, result, layouts.of(:heading))
+      :known(:subheading, _) => is_titled(i, lines, result, layouts.of(:subheading))
+      else => true
     }
   }
 
@@ -209,11 +226,10 @@ fn titles_of(lines: [Line], verdicts: [Verdict], layouts: Layouts) -> List<Title
 }
 
 fn title_of(line: Line, verdict: Verdict, layouts: Layouts) -> Title? {
-  band = try band_of(verdict)
-  level: Level = match band {
-    :heading => :heading
-    :subheading => :subheading
-    :detail => return none
+  (band, level) = match verdict {
+    :known(:heading, _) => (Band.heading, Level.heading)
+    :known(:subheading, _) => (Band.subheading, Level.subheading)
+    else => return none
   }
 
   plain = without_continued(line)
@@ -249,6 +265,8 @@ pub fn rejoined(record: [Int], lines: [Line], layout: Layout) -> List<Text> {
   claim result.size == kept.size and every place, column in kept {
     ink.of_text(result[place]) == record_ink(record, lines, layout, column)
   }
+
+  if record.is_empty() { return List.filled(layout.kept().size, "") }
 
   var cells = kept_cells(lines[record[0]], layout)
   for wrap in 1..record.size {

@@ -22,7 +22,8 @@ test "January's report becomes a table" {
 }
 
 type Word = bolt | washer | page | depot | total
-data Item { opens_depot: Bool, name: Word, wraps: List<Word>, quantity: i16 }
+data Vendor { name: Word, wraps: List<Word>, reorder: u8 }
+data Item { opens_depot: Bool, name: Word, wraps: List<Word>, quantity: i16, vendor: Vendor? }
 type PageLength = Int where 1 <= it <= 7
 
 // What else a page may end with, above its footer, or begin with, below its banner.
@@ -41,12 +42,25 @@ fn detail(code: Int, name: Word, quantity: Int) -> Text {
   "A-{code.zero_pad(4)}  {name.name.pad_end(12)}{"{quantity}".pad_start(8)}"
 }
 
+fn second_line(name: Word, reorder: Int) -> Text {
+  "        {name.name.pad_end(24)}{"{reorder}".pad_start(4)}"
+}
+
+fn wrapped(first: Text, wraps: [Word]) -> List<Text> {
+  [first].list() + wraps.map(word => "        {word.name}")
+}
+
+fn spaced(first: Word, wraps: [Word]) -> Text {
+  ([first].list() + wraps).map(word => word.name).join(" ")
+}
+
 // Prints the items as the old system would, and returns that with the rows that it should give.
 fn print(
   items: [Item],
   page_length: PageLength,
   foot: [Extra],
   top: [Extra],
+  has_second_lines: Bool,
 ) -> (Text, List<Text>) {
   var report = "{banner(1)}\nDEPOT: 1\n", rows = List<Text>()
   var depot = 1, printed = 0
@@ -56,14 +70,18 @@ fn print(
       report.add("DEPOT: {depot}\n")
     }
 
-    description = [item.name].list() + item.wraps
-    rows.push(
-      "{depot}|A-{code.zero_pad(4)}|{description.map(word => word.name).join(" ")}|{item.quantity}"
-    )
-    for i, word in description {
-      report.add(
-        if i == 0 { "{detail(code, word, item.quantity)}\n" } else { "        {word.name}\n" }
-      )
+    var lines = wrapped(detail(code, item.name, item.quantity), item.wraps)
+    var row = "{depot}|A-{code.zero_pad(4)}|{spaced(item.name, item.wraps)}|{item.quantity}"
+    if has_second_lines and item.vendor is some(vendor) {
+      lines.append(wrapped(second_line(vendor.name, vendor.reorder), vendor.wraps))
+      row.add("|{spaced(vendor.name, vendor.wraps)}|{vendor.reorder}")
+    } else if has_second_lines {
+      row.add("||")
+    }
+
+    rows.push(row)
+    for line in lines {
+      report.add("{line}\n")
       printed += 1
       if printed % page_length == 0 {
         page = printed / page_length
@@ -81,6 +99,7 @@ test "a report reads back as its items, wherever the pages break" (
   page_length: PageLength,
   foot: List<Extra>,
   top: List<Extra>,
+  has_second_lines: Bool,
 ) {
   var marked = Recipe {
     examples: [
@@ -95,7 +114,12 @@ test "a report reads back as its items, wherever the pages break" (
   for extra in Extra.all { marked.mark(extra.text, extra.role) }
 
   marked.layouts[:detail] = Layout.with_edges([8, 20])
-  (report, expected) = print(items, page_length, foot, top)
+  if has_second_lines {
+    marked.mark(second_line(:bolt, 5), :second_line)
+    marked.layouts[:second_line] = Layout.with_edges([30])
+  }
+
+  (report, expected) = print(items, page_length, foot, top, has_second_lines)
   found = extract(read_lines(report), marked)
   expect table_of(found) == expected
   expect found.assembly.loose.is_empty()

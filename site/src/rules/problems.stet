@@ -2,7 +2,7 @@
 import ./cuts { Cut }
 import ./extraction { Extraction, Row, kept_cells }
 import ./printout { Line }
-import ./recipe { Band, band_of }
+import ./recipe { Band }
 import ./signs
 import ./totals { Check }
 import ./classify { Verdict }
@@ -22,7 +22,7 @@ pub type Fault =
 pub data Problem { fault: Fault, lines: List<Int> }
 
 pub fn find(lines: [Line], found: Extraction, checks: [Check]) -> List<Problem> {
-  require found.verdicts.size == lines.size
+  require found.verdicts.size == found.bands.size == lines.size
 
   // Every line that's left out of the table, and may hold data, is listed.
   claim every i, verdict in found.verdicts {
@@ -39,6 +39,7 @@ pub fn find(lines: [Line], found: Extraction, checks: [Check]) -> List<Problem> 
   claim is_band_listed(result, lines, found, :heading)
     and is_band_listed(result, lines, found, :subheading)
     and is_band_listed(result, lines, found, :detail)
+    and is_band_listed(result, lines, found, :second_line)
 
   // So is every row that's missing from a column's sum, and every total that doesn't agree.
   claim every i, field in found.fields {
@@ -83,6 +84,7 @@ pub fn find(lines: [Line], found: Extraction, checks: [Check]) -> List<Problem> 
   proof cuts_stay_listed(by_band[0], listed, lines, found, :heading)
   proof cuts_stay_listed(by_band[1], listed, lines, found, :subheading)
   proof cuts_stay_listed(by_band[2], listed, lines, found, :detail)
+  proof cuts_stay_listed(by_band[3], listed, lines, found, :second_line)
   listed
 }
 
@@ -118,8 +120,8 @@ pub spec fn is_band_listed(
   found: Extraction,
   band: Band,
 ) -> Bool {
-  found.verdicts.size == lines.size and every i, line in lines {
-    if band_of(found.verdicts[i]) == band {
+  found.bands.size == lines.size and every i, line in lines {
+    if found.bands[i] == band {
       are_cuts_listed(problems, found, band, band.as_read(line), i)
     }
   }
@@ -148,10 +150,10 @@ fn why_loose(verdict: Verdict) -> Fault {
 }
 
 fn cut_problems(lines: [Line], found: Extraction, band: Band) -> List<Problem> {
-  require found.verdicts.size == lines.size
+  require found.bands.size == lines.size
   claim is_band_listed(result, lines, found, band)
 
-  lines_by_cut(lines, found.verdicts, band, found.layouts.of(band).edges())
+  lines_by_cut(lines, found.bands, band, found.layouts.of(band).edges())
     .map((cut, cut_lines) => Problem { fault: :cut(band, cut), lines: cut_lines })
 }
 
@@ -196,8 +198,8 @@ fn total_problems(checks: [Check]) -> List<Problem> {
 fn empty_headings(lines: [Line], found: Extraction) -> List<Int> {
   var empty = List<Int>()
   for i, line in lines {
-    band = band_of(found.verdicts[i]) else continue
-    if band == :detail or found.layouts.of(band).kept().is_empty() { continue }
+    band = found.bands[i] else continue
+    if not band.is_heading() or found.layouts.of(band).kept().is_empty() { continue }
     if kept_cells(band.as_read(line), found.layouts.of(band)).all(cell => cell.is_empty()) {
       empty.push(i)
     }
@@ -214,23 +216,18 @@ fn overprinted(lines: [Line], verdicts: [Verdict]) -> List<Int> {
     )
 }
 
-fn lines_by_cut(
-  lines: [Line],
-  verdicts: [Verdict],
-  band: Band,
-  edges: [Int],
-) -> Map<Cut, List<Int>> {
+fn lines_by_cut(lines: [Line], bands: [Band?], band: Band, edges: [Int]) -> Map<Cut, List<Int>> {
   // Every line that goes into a row is tried against every edge.
-  claim are_flagged(result, lines, verdicts, band, edges, lines.size)
+  claim are_flagged(result, lines, bands, band, edges, lines.size)
 
   var by_cut = Map<Cut, List<Int>>()
   for i, line in lines {
-    invariant are_flagged(by_cut, lines, verdicts, band, edges, i)
+    invariant are_flagged(by_cut, lines, bands, band, edges, i)
 
-    if band_of(verdicts[i]) != band { continue }
+    if bands[i] != band { continue }
     found = cuts.in_line(band.as_read(line), edges)
     for done, cut in found {
-      invariant are_flagged(by_cut, lines, verdicts, band, edges, i)
+      invariant are_flagged(by_cut, lines, bands, band, edges, i)
       invariant every k in 0..done { by_cut.get(found[k]) is some(flagged) and flagged.has(i) }
 
       by_cut.get_or_insert(cut, []).push(i)
@@ -244,14 +241,14 @@ fn lines_by_cut(
 spec fn are_flagged(
   by_cut: Map<Cut, List<Int>>,
   lines: [Line],
-  verdicts: [Verdict],
+  bands: [Band?],
   band: Band,
   edges: [Int],
   end: Int,
 ) -> Bool {
   every i in 0..end {
     every edge in edges {
-      if band_of(verdicts[i]) == band and cuts.is_inside_number(band.as_read(lines[i]), edge) {
+      if bands[i] == band and cuts.is_inside_number(band.as_read(lines[i]), edge) {
         by_cut.get(Cut { edge, through: :number }) is some(flagged) and flagged.has(i)
       }
     }
@@ -273,7 +270,7 @@ pub fn clear_position(lines: [Line], found: Extraction, band: Band, edge: Int) -
   var clear =
     List.filled_by(max(chosen.end_of(column, printout.width_of(lines)) - first, 0), i => first + i)
   for i, line in lines {
-    if band_of(found.verdicts[i]) != band { continue }
+    if found.bands[i] != band { continue }
     as_read = band.as_read(line)
     clear.retain(
       at => (as_read.at(at - 1) == ' ' or as_read.at(at) == ' ')

@@ -53,6 +53,7 @@ test "a number that's cut is listed on every kind of line that has edges" {
     (Band.subheading, Role.subheading),
     (Band.detail, Role.detail),
     (Band.detail, Role.wrap),
+    (Band.second_line, Role.second_line),
   )
   var marked = Recipe {}
   marked.mark("NUT", :detail)
@@ -205,7 +206,7 @@ test "an overprinted line is a problem just when it's a detail, a second line or
   expected: List<Problem> = match role {
     :detail | :wrap => [Problem { fault: :overprinted, lines: [2, 3] }]
     :second_line => [
-      Problem { fault: :stranded_second_line, lines: [1, 2, 3] },
+      Problem { fault: :stranded_second_line, lines: [2, 3] },
       Problem { fault: :overprinted, lines: [2, 3] },
     ]
     else => []

@@ -1,5 +1,6 @@
 // A recipe is all that it takes to read another printing of the same report.
 import json { Json }
+import ./assembly { after_second_lines, is_after_second_line }
 import ./classify { Verdict }
 import ./guess
 import ./headings { without_continued }
@@ -11,30 +12,57 @@ import ./shape { Shape }
 // A banner is seldom taller than this, so the columns' titles are looked for no further up.
 const banner_height = 12
 
-// The kinds of line that are cut into columns. Wraps share the details' columns.
-pub table Band | label: Str    | role: Role {
-  heading      | "Headings"    | :heading
-  subheading   | "Subheadings" | :subheading
-  detail       | "Details"     | :detail
+// The kinds of line that are cut into columns. A wrap shares those of the line it continues.
+pub table Band | label: Str     | role: Role {
+  heading      | "Headings"     | :heading
+  subheading   | "Subheadings"  | :subheading
+  detail       | "Details"      | :detail
+  second_line  | "Second lines" | :second_line
 }
+
+pub fn Band.is_heading(self) -> Bool { self is :heading | :subheading }
 
 // A heading's "(CONTINUED)" is no part of its columns.
 pub fn Band.as_read(self, line: Line) -> Line {
-  claim if self == :detail { result == line } else { result == without_continued(line) }
+  claim if self is :detail | :second_line {
+    result == line
+  } else {
+    result == without_continued(line)
+  }
 
-  if self == :detail { line } else { without_continued(line) }
+  if @is_heading() { without_continued(line) } else { line }
 }
 
-pub fn band_of(verdict: Verdict) -> Band? {
-  claim (result == some(:heading)) == (verdict is :known(:heading, _))
-  claim (result == some(:subheading)) == (verdict is :known(:subheading, _))
-  claim (result == some(:detail)) == (verdict is :known(:detail | :wrap, _))
+// The band whose edges cut each line, if any does.
+pub fn bands_of(verdicts: [Verdict]) -> List<Band?> {
+  claim are_bands_of(result, verdicts)
 
+  after_second = after_second_lines(verdicts)
+  List.filled_by(verdicts.size, i => band_of(verdicts[i], after_second[i]))
+}
+
+pub spec fn are_bands_of(bands: [Band?], verdicts: [Verdict]) -> Bool {
+  bands.size == verdicts.size and every i, verdict in verdicts {
+    match bands[i] {
+      some(:heading) => verdict is :known(:heading, _)
+      some(:subheading) => verdict is :known(:subheading, _)
+      some(:detail) => verdict is :known(:detail, _)
+        or (verdict is :known(:wrap, _) and not is_after_second_line(verdicts, i))
+      some(:second_line) => verdict is :known(:second_line, _)
+        or (verdict is :known(:wrap, _) and is_after_second_line(verdicts, i))
+      none => verdict is not :known(:heading | :subheading | :detail | :second_line | :wrap, _)
+    }
+  }
+}
+
+fn band_of(verdict: Verdict, is_after_second: Bool) -> Band? {
   match try verdict.role() {
     :heading => :heading
     :subheading => :subheading
-    :detail | :wrap => :detail
-    :header | :total | :footer | :note | :second_line => none
+    :detail => :detail
+    :second_line => :second_line
+    :wrap => if is_after_second { :second_line } else { :detail }
+    :header | :total | :footer | :note => none
   }
 }
 
@@ -58,6 +86,10 @@ pub fn Recipe.mark(edit self, text: Str, role: Role) {
   }
 
   if not @examples.has(Example { role, text }) { @examples.push(Example { role, text }) }
+}
+
+pub fn Recipe.has_marked(self, role: Role) -> Bool {
+  @examples.any(example => example.role == role)
 }
 
 pub fn Recipe.unmark(edit self, text: Str) { @examples.retain(example => example.text != text) }
@@ -126,7 +158,7 @@ pub fn Layouts.new(recipe: Recipe, lines: [Line], verdicts: [Verdict]) -> Layout
   Layouts {
     bands: Band.all.filter(
       band => verdicts.any(verdict => verdict.role() == band.role)
-        or (recipe.layouts.has(band) and recipe.examples.any(example => example.role == band.role))
+        or (recipe.layouts.has(band) and recipe.has_marked(band.role))
     ),
     by_band: Band.all.map(band => if recipe.layouts.get(band) is some(chosen) {
       copy chosen
@@ -139,23 +171,20 @@ pub fn Layouts.new(recipe: Recipe, lines: [Line], verdicts: [Verdict]) -> Layout
 pub fn Layouts.of(self, band: Band) -> read Layout { @by_band[Int(band)] }
 
 fn guessed(band: Band, lines: [Line], verdicts: [Verdict]) -> Layout {
-  own = lines_that_are(band.role, lines, verdicts)
-  if band != :detail { return guess.heading_layout(own.map(without_continued)) }
+  first = verdicts.find_where(verdict => verdict.role() == band.role) else return Layout()
+  bands = bands_of(verdicts)
+  var own = List<Line>(), wraps = List<Line>()
+  for i, line in lines {
+    if bands[i] != band { continue }
+    if verdicts[i].role() == :wrap { wraps.push(line) } else { own.push(band.as_read(line)) }
+  }
 
-  first = verdicts.find_where(verdict => verdict.role() == :detail) else return Layout()
+  if band.is_heading() { return guess.heading_layout(own) }
+
   var above = List<Line>()
   for i in max(first - banner_height, 0)..first {
-    if band_of(verdicts[i]) is none { above.push(lines[i]) }
+    if band == :detail and bands[i] is none { above.push(lines[i]) }
   }
 
-  guess.detail_layout(own, lines_that_are(:wrap, lines, verdicts), above)
-}
-
-fn lines_that_are(role: Role, lines: [Line], verdicts: [Verdict]) -> List<Line> {
-  var found = List<Line>()
-  for i, verdict in verdicts {
-    if verdict.role() == role { found.push(lines[i]) }
-  }
-
-  found
+  guess.detail_layout(own, wraps, above)
 }

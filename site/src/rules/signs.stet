@@ -2,7 +2,7 @@
 // dash that stands for "none", so only the clerk can say whether it belongs to a figure.
 import unicode
 import ./amount
-import ./extraction { Extraction, rejoined }
+import ./extraction { Extraction, lines_in, rejoined }
 import ./layout { Layout }
 import ./printout { Line }
 import ./recipe { Band }
@@ -14,6 +14,7 @@ pub fn bare_lines(lines: [Line], found: Extraction, column: Int) -> List<Int> {
   var signed = List<Int>()
   for row in found.rows {
     for at in row.lines {
+      if found.bands[at] != :detail { continue }
       line = lines[at]
       text = line.between(columns.columns[column].start, columns.end_of(column, line.chars.size))
       marks = text.replace("CR", "-").char_list()
@@ -43,7 +44,9 @@ pub fn without_edge(lines: [Line], found: Extraction, band: Band, column: Int) -
   if not name.is_blank() { joined.rename(left, name) }
 
   place = joined.kept().find(left) else return joined
-  cells = found.rows.map(row => copy rejoined(row.lines, lines, joined)[place])
+  cells = found.rows.map(
+    row => copy rejoined(lines_in(band, row.lines, found.bands), lines, joined)[place]
+  )
   if cells.all(cell => cell.is_empty() or amount.parse(cell) is not none) {
     joined.set_kind(left, :number)
   }

@@ -4,7 +4,7 @@ import storage
 import extra/undo
 import ../rules/extraction { extract }
 import ../rules/printout
-import ../rules/recipe { Band, Recipe, band_of }
+import ../rules/recipe { Band, Recipe }
 import ../rules/problems
 import ../rules/role { Role }
 import ../rules/totals
@@ -90,7 +90,7 @@ pub fn redo_change() {
 
 pub fn select(line: Int) {
   @selected = line
-  @chosen_band = band_of(@extracted.verdicts[line]) else :detail
+  @chosen_band = @extracted.bands[line] else :detail
 }
 
 pub fn go_to(line: Int) {

@@ -7,7 +7,9 @@ import ../state/columns
 import ../state/workspace
 
 pub view ColumnList() {
-  for band in workspace.extracted.layouts.bands.reversed() { <BandColumns band={band}/> }
+  bands = workspace.extracted.layouts.bands.reversed().sorted_by(band => band != :detail)
+
+  for band in bands { <BandColumns band={band}/> }
   if workspace.band is none {
     <p class="muted">"Mark a detail, and its columns will be found for you."</p>
   }
@@ -28,7 +30,7 @@ view BandColumns(band: Band) {
       </button>
     </header>
     for i, column in @current.columns key i {
-      which = "{band.name} column {i + 1}"
+      which = "{band.role.noun()} column {i + 1}"
       span = @current.end_of(i, workspace.width) - column.start
       <div class="column">
         <input

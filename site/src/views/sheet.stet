@@ -2,7 +2,7 @@
 import ../rules/classify { Verdict }
 import ../rules/printout { Line }
 import ../rules/cuts
-import ../rules/recipe { Band, band_of }
+import ../rules/recipe { Band }
 import ../state/columns
 import ../state/workspace
 import ./ruler { Edges, Ruler }
@@ -24,14 +24,14 @@ pub view Sheet() {
         on.keydown.down.prevent={workspace.move_selection(1)}
       >
         for i, line in workspace.lines key i row_height 20 {
-          <PrintedLine index={i} line={line} verdict={workspace.extracted.verdicts[i]}/>
+          <PrintedLine index={i} line={line} verdict={workspace.extracted.verdicts[i]} band={workspace.extracted.bands[i]}/>
         }
       </div>
     </div>
   </div>
 }
 
-view PrintedLine(index: Int, line: Line, verdict: Verdict) {
+view PrintedLine(index: Int, line: Line, verdict: Verdict, band: Band?) {
   live is_example = workspace.draft.examples.any(example => example.text == line.text)
   live detail = workspace.extracted.assembly.owners[index]
 
@@ -64,7 +64,7 @@ view PrintedLine(index: Int, line: Line, verdict: Verdict) {
       }
     </span>
     <span class="print">
-      if band_of(verdict) is some(band) { <Pieces line={line} band={band}/> } else { {line.text} }
+      if band is some(own) { <Pieces line={line} band={own}/> } else { {line.text} }
     </span>
   </div>
 }
