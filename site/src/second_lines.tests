@@ -1,9 +1,11 @@
 // Reports whose items have a second line, as a clerk sees them.
 import csv
 import test_tabs { BrowserTab, css }
-import ./helpers { click_line, mark, open_pasted, rows, with_vendors }
+import ./helpers { click_line, column_names, mark, open_pasted, rows, with_vendors }
 
 with test_tabs
+
+const vendor_columns = "Lines|Warehouse|Item|Description|Qty|Value|Vendor|Bin|Reorder|Last sold"
 
 const vendor_rows: List<Text> = [
   "01 MAIN|A-100|HEX BOLT, ZINC PLATED|10|25.00|ACME CORP|B-11|5|01/11/27",
@@ -54,6 +56,7 @@ test "the key 9 marks a second line, and lines of its shape follow" {
 test "second lines have their own columns, in the table, the CSV and Copy" {
   set_time_limit(120s)
   tab = open_vendors()
+  expect column_names(tab) == vendor_columns
   expect cells(tab) == vendor_rows and findings(tab).is_empty()
   expect tab.is_visible("The rows add up to 2 of 2 printed totals.")
   tab.click("Download CSV")
@@ -63,6 +66,7 @@ test "second lines have their own columns, in the table, the CSV and Copy" {
   // A spreadsheet would change a date, so it's protected like any such text.
   expect file[1..].map(row => "{row[..8].join("|")}|{row[8].strip_prefix("'") else "unprotected"}")
     == vendor_rows
+  expect "Lines|" + file[0].join("|") == vendor_columns
   expect csv.rows(tab.copied() else "", '\t') == file
 }
 
@@ -93,4 +97,18 @@ test "an edge of the second lines cuts only them, and a number that it cuts is f
   expect findings(tab) == ["An edge cuts through 1 number", "Line 9"]
   expect tab.texts(css(".line:has(.through-number) .line-number")) == ["9"]
   expect cells(tab) == vendor_rows.map(row => row.replace("B-12|120", "B-12 1|20"))
+}
+
+test "a second line's columns are named, left out and guessed again" {
+  set_time_limit(120s)
+  tab = open_vendors()
+  tab.click("Columns")
+  expect tab.texts(css("aside h3")) == ["Details", "Second lines", "Headings"]
+  tab.type("Name of second line column 1", "Supplier")
+  tab.press("enter")
+  tab.type("Kind of second line column 2", "Left out")
+  expect column_names(tab) == vendor_columns.replace("Vendor|Bin", "Supplier")
+  expect cells(tab)[1] == vendor_rows[1].replace("|B-12", "")
+  tab.click("Guess again for Second lines")
+  expect column_names(tab) == vendor_columns
 }

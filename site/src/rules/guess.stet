@@ -22,6 +22,46 @@ pub fn detail_layout(details: [Line], wraps: [Line], above: [Line]) -> Layout {
   found
 }
 
+// The columns of the details and of the second lines, each of which is given with its wraps.
+pub fn two_line_layouts(
+  details: (List<Line>, List<Line>),
+  second_lines: (List<Line>, List<Line>),
+  above: [Line],
+) -> (Layout, Layout) {
+  var first = detail_layout(details.0, details.1, above)
+  var second = detail_layout(second_lines.0, second_lines.1, [])
+  (first_ink, second_ink) = (ink_of(details.0 + details.1), ink_of(second_lines.0 + second_lines.1))
+  uppers = above.map(line => words_over_columns(first, first_ink, line))
+  lowers = above.map(line => words_over_columns(second, second_ink, line))
+  if title_lines(uppers, lowers) is some((upper, lower)) {
+    for column, name in uppers[upper] { first.rename(column, as_name(name)) }
+    for column, name in lowers[lower] { second.rename(column, as_name(name)) }
+  }
+
+  (first, second)
+}
+
+// The two lines that name the most columns between them, if there are two lines of titles. `uppers`
+// are each line's words over the details' columns, and `lowers` those over the second lines'.
+fn title_lines(uppers: [List<Text>], lowers: [List<Text>]) -> (Int, Int)? {
+  var best: (Int, Int)? = none, most = 0
+  for upper, names in uppers {
+    lower = upper + 1 + (lowers[upper + 1..].find_where(words => count_named(words) > 0) else break)
+    (top, bottom) = (count_named(names), count_named(lowers[lower]))
+    if top * 2 <= names.size or bottom < min(2, lowers[lower].size) { continue }
+
+    // A rule or a blank may part two lines of titles, but also the report's name from a single one.
+    if lower > upper + 1 and top < count_named(uppers[lower]) { continue }
+    if top + bottom < most { continue }
+    best = (upper, lower)
+    most = top + bottom
+  }
+
+  best
+}
+
+fn count_named(names: [Text]) -> Int { names.count(name => not name.is_empty()) }
+
 // Whether any of the lines prints something at each position.
 fn ink_of(lines: [Line]) -> List<Bool> {
   var ink = List.filled(printout.width_of(lines), false)
@@ -94,7 +134,7 @@ fn are_amounts(cells: [Text]) -> Bool {
 // The titles are on the line that has words over the most columns, and may begin on the one before.
 fn titles_of(found: Layout, ink: [Bool], above: [Line]) -> List<Text> {
   candidates = above.map(line => words_over_columns(found, ink, line))
-  counts = candidates.map(names => names.count(name => not name.is_empty()))
+  counts = candidates.map(names => count_named(names))
   most = counts.max() else return []
   if most * 2 <= found.columns.size { return [] }
 

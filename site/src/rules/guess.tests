@@ -46,3 +46,40 @@ test "a page number is found after hundreds of fields" {
   expect described(heading_layout([Line("A  ".repeat(331) + "PAGE 1")]))
     == ["0 text", "993 left_out Page"]
 }
+
+const upper_titles = "ITEM   NAME      QTY   VALUE"
+const lower_titles = "       VENDOR    BIN   ORDER"
+const report_name = "ACME   STOCK LIST"
+
+fn names_under(
+  banner: [Str],
+  second_lines: List<Line> = [Line("       ACME      B-1       5")],
+) -> Text {
+  details: List<Line> = [Line("A-1    BOLT       10   25.00")]
+  (first, second) =
+    two_line_layouts((details, []), (second_lines, []), banner.map(text => Line(text)))
+  [first, second].map(found => found.columns.map(column => column.name).join(",")).join(" / ")
+}
+
+test "the upper line of titles names the details, and the lower the second lines" {
+  top = each("", report_name, "ACME   STOCK     RUN   TODAY", "STOCK LIST   PAGE 1")
+  bottom = each("", "----------------------------", "ALL IN DOLLARS")
+  expect names_under([top, upper_titles, lower_titles, bottom])
+    == "Item,Name,Qty,Value / Vendor,Bin,Order"
+  expect names_under([top, upper_titles, each("", "------ ----"), lower_titles, bottom])
+    == "Item,Name,Qty,Value / Vendor,Bin,Order"
+}
+
+test "two lines of titles are told apart when one lacks a title, or the other reaches as far" {
+  expect names_under(["ITEM   NAME            VALUE", "FROM   VENDOR    BIN   ORDER"])
+    == "Item,Name,,Value / From vendor,Bin,Order"
+  expect names_under([upper_titles, "       VENDOR    BIN"]) == "Item,Name,Qty,Value / Vendor,Bin,"
+  expect names_under([upper_titles, lower_titles], second_lines: [])
+    == "Item,Name,Qty,Value / Vendor bin order"
+}
+
+test "one line of titles names only the details" {
+  expect names_under([each(report_name, "ACME   STOCK     LIST"), "", upper_titles])
+    == "Item,Name,Qty,Value / ,,"
+  expect names_under([]) == ",,, / ,,"
+}

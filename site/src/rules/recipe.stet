@@ -163,28 +163,48 @@ pub fn Layouts.new(recipe: Recipe, lines: [Line], verdicts: [Verdict]) -> Layout
     by_band: Band.all.map(band => if recipe.layouts.get(band) is some(chosen) {
       copy chosen
     } else {
-      guessed(band, lines, verdicts)
+      guessed(band, recipe, lines, verdicts)
     }),
   }
 }
 
 pub fn Layouts.of(self, band: Band) -> read Layout { @by_band[Int(band)] }
 
-fn guessed(band: Band, lines: [Line], verdicts: [Verdict]) -> Layout {
-  first = verdicts.find_where(verdict => verdict.role() == band.role) else return Layout()
+fn guessed(band: Band, recipe: Recipe, lines: [Line], verdicts: [Verdict]) -> Layout {
+  if not verdicts.any(verdict => verdict.role() == band.role) { return Layout() }
+
   bands = bands_of(verdicts)
+  if band.is_heading() {
+    return guess.heading_layout(
+      lines_and_wraps(band, lines, verdicts, bands).0.map(without_continued)
+    )
+  }
+
+  first = verdicts.find_where(verdict => verdict.role() == :detail) else 0
+  var above = List<Line>()
+  for i in max(first - banner_height, 0)..first {
+    if bands[i] is none { above.push(lines[i]) }
+  }
+
+  details = lines_and_wraps(:detail, lines, verdicts, bands)
+  if not recipe.has_marked(:second_line) { return guess.detail_layout(details.0, details.1, above) }
+
+  (upper, lower) =
+    guess.two_line_layouts(details, lines_and_wraps(:second_line, lines, verdicts, bands), above)
+  if band == :detail { upper } else { lower }
+}
+
+fn lines_and_wraps(
+  band: Band,
+  lines: [Line],
+  verdicts: [Verdict],
+  bands: [Band?],
+) -> (List<Line>, List<Line>) {
   var own = List<Line>(), wraps = List<Line>()
   for i, line in lines {
     if bands[i] != band { continue }
-    if verdicts[i].role() == :wrap { wraps.push(line) } else { own.push(band.as_read(line)) }
+    if verdicts[i].role() == :wrap { wraps.push(line) } else { own.push(line) }
   }
 
-  if band.is_heading() { return guess.heading_layout(own) }
-
-  var above = List<Line>()
-  for i in max(first - banner_height, 0)..first {
-    if band == :detail and bands[i] is none { above.push(lines[i]) }
-  }
-
-  guess.detail_layout(own, wraps, above)
+  (own, wraps)
 }
