@@ -1,7 +1,7 @@
 // Reports whose items have a second line, as a clerk sees them.
 import csv
 import test_tabs { BrowserTab, css }
-import ./helpers { click_line, column_names, mark, open_pasted, rows, with_vendors }
+import ./helpers { click_line, column_names, mark, open_pasted, rows, save_as, with_vendors }
 
 with test_tabs
 
@@ -111,4 +111,43 @@ test "a second line's columns are named, left out and guessed again" {
   expect cells(tab)[1] == vendor_rows[1].replace("|B-12", "")
   tab.click("Guess again for Second lines")
   expect column_names(tab) == vendor_columns
+}
+
+test "a new heading parts a detail from its second line" {
+  set_time_limit(120s)
+  tab = open_vendors(with_inserted(8, "WAREHOUSE: 02 EAST"))
+  expect cells(tab) == [
+    vendor_rows[0],
+    "01 MAIN|A-200|WING NUT|4|8.00||||",
+    vendor_rows[2].replace("01 MAIN", "02 EAST"),
+  ]
+  expect findings(tab) == [
+    "1 second line has no row", "Line 10", "1 wrap has no row", "Line 11",
+    "1 row has no second line", "Line 8",
+  ]
+}
+
+test "a month with no second lines keeps their columns, and Download doesn't ask" {
+  set_time_limit(120s)
+  tab = open_vendors()
+  save_as(tab, "Stock")
+  next = open_pasted(
+    with_vendors.lines()
+      .filter(line => not line.contains("/") and not line.contains("SCREW"))
+      .join("\n")
+  )
+  expect column_names(next) == vendor_columns
+  expect cells(next) == vendor_rows.map(row => row.split_text("|")[..5].join("|") + "||||")
+  expect findings(next) == ["3 rows have no second line", "Line 5", "Line 7", "Line 8"]
+  next.click("Download CSV")
+  expect next.downloads().size == 1
+}
+
+test "signs on second lines are joined to their figures, from Checks" {
+  set_time_limit(120s)
+  tab = open_vendors(with_vendors.replace("C-07        30", "C-07  -     30"))
+  expect findings(tab) == ["Second line 3 has signs with no figures", "Line 12"]
+  tab.click("Join to Reorder")
+  expect findings(tab).is_empty() and column_names(tab) == vendor_columns
+  expect cells(tab) == vendor_rows.map(row => row.replace("|30|", "|-30|"))
 }

@@ -318,6 +318,24 @@ pub fn Extraction.rows_above(self, line: Int) -> Int {
   @rows.partition_point(row => row.lines[0] < line)
 }
 
+pub fn Extraction.second_line_of(self, row: Row) -> Int? {
+  row.lines.first_where(line => @verdicts[line].role() == :second_line)
+}
+
+// The line that Checks links to for one of a row's cells.
+pub fn Extraction.source_line(self, row: Row, field: Field) -> Int {
+  if field.band == :second_line and @second_line_of(row) is some(line) {
+    line
+  } else {
+    row.lines[0]
+  }
+}
+
+// The details that have no second line.
+pub fn Extraction.without_second_line(self) -> List<Int> {
+  @rows.filter_map(row => if @second_line_of(row) is none { row.lines[0] } else { none })
+}
+
 pub fn Extraction.crosses_page(self, row: Row) -> Bool {
   @verdicts[row.lines[0]..row.lines[row.lines.size - 1]].any(
     verdict => verdict is :known(:header | :footer, _)

@@ -44,18 +44,18 @@ pub fn find(lines: [Line], found: Extraction, checks: [Check]) -> List<Problem> 
   // So is every row that's missing from a column's sum, and every total that doesn't agree.
   claim every i, field in found.fields {
     every row in found.rows {
-      if field.is_number and is_unreadable(row, i) and row.lines.first() is some(line) {
-        is_listed(result, :not_a_number(i), line)
+      if field.is_number and is_unreadable(row, i) {
+        is_listed(result, :not_a_number(i), found.source_line(row, field))
       }
     }
   }
 
   claim every check in checks { check.agrees() or is_mismatch(result, check.line) }
 
-  // So is every bare sign that's found in a kept column of the details.
+  // So is every bare sign that's found in a kept column of the details or the second lines.
   claim every i, field in found.fields {
-    if field.band == :detail {
-      every line in signs.bare_lines(lines, found, field.column) {
+    if field.band is :detail | :second_line {
+      every line in signs.bare_lines(lines, found, field.band, field.column) {
         is_listed(result, :bare_signs(i), line)
       }
     }
@@ -162,7 +162,11 @@ fn sign_problems(lines: [Line], found: Extraction) -> List<Problem> {
     field = found.fields[i]
     Problem {
       fault: :bare_signs(i),
-      lines: if field.band == :detail { signs.bare_lines(lines, found, field.column) } else { [] },
+      lines: if field.band.is_heading() {
+        []
+      } else {
+        signs.bare_lines(lines, found, field.band, field.column)
+      },
     }
   })
 }
@@ -170,8 +174,8 @@ fn sign_problems(lines: [Line], found: Extraction) -> List<Problem> {
 fn number_problems(found: Extraction) -> List<Problem> {
   claim every i, field in found.fields {
     every row in found.rows {
-      if field.is_number and is_unreadable(row, i) and row.lines.first() is some(line) {
-        is_listed(result, :not_a_number(i), line)
+      if field.is_number and is_unreadable(row, i) {
+        is_listed(result, :not_a_number(i), found.source_line(row, field))
       }
     }
   }
@@ -258,7 +262,11 @@ spec fn are_flagged(
 fn unreadable(found: Extraction, field: Int) -> List<Int> {
   found.rows.filter_map(row => {
     cell = row.cells[field]
-    if cell.amount is none and not cell.text.is_empty() { row.lines[0] } else { none }
+    if cell.amount is none and not cell.text.is_empty() {
+      found.source_line(row, found.fields[field])
+    } else {
+      none
+    }
   })
 }
 

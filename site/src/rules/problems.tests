@@ -214,3 +214,27 @@ test "an overprinted line is a problem just when it's a detail, a second line or
 
   expect problems_of("NUT\r\nBAY\rBAY\rBAY\r\r\nNUT", marked) == expected
 }
+
+// A detail, its wrap, its second line and that line's wrap. Both kinds have a column of numbers.
+fn problems_with_second_line(second: Str, wrap: Str, edges: [Int]) -> List<Problem> {
+  var marked = Recipe {}, details = Layout.with_edges([8]), seconds = Layout.with_edges(edges)
+  printed: List<Text> = ["BOLT        1200", "ZINC 45", second, wrap]
+  for i, role in [Role.detail, :wrap, :second_line, :wrap] { marked.mark(printed[i], role) }
+
+  details.set_kind(1, :number)
+  seconds.set_kind(edges.size, :number)
+  marked.layouts[:detail] = details
+  marked.layouts[:second_line] = seconds
+  problems_of(printed.join("\n"), marked)
+}
+
+test "a second line and its wrap are checked at their own edges, and no other line is" {
+  expect problems_with_second_line("ACME          5", "CO", [6, 14]).is_empty()
+  expect problems_with_second_line("ACME          5", "CO     99", [6, 14]).is_empty()
+  expect problems_with_second_line("ACME          5", "CO   99", [6, 14])
+    == [Problem { fault: :cut(:second_line, Cut { edge: 6, through: :number }), lines: [3] }]
+  expect problems_with_second_line("ACME          N/A", "CO", [6, 14])
+    == [Problem { fault: :not_a_number(4), lines: [2] }]
+  expect problems_with_second_line("ACME   -      5", "CO", [6, 14])
+    == [Problem { fault: :bare_signs(3), lines: [2] }]
+}

@@ -7,14 +7,14 @@ import ./layout { Layout }
 import ./printout { Line }
 import ./recipe { Band }
 
-// If a column of the details holds nothing but signs, currency marks and blanks, returns the lines
-// that have a sign other than + there.
-pub fn bare_lines(lines: [Line], found: Extraction, column: Int) -> List<Int> {
-  columns = found.layouts.of(:detail)
+// If a column of the details or the second lines holds nothing but signs, currency marks and
+// blanks, returns the lines that have a sign other than + there.
+pub fn bare_lines(lines: [Line], found: Extraction, band: Band, column: Int) -> List<Int> {
+  columns = found.layouts.of(band)
   var signed = List<Int>()
   for row in found.rows {
     for at in row.lines {
-      if found.bands[at] != :detail { continue }
+      if found.bands[at] != band { continue }
       line = lines[at]
       text = line.between(columns.columns[column].start, columns.end_of(column, line.chars.size))
       marks = text.replace("CR", "-").char_list()
@@ -35,10 +35,10 @@ pub fn without_edge(lines: [Line], found: Extraction, band: Band, column: Int) -
   apart = found.layouts.of(band)
   var joined = copy apart
   joined.remove_edge(column)
-  if band != :detail or joined == apart { return joined }
+  if band.is_heading() or joined == apart { return joined }
 
   left = column - 1
-  signs = [left, column].first_where(side => not bare_lines(lines, found, side).is_empty())
+  signs = [left, column].first_where(side => not bare_lines(lines, found, band, side).is_empty())
     else return joined
   name = apart.columns[if signs == left { column } else { left }].name
   if not name.is_blank() { joined.rename(left, name) }

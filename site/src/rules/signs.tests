@@ -15,7 +15,7 @@ fn extracted(report: Str, columns: Layout) -> (List<Line>, Extraction) {
 
 fn bare_in_second_column(report: Str) -> List<Int> {
   (lines, found) = extracted(report, Layout.with_edges([2]))
-  bare_lines(lines, found, 1)
+  bare_lines(lines, found, :detail, 1)
 }
 
 test bare_in_second_column {

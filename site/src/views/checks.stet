@@ -18,6 +18,7 @@ pub view Checks() {
     <ul class="checks" tabindex="-1">
       for i, problem in workspace.problems_found key i { <Finding problem={problem}/> }
       <UncheckedTotals/>
+      if workspace.draft.has_marked(:second_line) { <MissingSecondLines/> }
       <Assurances/>
     </ul>
   }
@@ -65,7 +66,8 @@ view Finding(problem: Problem) {
         if problem.fault is :cut(band, cut) { <MoveClear band={band} edge={cut.edge}/> }
       </p>
       if problem.fault is :bare_signs(field) {
-        <SignChoices column={workspace.extracted.fields[field].column}/>
+        signs = workspace.extracted.fields[field]
+        <SignChoices band={signs.band} column={signs.column}/>
       }
     </div>
   </li>
@@ -89,17 +91,17 @@ view MoveClear(band: Band, edge: Int) {
 }
 
 // A dash between two figures may be the sign of either, so both sides are offered.
-view SignChoices(column: Int) {
-  live details = copy workspace.extracted.layouts.of(:detail)
+view SignChoices(band: Band, column: Int) {
+  live current = copy workspace.extracted.layouts.of(band)
 
   <p class="choices">
     for side in [column - 1, column + 1] {
-      if not 0 <= side < @details.columns.size { continue }
-      <button class="small" on.click={columns.remove_edge(:detail, max(side, column))}>
-        "Join to {column_name(:detail, @details, side)}"
+      if not 0 <= side < @current.columns.size { continue }
+      <button class="small" on.click={columns.remove_edge(band, max(side, column))}>
+        "Join to {column_name(band, @current, side)}"
       </button>
     }
-    <button class="small" on.click={columns.set_kind(:detail, column, :left_out)}>
+    <button class="small" on.click={columns.set_kind(band, column, :left_out)}>
       "Leave it out"
     </button>
   </p>
@@ -145,13 +147,32 @@ fn advice_for(fault: Fault) -> Text {
 view UncheckedTotals() {
   lines = workspace.totals_not_fully_checked
 
+  <Remark
+    title="{lines.size.with_noun("total line isn't", "total lines aren't")} fully checked"
+    detail="A figure is printed as stars, or there's none under a column of numbers."
+    lines={lines}
+  />
+}
+
+// Nor is this, since a report may print a second line for only some items.
+view MissingSecondLines() {
+  lines = workspace.extracted.without_second_line()
+
+  <Remark
+    title="{lines.size.with_noun("row has", "rows have")} no second line"
+    detail="The second lines' columns are empty there."
+    lines={lines}
+  />
+}
+
+view Remark(title: Str, detail: Str, lines: List<Int>) {
   if lines.is_empty() { return }
 
   <li class="remark">
     <Icon name={icons.info}/>
     <div>
-      <h3>"{lines.size.with_noun("total line isn't", "total lines aren't")} fully checked"</h3>
-      <p>"A figure is printed as stars, or there's none under a column of numbers."</p>
+      <h3>{title}</h3>
+      <p>{detail}</p>
       <p class="links"><LineLinks lines={lines}/></p>
     </div>
   </li>
