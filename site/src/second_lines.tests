@@ -151,3 +151,12 @@ test "signs on second lines are joined to their figures, from Checks" {
   expect findings(tab).is_empty() and column_names(tab) == vendor_columns
   expect cells(tab) == vendor_rows.map(row => row.replace("|30|", "|-30|"))
 }
+
+test "a total under two columns of numbers may agree with either" {
+  set_time_limit(120s)
+  (total, expected) =
+    each(("155", List<Text>()), (" 16", ["Qty doesn't add up".text(), "Line 13"].list()))
+  tab = open_vendors(with_vendors.replace(" 15 ", "{total} "))
+  expect findings(tab) == expected
+  expect tab.is_visible("The rows add up to 2 of 2 printed totals.") == expected.is_empty()
+}

@@ -1,9 +1,10 @@
 // Checks the totals that the report prints against the rows that were extracted. If they agree,
 // it's unlikely that a row with a figure in it has been lost or misread.
 import ./amount { Amount }
-import ./extraction { Extraction, Row }
+import ./extraction { Extraction, Row, lines_in }
 import ./layout { Layout }
 import ./printout { Line }
+import ./recipe { Band }
 import ./shape { Word }
 
 const longest_flag = "***".size
@@ -12,6 +13,10 @@ const longest_flag = "***".size
 pub data Check { line: Int, field: Int, printed: Amount, sum: Amount }
 
 pub fn Check.agrees(self) -> Bool { @printed.equals(@sum) }
+
+// A figure on a total line, and a column of numbers that it's under. `position` is its last
+// digit's.
+data Reading { position: Int, field: Int, printed: Amount }
 
 pub fn check(lines: [Line], found: Extraction) -> List<Check> {
   running = List.filled_by(found.fields.size, field => running_sums(found.rows, field))
@@ -23,19 +28,53 @@ pub fn check(lines: [Line], found: Extraction) -> List<Check> {
     // A total doesn't say what it's the total of, so each group that ends here is tried.
     section = found.assembly.sections[line]
     starts = [section.subheading else 0, section.heading else 0, last_total, last_header, 0]
-    end = found.rows_above(line)
-    firsts = starts.map(start => found.rows_above(start))
-    for (position, printed) in figures(lines[line], found.layouts.of(:detail)) {
-      field = number_field_at(found, position) else continue
-      sums = firsts.map(first => running[field][end].minus(running[field][first]))
-      sum = sums.min_by(sum => sum.minus(printed).millionths.abs()) else panic("there are five")
-      checks.push(Check { line, field, printed, sum })
+    for _, readings in readings_of(lines[line], found).group_by(reading => reading.position) {
+      var tries = List<Check>()
+      for Reading { field, printed, .. } in readings {
+        for (first, end) in groups_of(found, found.fields[field].band, starts, line) {
+          sum = running[field][end].minus(running[field][first])
+          tries.push(Check { line, field, printed, sum })
+        }
+      }
+
+      nearest = tries.min_by(tried => tried.sum.minus(tried.printed).millionths.abs())
+      checks.push(nearest else panic("there are at least five"))
     }
 
     last_total = line
   }
 
   checks
+}
+
+// The first row of each group, and the row after its last. If a page breaks between a detail and
+// its second line, the second line's figures may be counted on either page.
+fn groups_of(found: Extraction, band: Band, starts: [Int], line: Int) -> List<(Int, Int)> {
+  by_details = starts.map(start => (found.rows_above(start), found.rows_above(line)))
+  if band != :second_line { return by_details }
+
+  by_details + starts.map(start => (rows_ended(found, start), rows_ended(found, line)))
+}
+
+// How many rows start above a line, less one whose second line is still to come.
+fn rows_ended(found: Extraction, line: Int) -> Int {
+  count = found.rows_above(line)
+  is_parted =
+    count > 0 and found.second_line_of(found.rows[count - 1]) is some(second) and second > line
+  if is_parted { count - 1 } else { count }
+}
+
+// A figure has two readings if it's under numbers of both the details and the second lines.
+fn readings_of(line: Line, found: Extraction) -> List<Reading> {
+  found.layouts.bands
+    .filter(band => not band.is_heading())
+    .flat_map(
+      band => figures(line, found.layouts.of(band)).filter_map(((position, printed)) => Reading {
+        position,
+        field: try number_field_at(found, band, position),
+        printed,
+      })
+    )
 }
 
 // The total lines that have no figure under any column of numbers, or have stars in place of one.
@@ -53,20 +92,23 @@ pub fn not_fully_checked(lines: [Line], found: Extraction, checks: [Check]) -> L
   last_digits = List.filled_by(found.fields.size, field => last_digit_of(field, lines, found))
   List.filled_by(found.verdicts.size, line => Int(line)).filter(line => {
     if found.verdicts[line].role() != :total { return false }
-    own = by_line.get(line) else return true
+    if not by_line.has(line) { return true }
     starred_fields(lines[line], found, last_digits)
-      .any(field => own.all(done => done.field != field))
+      .any(field => readings_of(lines[line], found).all(reading => reading.field != field))
   })
 }
 
-// Where the details' figures end in a column of numbers, going by the first of them.
+// Where the rows' figures end in a column of numbers, going by the first of them.
 fn last_digit_of(field: Int, lines: [Line], found: Extraction) -> Int? {
   row = try found.rows.first_where(row => row.cells[field].amount is not none)
-  row.lines
+  band = found.fields[field].band
+  if band.is_heading() { return none }
+
+  lines_in(band, row.lines, found.bands)
     .flat_map(line => shape.words_of(lines[line]))
     .filter(word => word.texture == :number)
     .map(word => word.digits_end - 1)
-    .first_where(position => number_field_at(found, position) == field)
+    .first_where(position => number_field_at(found, band, position) == field)
 }
 
 // The columns of numbers under which a total has stars that may stand for a figure.
@@ -81,7 +123,10 @@ fn starred_fields(line: Line, found: Extraction, last_digits: [Int?]) -> List<In
 
       // The flag of "TOTAL **" or "14 **" may reach into a column that has no total.
       is_flag = i > 0 and word.end - word.start <= longest_flag
-      if not is_flag and number_field_at(found, word.end - 1) is some(field) { fields.push(field) }
+      if is_flag { continue }
+      for band in [Band.detail, :second_line] {
+        if number_field_at(found, band, word.end - 1) is some(field) { fields.push(field) }
+      }
     }
   }
 
@@ -105,10 +150,10 @@ fn running_sums(rows: [Row], field: Int) -> List<Amount> {
   sums
 }
 
-fn number_field_at(found: Extraction, position: Int) -> Int? {
-  column = found.layouts.of(:detail).column_at(position)
+fn number_field_at(found: Extraction, band: Band, position: Int) -> Int? {
+  column = found.layouts.of(band).column_at(position)
   found.fields.find_where(
-    field => field.is_number and field.band == :detail and field.column == column
+    field => field.is_number and field.band == band and field.column == column
   )
 }
 

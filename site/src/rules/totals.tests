@@ -1,5 +1,6 @@
 import ../samples/samples
 import ./recipe { Recipe }
+import ./role { Role }
 
 fn checked(report: Str) -> List<Text> {
   lines = printout.read_lines(report)
@@ -107,4 +108,78 @@ test is_fully_checked {
   "BOLT     10   25.00", "TOTAL    10           ****" => false
   "BOLT     EA   25.00", "TOTAL    **   25.00"        => true
   "BOLT     EA", "TOTAL    10"                        => false
+}
+
+// Weight is under no detail's figure, and Reorder is under Qty.
+const two_items = """
+  ITEM            QTY   VALUE
+   VENDOR  WEIGHT REORDER
+  BOLT  EACH       10   25.00
+   ACME      70     5   A
+  NUT   EACH        4    8.00
+   ACME      20   120   B
+  """
+
+fn two_line_report(report: Str) -> (List<Line>, Extraction) {
+  lines = printout.read_lines(report)
+  var marked = Recipe {}
+  for line in lines {
+    kind: Role = match line.text.words().list()[0] {
+      "BOLT" | "NUT" => :detail
+      "ACME" => :second_line
+      "TOTAL" => :total
+      else => :header
+    }
+
+    marked.mark(line.text, kind)
+  }
+
+  var details = Layout.with_edges([6, 15, 21]), seconds = Layout.with_edges([7, 14, 21])
+  for column in [2, 3] { details.set_kind(column, :number) }
+  for column in [1, 2] { seconds.set_kind(column, :number) }
+  for column, name in ["Item", "Unit", "Qty", "Value"] { details.rename(column, name) }
+  for column, name in ["Vendor", "Weight", "Reorder"] { seconds.rename(column, name) }
+
+  marked.layouts[:detail] = details
+  marked.layouts[:second_line] = seconds
+  found = extraction.extract(lines, marked)
+  (lines, found)
+}
+
+// The column that each figure is checked against, with the rows' sum if they differ.
+fn outcome(report: Str) -> Text {
+  (lines, found) = two_line_report(report)
+  checks = check(lines, found)
+  var words = checks.map(
+    done => found.fields[done.field].name + if done.agrees() { "" } else { "={done.sum.plain()}" }
+  )
+  if not not_fully_checked(lines, found, checks).is_empty() { words.push("remark") }
+
+  words.join(" ")
+}
+
+fn outcome_of_total(total: Str) -> Text { outcome("{two_items}\n{total}") }
+
+test outcome_of_total {
+  "TOTAL      90    14   33.00" => "Qty Value Weight"
+  "TOTAL      91   125   33.00" => "Reorder Value Weight=90"
+  "TOTAL            15"         => "Qty=14"
+  "TOTAL           124"         => "Reorder=125"
+  "TOTAL                   125" => "Value=33.00"
+  "TOTAL      14"               => "Weight=90"
+  "TOTAL      **    14"         => "Qty remark"
+  "TOTAL      90   ***"         => "Weight remark"
+  "TOTAL         *  14"         => "Qty"
+  "TOTAL         * 125"         => "Reorder"
+}
+
+test "a page's total may count a parted second line on either page" {
+  lines = two_items.lines()
+  (first, second, expected) = each(
+    ("70", "20", "Weight Weight"),
+    ("90", " 0", "Weight Weight"),
+    ("71", "21", "Weight=70 Weight=20"),
+  )
+  report = "{lines[..5].join("\n")}\nTOTAL      {first}\nPAGE 2\n{lines[5]}\nTOTAL      {second}"
+  expect outcome(report) == expected
 }
