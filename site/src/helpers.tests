@@ -47,6 +47,13 @@ pub fn rows(tab: BrowserTab) -> List<Text> {
   cells.chunks(tab.count(css("thead th"))).list().map(row => row.join("|"))
 }
 
+// The rows without their line numbers.
+pub fn cells(tab: BrowserTab) -> List<Text> { rows(tab).map(row => (row.cut('|').1 else "").text()) }
+
+pub fn findings(tab: BrowserTab) -> List<Text> {
+  tab.texts(css(":is(.problem, .remark) :is(h3, .link)"))
+}
+
 pub fn save_as(tab: BrowserTab, name: Str) {
   tab.click("Save recipe")
   tab.type(css("dialog input"), name)

@@ -1,7 +1,7 @@
 // Reports whose items have a second line, as a clerk sees them.
 import csv
 import test_tabs { BrowserTab, css }
-import ./helpers { click_line, column_names, mark, open_pasted, rows, save_as, with_vendors }
+import ./helpers { cells, click_line, column_names, findings, mark, open_pasted, rows, save_as, with_vendors }
 
 with test_tabs
 
@@ -33,13 +33,6 @@ fn open_vendors(report: Str = with_vendors) -> BrowserTab {
   }
 
   tab
-}
-
-// The rows without their line numbers.
-fn cells(tab: BrowserTab) -> List<Text> { rows(tab).map(row => (row.cut('|').1 else "").text()) }
-
-fn findings(tab: BrowserTab) -> List<Text> {
-  tab.texts(css(":is(.problem, .remark) :is(h3, .link)"))
 }
 
 test "the key 9 marks a second line, and lines of its shape follow" {

@@ -2,6 +2,7 @@
 import ./amount { Amount }
 import ./assembly { Assembly, assemble }
 import ./classify { Verdict }
+import ./filling
 import ./headings { Level, Section, Title, without_continued }
 import ./ink
 import ./layout { Layout }
@@ -12,10 +13,23 @@ import ./shape
 
 // A column of the table, and the column of the report that it comes from. `place` is like
 // `column`, but doesn't count those that are left out.
-pub data Field { name: Text, is_number: Bool, band: Band, column: Int, place: Int }
+pub data Field {
+  name: Text,
+  is_number: Bool,
+  fills_down: Bool,
+  band: Band,
+  column: Int,
+  place: Int,
+}
 
-// `amount` is none unless the cell is in a column of numbers, and reads as one.
-pub data Cell { text: Text, amount: Amount? }
+// `amount` is none unless the cell is in a column of numbers, and reads as one. A filled cell has
+// the text of the one above it.
+pub data Cell { text: Text, amount: Amount?, is_filled: Bool = false }
+
+// What the cell's own row prints there.
+pub fn Cell.printed(self) -> Str {
+  if @is_filled { "" } else { @text }
+}
 
 // `lines` are the detail and then its second line and wraps. There's a cell for each field.
 pub data Row { lines: List<Int>, cells: List<Cell> }
@@ -57,8 +71,12 @@ pub fn extract(lines: [Line], recipe: Recipe) -> Extraction {
   claim every row in result.rows {
     row.lines.first() is some(detail)
       and result.assembly.sections.get(detail) is some(section)
-      and is_filled(row, section, result.fields, lines, result.bands, result.layouts)
+      and has_its_print(row, section, result.fields, lines, result.bands, result.layouts)
   }
+
+  claim filling.are_filled_down(
+    result.rows, result.fields, result.verdicts, result.assembly.sections,
+  )
 
   verdicts = classify.classify(lines, recipe.examples)
   bands = bands_of(verdicts)
@@ -66,9 +84,10 @@ pub fn extract(lines: [Line], recipe: Recipe) -> Extraction {
   titles = titles_of(lines, verdicts, layouts)
   assembled = assemble(verdicts, titles)
   fields = fields_of(layouts)
-  rows = assembled.records.values().map(
+  printed = assembled.records.values().map(
     record => row_of(record, assembled.sections[record[0]], fields, lines, bands, titles, layouts)
   )
+  rows = filling.fill_down(printed, fields, verdicts, assembled.sections)
 
   Extraction { verdicts, bands, layouts, assembly: assembled, fields, rows }
 }
@@ -82,8 +101,10 @@ pub spec fn are_kept_columns(fields: [Field], layouts: Layouts) -> Bool {
 
 spec fn is_kept(field: Field, layout: Layout) -> Bool {
   layout.kept().get(field.place) == some(field.column)
-    and layout.columns.get(field.column)?.kind
-      == some(if field.is_number { :number } else { :text })
+    and layout.columns.get(field.column) is some(column)
+    and column.kind != :left_out
+    and field.is_number == (column.kind == :number)
+    and field.fills_down == (column.kind == :fill_down and field.band == :detail)
 }
 
 spec fn has_columns_of(fields: [Field], band: Band, layout: Layout) -> Bool {
@@ -93,7 +114,8 @@ spec fn has_columns_of(fields: [Field], band: Band, layout: Layout) -> Bool {
 }
 
 // Each cell has just what's printed under its column, in order, and its amount is read from that.
-pub spec fn is_filled(
+// So a cell is only filled if nothing is printed there.
+pub spec fn has_its_print(
   row: Row,
   section: Section,
   fields: [Field],
@@ -110,7 +132,8 @@ pub spec fn is_filled(
         record_ink(row.lines.filter(at => bands[at] == field.band), lines, layout, field.column)
     }
 
-    ink.of_text(cell.text) == printed
+    ink.of_text(cell.printed()) == printed
+      and (field.fills_down or not cell.is_filled)
       and cell.amount == (if field.is_number { amount.parse(cell.text) } else { none })
   }
 }
@@ -144,6 +167,7 @@ fn band_fields(band: Band, layout: Layout) -> List<Field> {
   List.filled_by(kept.size, place => Field {
     name: column_name(band, layout, kept[place]),
     is_number: layout.columns[kept[place]].kind == :number,
+    fills_down: band == :detail and layout.columns[kept[place]].kind == :fill_down,
     band,
     column: kept[place],
     place,
@@ -169,7 +193,8 @@ fn row_of(
   }
 
   claim result.lines == record
-  claim is_filled(result, section, fields, lines, bands, layouts)
+  claim every cell in result.cells { not cell.is_filled }
+  claim has_its_print(result, section, fields, lines, bands, layouts)
 
   heading = carried(section.heading, titles, layouts.of(:heading))
   subheading = carried(section.subheading, titles, layouts.of(:subheading))

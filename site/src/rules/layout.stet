@@ -6,6 +6,7 @@ import ./printout { Line, text_of }
 pub table Kind | label: Str {
   text         | "Text"
   number       | "Number"
+  fill_down    | "Fill down"
   left_out     | "Left out"
 }
 

@@ -44,7 +44,10 @@ view BandColumns(band: Band) {
           value={column.kind}
           on.change={columns.set_kind(band, i, value)}
         >
-          for kind in Kind.all { <option value={kind.name}>{kind.label}</option> }
+          for kind in Kind.all {
+            if kind == :fill_down and band != :detail { continue }
+            <option value={kind.name}>{kind.label}</option>
+          }
         </select>
         <button
           class="ghost icon small"

@@ -14,6 +14,7 @@ h2 { margin: 0; font-size: 15px; white-space: nowrap; }
 .rows :global(:is(td, th)) { height: 30px; padding-block: 3px; white-space: normal; }
 .rows :global(tbody tr) { cursor: pointer; }
 .rows :global(tr[aria-current="true"]) { --row-background: var(--chosen-record); }
+.filled { color: var(--muted-foreground); font-style: italic; }
 .source { font-size: 12px; font-variant-numeric: tabular-nums; }
 
 th { position: sticky; top: 0; z-index: 2; background: var(--background); }

@@ -1,0 +1,72 @@
+// Reports that print an item once over all its lots, as a clerk sees them.
+import csv
+import test_tabs { BrowserTab, css }
+import ./helpers { cells, findings, open_pasted, save_as }
+
+with test_tabs
+
+const with_lots = """
+  WAREHOUSE: 01 MAIN
+  A-100    HEX BOLT, ZINC    L-01     10        25.00
+           PLATED
+                             L-02      5        12.50
+                             L-03      2         5.00
+  A-200                      L-07      4         8.00
+                             L-08      1         2.00
+  WAREHOUSE: 02 EAST
+                             L-09      3         6.00
+  """
+
+const lot_rows: List<Text> = [
+  "01 MAIN|A-100|HEX BOLT, ZINC PLATED|L-01|10|25.00",
+  "01 MAIN|A-100|HEX BOLT, ZINC PLATED|L-02|5|12.50",
+  "01 MAIN|A-100|HEX BOLT, ZINC PLATED|L-03|2|5.00",
+  "01 MAIN|A-200||L-07|4|8.00",
+  "01 MAIN|A-200||L-08|1|2.00",
+  "02 EAST|||L-09|3|6.00",
+]
+
+fn open_filled(report: Str = with_lots) -> BrowserTab {
+  tab = open_pasted(report)
+  for key in ["2", "4", "5"] { tab.press(key) }
+
+  tab.click("Columns")
+  for column in 1..=2 { tab.type("Kind of detail column {column}", "Fill down") }
+
+  tab.click("Checks")
+  tab
+}
+
+test "lots get their item in the table, the CSV and Copy, and again from the saved recipe" {
+  set_time_limit(120s)
+  tab = open_filled()
+  expect cells(tab) == lot_rows
+  tab.click("Download CSV")
+  tab.click("Copy")
+  file = csv.rows(tab.downloads()[0].text(), ',')
+  expect file[1..].map(row => row.join("|")) == lot_rows
+  expect csv.rows(tab.copied() else "", '\t') == file
+  save_as(tab, "Lots")
+  expect cells(open_pasted(with_lots)) == lot_rows
+}
+
+test "filled cells look different, and are sorted and searched as text" {
+  set_time_limit(120s)
+  tab = open_filled()
+  name = "HEX BOLT, ZINC PLATED"
+  expect tab.texts(css("tbody .filled:not(:empty)")) == ["A-100", name, "A-100", name, "A-200"]
+  tab.click(css("th button", text: "Column 1"))
+  expect tab.texts(css(".source")) == ["9", "2–3", "4", "5", "6", "7"]
+  tab.type("Search the rows", "plated")
+  test_tabs.wait(1s)
+  expect tab.texts(css(".source")) == ["2–3", "4", "5"]
+}
+
+test "only the details offer Fill down, and it's never guessed" {
+  tab = open_pasted(with_lots)
+  for key in ["2", "4", "5"] { tab.press(key) }
+
+  expect cells(tab)[1] == "01 MAIN|||L-02|5|12.50" and findings(tab).is_empty()
+  tab.click("Columns")
+  expect tab.count(css("option[value=fill_down]")) == 5 and tab.count(css("aside select")) == 7
+}
