@@ -41,13 +41,29 @@ test "lots get their item in the table, the CSV and Copy, and again from the sav
   set_time_limit(120s)
   tab = open_filled()
   expect cells(tab) == lot_rows
-  tab.click("Download CSV")
-  tab.click("Copy")
+  expect findings(tab) == ["1 row has nothing to be filled from", "Line 9"]
+  for step in ["Download CSV", "Download anyway", "Copy", "Copy anyway"] { tab.click(step) }
+
   file = csv.rows(tab.downloads()[0].text(), ',')
   expect file[1..].map(row => row.join("|")) == lot_rows
   expect csv.rows(tab.copied() else "", '\t') == file
   save_as(tab, "Lots")
   expect cells(open_pasted(with_lots)) == lot_rows
+}
+
+test "filling goes on past a repeated heading" {
+  set_time_limit(120s)
+  tab = open_filled(with_lots.replace("02 EAST", "01 MAIN (CONTINUED)"))
+  expect cells(tab) == lot_rows[..5].list() + ["01 MAIN|A-200||L-09|3|6.00"]
+  expect findings(tab).is_empty()
+}
+
+test "filling stops at an unrecognized line, and both it and the row below are problems" {
+  set_time_limit(120s)
+  tab = open_filled(with_lots.replace("WAREHOUSE: 02 EAST", "?? MISFEED ??"))
+  expect cells(tab) == lot_rows[..5].list() + ["01 MAIN|||L-09|3|6.00"]
+  expect findings(tab)
+    == ["1 line is unrecognized", "Line 8", "1 row has nothing to be filled from", "Line 9"]
 }
 
 test "filled cells look different, and are sorted and searched as text" {

@@ -1,7 +1,7 @@
 // Fills the empty cells of the Fill down columns, for reports that print an item once over its
 // lots.
 import ./classify { Verdict }
-import ./extraction { Cell, Field, Row }
+import ./extraction { Cell, Extraction, Field, Row }
 import ./headings { Section }
 
 pub fn fill_down(
@@ -70,6 +70,28 @@ pub spec fn has_row_above(rows: [Row], at: Int, verdicts: [Verdict], sections: [
   (above, own) = (rows[at - 1].lines[0], rows[at].lines[0])
   sections[above] == sections[own]
     and every line in above..own { verdicts[line] is not :unlike_any | :torn(_, _) }
+}
+
+// The details that have a cell to be filled, and no row above them to fill it from.
+pub fn with_nothing_above(found: Extraction) -> List<Int> {
+  claim every at, row in found.rows {
+    if lacks_row_above(found, at) { result.has(row.lines[0]) }
+  }
+
+  var details = List<Int>()
+  for at, row in found.rows {
+    if not found.fields.any(field => is_to_be_filled(row, found.fields, field)) { continue }
+    if at == 0 or not goes_on(found.rows[at - 1], row, found.verdicts, found.assembly.sections) {
+      details.push(row.lines[0])
+    }
+  }
+
+  details
+}
+
+pub spec fn lacks_row_above(found: Extraction, at: Int) -> Bool {
+  (any field in found.fields { would_be_filled(found.rows[at], found.fields, field) })
+    and not has_row_above(found.rows, at, found.verdicts, found.assembly.sections)
 }
 
 fn filled_from(above: Row, row: Row, fields: [Field]) -> Row {

@@ -98,11 +98,12 @@ test "a report fills as a clerk would, going down it with the last item in mind"
 ) {
   // The tests above have the wraps, whose rows the model would have to work out.
   unwrapped = steps.filter(step => step is not :wrap(_))
-  var expected = List<Text>(), in_mind: (Text, Text)? = none
+  var expected = List<Text>(), listed = List<Int>(), in_mind: (Text, Text)? = none
   for number, step in unwrapped {
     if step is :new_depot | :new_class | :misfeed { in_mind = none }
     :lot(print) = step else continue
     (item, name) = printed(print, number)
+    if not print.item and in_mind is none { listed.push(number + 1) }
     if print.item or in_mind is none {
       expected.push("{item}|{name}")
       in_mind = (item, name)
@@ -113,4 +114,5 @@ test "a report fills as a clerk would, going down it with the last item in mind"
   }
 
   expect table_of(unwrapped) == expected
+  expect with_nothing_above(extracted(unwrapped)) == listed
 }

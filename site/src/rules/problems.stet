@@ -1,6 +1,7 @@
 // What a clerk should look at before she trusts the table.
 import ./cuts { Cut }
 import ./extraction { Extraction, Row, kept_cells }
+import ./filling
 import ./printout { Line }
 import ./recipe { Band }
 import ./signs
@@ -13,6 +14,7 @@ pub type Fault =
   | stranded
   | empty_heading
   | overprinted
+  | nothing_to_fill_from
   | cut(Band, Cut)
   | bare_signs(field: Int)
   | not_a_number(field: Int)
@@ -68,12 +70,18 @@ pub fn find(lines: [Line], found: Extraction, checks: [Check]) -> List<Problem> 
     }
   }
 
+  // So is every row that has a cell to be filled, and nothing to fill it from.
+  claim every at, row in found.rows {
+    if filling.lacks_row_above(found, at) { is_listed(result, :nothing_to_fill_from, row.lines[0]) }
+  }
+
   var problems: List<Problem> = [
     loose_problem(found, :unrecognized),
     loose_problem(found, :stranded_second_line),
     loose_problem(found, :stranded),
     Problem { fault: :empty_heading, lines: empty_headings(lines, found) },
     Problem { fault: :overprinted, lines: overprinted(lines, found.verdicts) },
+    Problem { fault: :nothing_to_fill_from, lines: filling.with_nothing_above(found) },
   ]
   by_band = Band.all.map(band => cut_problems(lines, found, band))
   problems.append(by_band.flat_map(band_problems => band_problems))

@@ -117,6 +117,7 @@ fn title_of(problem: Problem) -> Text {
     :stranded => count.with_noun("wrap has no row", "wraps have no row")
     :empty_heading => count.with_noun("heading has no text", "headings have no text")
     :overprinted => count.with_noun("line is overprinted", "lines are overprinted")
+    :nothing_to_fill_from => "{count.with_noun("row has", "rows have")} nothing to be filled from"
     :cut(_, cut) =>
       "An edge cuts through {count.with_noun(cut.through.name, "{cut.through.name}s")}"
     :bare_signs(field) => "{field_name(field)} has signs with no figures"
@@ -135,6 +136,8 @@ fn advice_for(fault: Fault) -> Text {
     :empty_heading => "All of it is in columns that are left out. Select it, and move its edges."
     :overprinted =>
       "It was printed on top of an earlier line, so its text may be in the table twice."
+    :nothing_to_fill_from =>
+      "A Fill down cell is empty, and there's no row above it since the last heading or unrecognized line."
     :cut(band, _) =>
       "It's one of the {band.label.lower_ascii()}' edges. Drag it into a gap, or remove it."
     :bare_signs(_) => "If they mark credits, remove the edge between them and their figures. If not, leave the column out."

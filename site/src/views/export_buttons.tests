@@ -92,6 +92,14 @@ fn open_with_only(fault: Fault) -> (BrowserTab, Text) {
       tab.click("Mark as detail")
       (tab, "1 line is overprinted")
     }
+    :nothing_to_fill_from => {
+      tab = open_pasted("       WASHER      1       1.00\n{two_details}")
+      tab.click("Mark as detail")
+      tab.click("Columns")
+      tab.type("Kind of detail column 1", "Fill down")
+      tab.click("Checks")
+      (tab, "1 row has nothing to be filled from")
+    }
     :cut(_, cut) => {
       tab = open_pasted(two_details)
       tab.click("Mark as detail")
@@ -122,6 +130,7 @@ test "Copy and Download each ask first, whatever kind of problem is the only one
       Fault.stranded,
       Fault.empty_heading,
       Fault.overprinted,
+      Fault.nothing_to_fill_from,
       Fault.cut(:detail, Cut { edge: 4, through: :number }),
       Fault.cut(:detail, Cut { edge: 8, through: :word }),
       Fault.bare_signs(3),
