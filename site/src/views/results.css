@@ -12,6 +12,8 @@ h2 { margin: 0; font-size: 15px; white-space: nowrap; }
 .rows { flex: 1; min-height: 0; margin: 0; border-inline: 0; border-radius: 0; font-size: 13px; }
 .rows { scroll-padding: 32px 12px 0; }
 .rows :global(:is(td, th)) { height: 30px; padding-block: 3px; white-space: normal; }
+/* The data table indents text that follows a number, which would part it from its title. */
+.rows :global(tbody tr > td + td) { padding-inline-start: 12px; }
 .rows :global(tbody tr) { cursor: pointer; }
 .rows :global(tr[aria-current="true"]) { --row-background: var(--chosen-record); }
 .filled { color: var(--muted-foreground); font-style: italic; }
