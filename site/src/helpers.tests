@@ -48,7 +48,9 @@ pub fn rows(tab: BrowserTab) -> List<Text> {
 }
 
 // The rows without their line numbers.
-pub fn cells(tab: BrowserTab) -> List<Text> { rows(tab).map(row => (row.cut('|').1 else "").text()) }
+pub fn cells(tab: BrowserTab) -> List<Text> {
+  rows(tab).map(row => (row.cut('|').1 else "").text())
+}
 
 pub fn findings(tab: BrowserTab) -> List<Text> {
   tab.texts(css(":is(.problem, .remark) :is(h3, .link)"))

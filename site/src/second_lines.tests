@@ -1,7 +1,9 @@
 // Reports whose items have a second line, as a clerk sees them.
 import csv
 import test_tabs { BrowserTab, css }
-import ./helpers { cells, click_line, column_names, findings, mark, open_pasted, rows, save_as, with_vendors }
+import ./helpers {
+  cells, click_line, column_names, findings, mark, open_pasted, rows, save_as, with_vendors,
+}
 
 with test_tabs
 

@@ -20,6 +20,7 @@ pub fn assemble(verdicts: [Verdict], titles: [Title?]) -> Assembly {
   claim accounts_for_every_line(result, verdicts)
   claim keeps_records_whole(result, verdicts)
   claim keeps_records_apart(result, verdicts)
+  claim never_mixes_second_lines(result, verdicts)
   claim records.are_in_order(result.records)
   claim headings.are_carried_down(result.sections, titles)
 
@@ -31,6 +32,12 @@ pub fn assemble(verdicts: [Verdict], titles: [Title?]) -> Assembly {
     i => effect_of(verdicts[i], sections[i], i, at_break[i], after_second[i]),
   )
   owners = records.owners(effects)
+
+  // Two second lines in a record would have no detail between them, so the later would have ended
+  // it.
+  prove every line, owner in owners {
+    if owner is some(detail) { has_one_second_line_at_most(verdicts, detail, line) }
+  }
 
   var loose = List<Int>()
   for i, verdict in verdicts {
@@ -90,6 +97,20 @@ pub spec fn keeps_records_apart(assembly: Assembly, verdicts: [Verdict]) -> Bool
           and (i == detail or belongs_to(verdicts, assembly.sections, detail, i))
       }
     }
+}
+
+// No item gets another's second line, or two that run together. Any line between a detail and its
+// second line is known to be neither another item nor another second line.
+pub spec fn never_mixes_second_lines(assembly: Assembly, verdicts: [Verdict]) -> Bool {
+  every detail, lines in assembly.records {
+    every line in lines {
+      if verdicts[line] is :known(:second_line, _) {
+        detail < line and every i in detail + 1..line {
+          verdicts[i] is not :known(:detail | :second_line, _) | :unlike_any | :torn(_, _)
+        }
+      }
+    }
+  }
 }
 
 pub spec fn belongs_to(verdicts: [Verdict], sections: [Section], detail: Int, line: Int) -> Bool {

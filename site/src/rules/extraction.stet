@@ -57,6 +57,7 @@ pub fn extract(lines: [Line], recipe: Recipe) -> Extraction {
   claim assembly.accounts_for_every_line(result.assembly, result.verdicts)
   claim assembly.keeps_records_whole(result.assembly, result.verdicts)
   claim assembly.keeps_records_apart(result.assembly, result.verdicts)
+  claim assembly.never_mixes_second_lines(result.assembly, result.verdicts)
   claim records.are_in_order(result.assembly.records)
   claim headings.are_carried_down(
     result.assembly.sections,
@@ -74,9 +75,11 @@ pub fn extract(lines: [Line], recipe: Recipe) -> Extraction {
       and has_its_print(row, section, result.fields, lines, result.bands, result.layouts)
   }
 
+  // An empty cell of a Fill down column takes the text above it, unless something stops that.
   claim filling.are_filled_down(
     result.rows, result.fields, result.verdicts, result.assembly.sections,
   )
+  claim filling.stays_under_its_heading(result.rows, result.fields, result.assembly.sections)
 
   verdicts = classify.classify(lines, recipe.examples)
   bands = bands_of(verdicts)
@@ -349,6 +352,14 @@ pub fn Extraction.second_line_of(self, row: Row) -> Int? {
 
 // The line that Checks links to for one of a row's cells.
 pub fn Extraction.source_line(self, row: Row, field: Field) -> Int {
+  claim row.lines.has(result)
+  claim if field.band == :second_line
+      and any line in row.lines { @verdicts.get(line) is some(:known(:second_line, _)) } {
+    @verdicts[result] is :known(:second_line, _)
+  } else {
+    result == row.lines[0]
+  }
+
   if field.band == :second_line and @second_line_of(row) is some(line) {
     line
   } else {

@@ -72,7 +72,9 @@ pub fn find(lines: [Line], found: Extraction, checks: [Check]) -> List<Problem> 
 
   // So is every row that has a cell to be filled, and nothing to fill it from.
   claim every at, row in found.rows {
-    if filling.lacks_row_above(found, at) { is_listed(result, :nothing_to_fill_from, row.lines[0]) }
+    if filling.lacks_row_above(found, at) {
+      row.lines.first() is some(line) and is_listed(result, :nothing_to_fill_from, line)
+    }
   }
 
   var problems: List<Problem> = [

@@ -136,8 +136,7 @@ fn advice_for(fault: Fault) -> Text {
     :empty_heading => "All of it is in columns that are left out. Select it, and move its edges."
     :overprinted =>
       "It was printed on top of an earlier line, so its text may be in the table twice."
-    :nothing_to_fill_from =>
-      "A Fill down cell is empty, and there's no row above it since the last heading or unrecognized line."
+    :nothing_to_fill_from => "A Fill down cell is empty, and there's no row above it since the last heading or unrecognized line."
     :cut(band, _) =>
       "It's one of the {band.label.lower_ascii()}' edges. Drag it into a gap, or remove it."
     :bare_signs(_) => "If they mark credits, remove the edge between them and their figures. If not, leave the column out."

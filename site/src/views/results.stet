@@ -6,7 +6,14 @@ import ../rules/sorting { Sort }
 import ../state/workspace
 import ./export_buttons { ExportButtons }
 
-data Entry { line: Int, lines: Text, texts: List<Text>, is_amount: List<Bool>, is_filled: List<Bool> }
+data Entry {
+  line: Int,
+  lines: Text,
+  texts: List<Text>,
+  is_amount: List<Bool>,
+  is_filled: List<Bool>,
+}
+
 pub Entry is fields.Fields
 
 fn Entry.new(row: Row) -> Entry {
@@ -124,7 +131,9 @@ view EntryCell(entry: Entry, field: Text) {
   if field.to_int() is some(i) {
     is_unreadable =
       workspace.extracted.fields.get(i)?.is_number == true and entry.is_amount.get(i) == false
-    <span class.danger={is_unreadable} class.filled={entry.is_filled.get(i) == true}>{entry.texts.get(i) else ""}</span>
+    <span class.danger={is_unreadable} class.filled={entry.is_filled.get(i) == true}>
+      {entry.texts.get(i) else ""}
+    </span>
   } else {
     <button
       class="link row-link source"

@@ -24,7 +24,12 @@ pub view Sheet() {
         on.keydown.down.prevent={workspace.move_selection(1)}
       >
         for i, line in workspace.lines key i row_height 20 {
-          <PrintedLine index={i} line={line} verdict={workspace.extracted.verdicts[i]} band={workspace.extracted.bands[i]}/>
+          <PrintedLine
+            index={i}
+            line={line}
+            verdict={workspace.extracted.verdicts[i]}
+            band={workspace.extracted.bands[i]}
+          />
         }
       </div>
     </div>
