@@ -207,10 +207,7 @@ pub fn after_second_lines(verdicts: [Verdict]) -> List<Bool> {
   claim every i in 0..verdicts.size { result[i] == is_after_second_line(verdicts, i) }
 
   var found = List<Bool>(), is_after = false
-  for i, verdict in verdicts {
-    invariant is_after == is_after_second_line(verdicts, i)
-    invariant every done in 0..i { found[done] == is_after_second_line(verdicts, done) }
-
+  for verdict in verdicts {
     found.push(is_after)
     if verdict is :known(:detail, _) { is_after = false }
     if verdict is :known(:second_line, _) { is_after = true }

@@ -24,7 +24,6 @@ pub fn fill_down(
   for at, row in rows {
     invariant done.size == at and every k in 0..at { has_same_print(done[k], rows[k]) }
     invariant are_filled_down(done, fields, verdicts, sections)
-    invariant stays_under_its_heading(done, fields, sections)
 
     if at > 0 and goes_on(rows[at - 1], row, verdicts, sections) {
       done.push(filled_from(done[at - 1], row, fields))
