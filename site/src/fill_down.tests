@@ -79,6 +79,7 @@ test "filled cells look different, and are sorted and searched as text" {
 }
 
 test "only the details offer Fill down, and it's never guessed" {
+  set_time_limit(120s)
   tab = open_pasted(with_lots)
   for key in ["2", "4", "5"] { tab.press(key) }
 

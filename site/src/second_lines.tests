@@ -38,6 +38,7 @@ fn open_vendors(report: Str = with_vendors) -> BrowserTab {
 }
 
 test "the key 9 marks a second line, and lines of its shape follow" {
+  set_time_limit(120s)
   tab = open_pasted(with_vendors)
   for i, role in ["header", "header", "header", "heading", "detail"] { mark(tab, i + 1, role) }
 

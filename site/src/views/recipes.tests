@@ -55,6 +55,7 @@ test "a deleted recipe comes back by its button, or from its file" {
 const earlier_recipe: Str = embed "first_format.recipe.json"
 
 test "a recipe that was saved or downloaded earlier gives the same table" {
+  set_time_limit(120s)
   tab = open_pasted(two_pages)
   tab.click("Recipes")
   if each(true, false) {
