@@ -11,7 +11,7 @@ pub table Kind | label: Str {
 }
 
 // A column runs from its `start` to the next one's, and the last runs to the end of the line.
-pub data Column { start: Size, name: Text = "", kind: Kind = :text }
+pub data Column { start: Size, name: Text = "", kind: Kind = :text, skips_zeros: Bool = false }
 
 pub type Layout { pub readonly columns: List<Column> }
   // The columns begin at the margin and never cross, so every position is in just one.
@@ -57,11 +57,13 @@ pub fn Layout.kept(self) -> List<Int> {
   List.filled_by(@columns.size, i => Int(i)).filter(i => @columns[i].kind != :left_out)
 }
 
-// Splits the column that has `position`, unless there's an edge there already.
+// Splits the column that has `position`, unless there's an edge there already. Neither half skips
+// zeros, since it may hold only part of a figure.
 pub fn Layout.add_edge(edit self, position: Int) {
   start = Size.of(position) else return
   if @columns.any(column => column.start == start) { return }
   place = @columns.find_where(column => column.start > start) else @columns.size
+  @columns[place - 1].skips_zeros = false
   @columns.insert(place, Column { start })
 }
 
@@ -72,6 +74,8 @@ pub fn Layout.remove_edge(edit self, column: Int) {
   if @columns[column - 1].kind == :left_out {
     @columns[column - 1] = Column { ..removed, start: @columns[column - 1].start }
   }
+
+  @columns[column - 1].skips_zeros = false
 }
 
 // Moves an edge as near to `position` as its neighbors allow.
@@ -90,7 +94,14 @@ pub fn Layout.rename(edit self, column: Int, name: Str) {
 }
 
 pub fn Layout.set_kind(edit self, column: Int, kind: Kind) {
-  if 0 <= column < @columns.size { @columns[column].kind = kind }
+  if 0 <= column < @columns.size and @columns[column].kind != kind {
+    @columns[column].kind = kind
+    @columns[column].skips_zeros = false
+  }
+}
+
+pub fn Layout.set_skips_zeros(edit self, column: Int, skips_zeros: Bool) {
+  if 0 <= column < @columns.size { @columns[column].skips_zeros = skips_zeros }
 }
 
 // Cuts a line at the edges, into a piece for each column.
