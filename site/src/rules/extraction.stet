@@ -10,6 +10,7 @@ import ./printout { Line, is_letter }
 import ./recipe { Band, Layouts, Recipe, are_bands_of, bands_of }
 import ./records
 import ./shape
+import ./skipping
 
 // A column of the table, and the column of the report that it comes from. `place` is like
 // `column`, but doesn't count those that are left out.
@@ -17,6 +18,7 @@ pub data Field {
   name: Text,
   is_number: Bool,
   fills_down: Bool,
+  skips_zeros: Bool,
   band: Band,
   column: Int,
   place: Int,
@@ -41,6 +43,7 @@ pub data Extraction {
   layouts: Layouts,
   assembly: Assembly,
   fields: List<Field>,
+  // A row for each record, even one that's skipped, since Checks is about the whole report.
   rows: List<Row>,
 }
 
@@ -108,6 +111,8 @@ spec fn is_kept(field: Field, layout: Layout) -> Bool {
     and column.kind != :left_out
     and field.is_number == (column.kind == :number)
     and field.fills_down == (column.kind == :fill_down and field.band == :detail)
+    and field.skips_zeros
+      == (column.skips_zeros and column.kind == :number and field.band is :detail | :second_line)
 }
 
 spec fn has_columns_of(fields: [Field], band: Band, layout: Layout) -> Bool {
@@ -171,6 +176,8 @@ fn band_fields(band: Band, layout: Layout) -> List<Field> {
     name: column_name(band, layout, kept[place]),
     is_number: layout.columns[kept[place]].kind == :number,
     fills_down: band == :detail and layout.columns[kept[place]].kind == :fill_down,
+    skips_zeros: layout.columns[kept[place]].skips_zeros
+      and skipping.is_offered(band, layout.columns[kept[place]].kind),
     band,
     column: kept[place],
     place,

@@ -1,15 +1,16 @@
-// The table as it leaves the page: every row, in the report's order.
+// The table as it leaves the page: every row that isn't skipped, in the report's order.
 import csv
 import ./extraction { Cell, Extraction }
+import ./skipping { table_rows }
 
 // The first row has the columns' names. Amounts are written so that a spreadsheet can add them.
 pub fn grid(found: Extraction) -> List<List<Text>> {
-  claim result.size == found.rows.size + 1
+  claim result.size == table_rows(found).size + 1
   claim result[0] == found.fields.map(field => field.name)
-  claim every i, row in found.rows { are_written(result[i + 1], row.cells) }
+  claim every i, row in table_rows(found) { are_written(result[i + 1], row.cells) }
 
   var rows: List<List<Text>> = [found.fields.map(field => copy field.name)]
-  for row in found.rows {
+  for row in table_rows(found) {
     rows.push(row.cells.map(cell => cell.amount?.plain() else copy cell.text))
   }
 
