@@ -87,3 +87,11 @@ test "only the details offer Fill down, and it's never guessed" {
   tab.click("Columns")
   expect tab.count(css("option[value=fill_down]")) == 5 and tab.count(css("aside select")) == 7
 }
+
+test "a lot is filled from the row above, even if that one is skipped" {
+  set_time_limit(120s)
+  tab = open_filled(with_lots.replace("L-07      4", "L-07      0"))
+  tab.click("Columns")
+  tab.click("Skip zeros in detail column 4")
+  expect cells(tab) == lot_rows.filter(row => not row.contains("L-07"))
+}

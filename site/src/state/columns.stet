@@ -59,6 +59,10 @@ pub fn set_kind(band: Band, column: Int, kind: Kind) {
   change(band, it => it.set_kind(column, kind))
 }
 
+pub fn set_skips_zeros(band: Band, column: Int, skips_zeros: Bool) {
+  change(band, it => it.set_skips_zeros(column, skips_zeros))
+}
+
 pub fn guess_again(band: Band) {
   workspace.change_draft(it => it.layouts.retain((other, _) => other != band))
 }

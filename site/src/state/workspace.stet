@@ -7,6 +7,7 @@ import ../rules/printout
 import ../rules/recipe { Band, Recipe }
 import ../rules/problems
 import ../rules/role { Role }
+import ../rules/skipping
 import ../rules/totals
 
 pub data Report is Json { name: Text = "", text: Text = "" }
@@ -25,6 +26,7 @@ pub live draft = @kept_draft.value
 pub live lines = printout.read_lines(@report.text)
 pub live width = printout.width_of(@lines) + 2
 pub live extracted = extract(@lines, @draft)
+pub live table_rows = skipping.table_rows(@extracted)
 pub live total_checks = totals.check(@lines, @extracted)
 pub live totals_not_fully_checked = totals.not_fully_checked(@lines, @extracted, @total_checks)
 pub live problems_found = problems.find(@lines, @extracted, @total_checks)

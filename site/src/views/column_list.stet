@@ -1,8 +1,9 @@
-// The name and the kind of each column.
+// The name and the kind of each column, and whether its zeros are skipped.
 import icons { Icon }
 import ../rules/extraction { column_name }
 import ../rules/layout { Kind }
 import ../rules/recipe { Band }
+import ../rules/skipping
 import ../state/columns
 import ../state/workspace
 
@@ -58,6 +59,17 @@ view BandColumns(band: Band) {
         >
           <Icon name={icons.columns_2}/>
         </button>
+        if skipping.is_offered(band, column.kind) {
+          <label>
+            <input
+              type="checkbox"
+              aria-label="Skip zeros in {which}"
+              checked={column.skips_zeros}
+              on.change={columns.set_skips_zeros(band, i, checked)}
+            />
+            "Skip zeros"
+          </label>
+        }
       </div>
     }
   </section>

@@ -29,7 +29,7 @@ action copy_table() {
   skip if running
 
   if not await accepts_problems("Copy anyway") { return }
-  count = workspace.extracted.rows.size
+  count = workspace.table_rows.size
   if await Clipboard.write(spreadsheet.to_clipboard(workspace.extracted)) {
     toasts.show(
       "Copied {count.with_noun("row", "rows")}, to paste into a spreadsheet.",

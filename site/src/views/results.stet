@@ -68,7 +68,7 @@ pub view Results() {
 
 view Rows() {
   var sort: Sort? = none
-  live entries = sorting.sorted(workspace.extracted.rows, @sort).map(row => Entry(row))
+  live entries = sorting.sorted(workspace.table_rows, @sort).map(row => Entry(row))
   live columns = columns_for(workspace.extracted)
   live table = data_table.table(@entries, entry => "{entry.line}", @columns, is_paged: false)
 
@@ -86,7 +86,7 @@ view Rows() {
     <Sums/>
     <ExportButtons/>
   </header>
-  <data_table.Table table={@table} label="Extracted rows" cards={false} id="rows" class="rows">
+  <data_table.Table table={@table} label="Extracted rows" empty="Every row was skipped. To see them, untick Skip zeros under Columns." cards={false} id="rows" class="rows">
     view header(_, column) { <Heading column={column} sort={edit @sort}/> }
     view row(index, row) {
       <data_table.TableRow
@@ -146,10 +146,10 @@ view EntryCell(entry: Entry, field: Text) {
 }
 
 view Sums() {
-  <dl class="sums" aria-label="Sums of all the rows">
+  <dl class="sums" aria-label="Sums of the table's rows">
     for i, field in workspace.extracted.fields key i {
       if not field.is_number { continue }
-      <div><dt>"Σ {field.name}"</dt><dd>{sum_of(workspace.extracted.rows, i).grouped()}</dd></div>
+      <div><dt>"Σ {field.name}"</dt><dd>{sum_of(workspace.table_rows, i).grouped()}</dd></div>
     }
   </dl>
 }

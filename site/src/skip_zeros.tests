@@ -1,0 +1,153 @@
+// Reports that list items with no stock, as a clerk sees them.
+import csv
+import test_tabs { BrowserTab, css }
+import ./helpers { cells, column_names, mark, open_pasted, save_as }
+
+with test_tabs
+
+const stock = """
+  ITEM     DESCRIPTION        ON HAND   ON ORDER
+  WAREHOUSE: 01 MAIN
+  A-100    HEX BOLT               10          0
+  A-200    WING NUT                0         50
+  A-300    WASHER, FLAT         0.00          0
+           ZINC PLATED
+  A-400    COTTER PIN              3-         0
+  A-500    RIVET                              8
+  A-600    SHIM                    0-       .00
+  A-700    WIRE ROPE            0.25          0
+  """
+
+const on_hand = "Skip zeros in detail column 3"
+const on_order = "Skip zeros in detail column 4"
+const names = "Warehouse|Item|Description|On hand|On order"
+const all_items = "A-100 A-200 A-300 A-400 A-500 A-600 A-700"
+const in_stock = "A-100 A-400 A-500 A-700"
+
+fn open_stock(report: Str = stock) -> BrowserTab {
+  tab = open_pasted(report)
+  for key in ["1", "2", "4"] { tab.press(key) }
+
+  mark(tab, 6, "wrap")
+  tab.click("Columns")
+  tab
+}
+
+fn items(tab: BrowserTab) -> Text {
+  cells(tab).map(row => row.split_text("|")[1].text()).join(" ")
+}
+
+fn sums(tab: BrowserTab) -> List<Text> { tab.texts(css(".sums dd")) }
+
+// Downloads and copies the table, with no question asked, and returns the cells that both have.
+fn exported(tab: BrowserTab) -> List<Text> {
+  tab.click("Download CSV")
+  tab.click("Copy")
+  file = csv.rows(tab.downloads()[0].text(), ',')
+  expect csv.rows(tab.copied() else "", '\t') == file
+  file.map(row => row.join("|"))
+}
+
+test "a tick takes the zeros out of the table, its sums, its search, the CSV and Copy" {
+  set_time_limit(120s)
+  tab = open_stock()
+  expect column_names(tab) == "Lines|{names}" and items(tab) == all_items
+  expect tab.count(css("aside [type=checkbox]")) == 2
+  expect not tab.is_checked(on_hand) and not tab.is_checked(on_order)
+  tab.click(on_hand)
+  expect items(tab) == in_stock and tab.is_visible("4 rows") and sums(tab) == ["7.25", "8"]
+  tab.click(css("th button", text: "On hand"))
+  expect items(tab) == "A-400 A-500 A-700 A-100"
+  tab.type("Search the rows", "WING")
+  test_tabs.wait(1s)
+  expect items(tab) == "" and not tab.screen().contains("Every row was skipped")
+  expect exported(tab) == [
+    names,
+    "01 MAIN|A-100|HEX BOLT|10|0",
+    "01 MAIN|A-400|COTTER PIN|-3|0",
+    "01 MAIN|A-500|RIVET||8",
+    "01 MAIN|A-700|WIRE ROPE|0.25|0",
+  ]
+  expect tab.screen().contains("Copied 4 rows")
+}
+
+test "with two ticks a row has to be zero in both, and each tick can be undone" {
+  set_time_limit(120s)
+  tab = open_stock()
+  for box in [on_hand, on_order] { tab.click(box) }
+
+  expect items(tab) == "A-100 A-200 A-400 A-500 A-700" and sums(tab) == ["7.25", "58"]
+  tab.press("ctrl+z")
+  expect items(tab) == in_stock and tab.is_checked(on_hand) and not tab.is_checked(on_order)
+  tab.click("Undo")
+  expect items(tab) == all_items and not tab.is_checked(on_hand)
+}
+
+test "any column of numbers may be the only one ticked, and unticking can be undone too" {
+  set_time_limit(120s)
+  tab = open_stock()
+  tab.click(on_order)
+  expect items(tab) == "A-200 A-500"
+  tab.click(on_order)
+  expect items(tab) == all_items
+  tab.click("Undo")
+  expect items(tab) == "A-200 A-500"
+}
+
+test "a tick outlasts a new name and a moved edge, but not another kind" {
+  set_time_limit(120s)
+  tab = open_stock()
+  tab.click(on_hand)
+  tab.type("Name of detail column 3", "Stock")
+  tab.press("enter")
+  tab.press_in("Edge 2", "left")
+  expect column_names(tab).contains("|Stock|") and items(tab) == in_stock
+  tab.type("Kind of detail column 3", "Text")
+  expect items(tab) == all_items and not tab.is_visible(on_hand)
+  tab.type("Kind of detail column 3", "Number")
+  expect items(tab) == all_items and not tab.is_checked(on_hand)
+}
+
+test "a tick goes when its column is split, joined or guessed again" {
+  set_time_limit(120s)
+  tab = open_stock()
+  tab.click(on_hand)
+  for step in [
+    "Split detail column 3",
+    "Remove edge 2",
+    "Remove edge 3",
+    "Guess again for Details",
+  ] {
+    tab.click(step)
+    expect items(tab) == all_items and tab.count(css("aside :checked[type=checkbox]")) == 0
+    tab.click("Undo")
+    expect items(tab) == in_stock
+  }
+}
+
+test "a saved recipe skips next month's zeros, even if that's every row" {
+  set_time_limit(120s)
+  tab = open_stock()
+  tab.click(on_hand)
+  save_as(tab, "Stock")
+  next = open_pasted(stock.replace("  10  ", "   0  ").replace("0         50", "7         50"))
+  expect items(next) == "A-200 A-400 A-500 A-700"
+
+  bare = open_pasted([0, 1, 3].map(line => stock.lines()[line].text()).join("\n"))
+  expect bare.screen().contains("Every row was skipped") and bare.is_visible("0 rows")
+  expect exported(bare) == [names]
+}
+
+test "the second lines' numbers have the box, and a heading's don't" {
+  set_time_limit(120s)
+  tab = open_pasted(helpers.with_vendors.replace("120", "  0"))
+  for key in ["1", "1", "1", "2", "4"] { tab.press(key) }
+
+  for (line, role) in [(7, "second line"), (13, "total"), (6, "wrap")] { mark(tab, line, role) }
+
+  tab.click("Columns")
+  tab.type("Kind of heading column 2", "Number")
+  expect tab.count(css("aside [type=checkbox]")) == 3
+  tab.click("Skip zeros in second line column 3")
+  expect items(tab) == "A-100 A-300"
+}
