@@ -1,7 +1,7 @@
 // Reports that list items with no stock, as a clerk sees them.
 import csv
 import test_tabs { BrowserTab, css }
-import ./helpers { cells, column_names, mark, open_pasted, save_as }
+import ./helpers { cells, click_line, column_names, findings, mark, open_pasted, save_as }
 
 with test_tabs
 
@@ -150,4 +150,49 @@ test "the second lines' numbers have the box, and a heading's don't" {
   expect tab.count(css("aside [type=checkbox]")) == 3
   tab.click("Skip zeros in second line column 3")
   expect items(tab) == "A-100 A-300"
+}
+
+fn story_of(tab: BrowserTab, line: Int) -> Text {
+  click_line(tab, line)
+  tab.texts(css(".story"))[0]
+}
+
+test "the page says which rows were skipped, and numbers the others as the table has them" {
+  set_time_limit(120s)
+  tab = open_stock()
+  expect not tab.screen().contains("skipped")
+  tab.click(on_hand)
+  expect tab.is_visible("3 skipped")
+  expect story_of(tab, 2) == "Line 2 is carried down to 4 rows."
+  expect story_of(tab, 7) == "Line 7 is row 2."
+  for line in [4, 6] {
+    expect story_of(tab, line).starts_with("Line {line} is skipped")
+  }
+
+  expect tab.count(css("tr[aria-current=true]")) == 0
+  tab.click("Checks")
+  expect findings(tab) == ["3 rows are skipped as zero", "Line 4", "Line 5", "Line 9"]
+}
+
+test "a printed total still agrees when a row that it counts is skipped" {
+  set_time_limit(120s)
+  tab = open_stock(stock + "\nTOTAL                         7.25         58")
+  mark(tab, 11, "total")
+  tab.click(on_hand)
+  tab.click("Checks")
+  expect tab.is_visible("The rows add up to 2 of 2 printed totals.") and sums(tab) == ["7.25", "8"]
+  expect exported(tab).size == 5
+}
+
+test "a row that's skipped because an edge cut its 10 to 0 isn't lost without a warning" {
+  set_time_limit(120s)
+  tab = open_stock()
+  tab.click(on_hand)
+  while tab.attribute("Edge 2", "aria-valuenow") != "33" { tab.press_in("Edge 2", "right") }
+
+  tab.click("Checks")
+  expect not items(tab).contains("A-100")
+  expect findings(tab)[..4] == ["An edge cuts through 3 numbers", "Line 3", "Line 5", "Line 10"]
+  tab.click("Download CSV")
+  expect tab.is_visible("Download anyway") and tab.downloads().is_empty()
 }

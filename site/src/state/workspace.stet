@@ -27,6 +27,7 @@ pub live lines = printout.read_lines(@report.text)
 pub live width = printout.width_of(@lines) + 2
 pub live extracted = extract(@lines, @draft)
 pub live table_rows = skipping.table_rows(@extracted)
+pub live skipped_lines = skipping.skipped_lines(@extracted)
 pub live total_checks = totals.check(@lines, @extracted)
 pub live totals_not_fully_checked = totals.not_fully_checked(@lines, @extracted, @total_checks)
 pub live problems_found = problems.find(@lines, @extracted, @total_checks)

@@ -19,6 +19,7 @@ pub view Checks() {
       for i, problem in workspace.problems_found key i { <Finding problem={problem}/> }
       <UncheckedTotals/>
       if workspace.draft.has_marked(:second_line) { <MissingSecondLines/> }
+      <SkippedRows/>
       <Assurances/>
     </ul>
   }
@@ -163,6 +164,17 @@ view MissingSecondLines() {
   <Remark
     title="{lines.size.with_noun("row has", "rows have")} no second line"
     detail="The second lines' columns are empty there."
+    lines={lines}
+  />
+}
+
+// Nor is this, since she chose it.
+view SkippedRows() {
+  lines = workspace.skipped_lines
+
+  <Remark
+    title="{lines.size.with_noun("row is", "rows are")} skipped as zero"
+    detail="A skipped row isn't in the table, but it's still checked here, and counts toward the printed totals."
     lines={lines}
   />
 }

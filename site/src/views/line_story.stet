@@ -1,5 +1,6 @@
 // Says in words what became of the selected line.
 import ../rules/role { Role }
+import ../rules/skipping
 import ../state/workspace
 
 pub view LineStory() {
@@ -30,8 +31,12 @@ fn record_story(line: Int, kind: Role) -> Text {
   found = workspace.extracted
   detail = found.assembly.owners[line]
     else return "is a {kind.noun()} with no row to join, so it isn't in the table."
-  position = found.rows_above(detail)
-  row = found.rows[position]
+  row = found.rows[found.rows_above(detail)]
+  if skipping.is_skipped(row, found.fields) {
+    return "is skipped, since its row is zero wherever Skip zeros is ticked."
+  }
+
+  position = workspace.table_rows.partition_point(above => above.lines[0] < detail)
   if row.lines.size == 1 { return "is row {position + 1}." }
 
   across = if found.crosses_page(row) { ", across a page break" } else { "" }
@@ -43,7 +48,7 @@ fn heading_story(line: Int) -> Text {
     return "repeats an earlier heading, so its group carries on."
   }
 
-  count = workspace.extracted.rows.count(row => is_under(row.lines[0], line))
+  count = workspace.table_rows.count(row => is_under(row.lines[0], line))
   "is carried down to {count.with_noun("row", "rows")}."
 }
 

@@ -82,6 +82,9 @@ view Rows() {
 
   <header>
     <h2>{@entries.size.with_noun("row", "rows")}</h2>
+    if not workspace.skipped_lines.is_empty() {
+      <small class="muted">"{workspace.skipped_lines.size.with_commas()} skipped"</small>
+    }
     <data_table.Search table={@table} label="Search the rows"/>
     <Sums/>
     <ExportButtons/>
