@@ -89,7 +89,14 @@ view Rows() {
     <Sums/>
     <ExportButtons/>
   </header>
-  <data_table.Table table={@table} label="Extracted rows" empty="Every row was skipped. To see them, untick Skip zeros under Columns." cards={false} id="rows" class="rows">
+  <data_table.Table
+    table={@table}
+    label="Extracted rows"
+    empty="Every row was skipped. To see them, untick Skip zeros under Columns."
+    cards={false}
+    id="rows"
+    class="rows"
+  >
     view header(_, column) { <Heading column={column} sort={edit @sort}/> }
     view row(index, row) {
       <data_table.TableRow
