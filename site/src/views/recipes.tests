@@ -70,6 +70,8 @@ test "a recipe that was saved or downloaded earlier gives the same table" {
   expect rows(tab)
     == ["3|NORTH|A-1|BOLT|1,200", "4, 7|NORTH|A-2|WING NUT, BRASS|-5", "9|SOUTH|B-7|HINGE|40"]
   expect tab.count(css(".problem, .remark")) == 0
+  tab.click("Columns")
+  expect not tab.is_checked("Skip zeros in detail column 3")
 }
 
 test "two tabs keep their own work, and neither loses the other's recipe" {
