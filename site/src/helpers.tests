@@ -52,6 +52,8 @@ pub fn cells(tab: BrowserTab) -> List<Text> {
   rows(tab).map(row => (row.cut('|').1 else "").text())
 }
 
+pub fn sums(tab: BrowserTab) -> List<Text> { tab.texts(css(".sums dd")) }
+
 pub fn findings(tab: BrowserTab) -> List<Text> {
   tab.texts(css(":is(.problem, .remark) :is(h3, .link)"))
 }

@@ -1,7 +1,7 @@
 // Reports that list items with no stock, as a clerk sees them.
 import csv
 import test_tabs { BrowserTab, css }
-import ./helpers { cells, click_line, column_names, findings, mark, open_pasted, save_as }
+import ./helpers { cells, click_line, column_names, findings, mark, open_pasted, save_as, sums }
 
 with test_tabs
 
@@ -36,8 +36,6 @@ fn open_stock(report: Str = stock) -> BrowserTab {
 fn items(tab: BrowserTab) -> Text {
   cells(tab).map(row => row.split_text("|")[1].text()).join(" ")
 }
-
-fn sums(tab: BrowserTab) -> List<Text> { tab.texts(css(".sums dd")) }
 
 // Downloads and copies the table, with no question asked, and returns the cells that both have.
 fn exported(tab: BrowserTab) -> List<Text> {
