@@ -1,0 +1,73 @@
+// Lines that look like more than one kind. Each gets its own role or is unrecognized, and one mark
+// settles it along with the lines like it.
+import ./classify { classify }
+import ./printout { Line }
+import ./role { Example, Role }
+
+// Each line is given with the role that it should have.
+type Printed = List<(Role, Text)>
+
+fn roles_under(marked: Printed, report: Printed) -> List<Role?> {
+  examples = marked.map(((role, text)) => Example { role, text: Line(text).text })
+  classify(report.map(((_, text)) => Line(text)), examples).map(verdict => verdict.role())
+}
+
+fn expect_right(marked: Printed, report: Printed) {
+  expect roles_under(marked, report) == report.map(((role, _)) => some(role))
+}
+
+fn expect_right_after_one_mark(marked: Printed, report: Printed) {
+  found = roles_under(marked, report)
+  for i, (role, _) in report { expect found[i] is none or found[i] == role }
+
+  expect_right(
+    if found.find(none) is some(asked) { marked + [report[asked]] } else { marked },
+    report,
+  )
+}
+
+table Forward | carried: Str      | brought: Str {
+  forward     | "CARRIED FORWARD" | "BROUGHT FORWARD"
+  short       | "C/F"             | "B/F"
+  unalike     | "CARRIED OVER"    | "BALANCE"
+  numbered    | "TO PAGE 2"       | "FROM PAGE 1"
+  total       | "TOTAL SO FAR"    | "BROUGHT FORWARD"
+}
+
+// Lots are printed under their item's code, and have none of their own.
+type Coding = coded | lots | marked_lots | uncoded
+type Figures = Int where 1 <= it <= 7
+
+fn stock_line(code: Str, name: Str, quantity: Int, figures: Figures) -> Text {
+  columns = List.filled_by(figures, i => "{quantity * (i + 1)}".pad_start(10))
+  code.pad_end(9) + name.pad_end(20) + columns.join("")
+}
+
+test "a total that's brought forward is never a row, and the items around it still are" (
+  pages: List<List<u8>>,
+  forward: Forward,
+  coding: Coding,
+  figures: Figures,
+) {
+  first_code = if coding == :uncoded { "" } else { "A-100" }
+  code = if coding == :coded { "A-200" } else { "" }
+  var sum = 1000
+  var marked: Printed = [
+    (:header, "STOCK LIST    PAGE 1"),
+    (:detail, stock_line(first_code, "HEX BOLT", sum, figures)),
+    (:total, stock_line("", forward.carried, sum, figures)),
+  ]
+  var report: Printed = copy marked[..2]
+  if coding == :marked_lots { marked.push((:detail, stock_line("", "RIVET", 1, figures))) }
+  for page, quantities in pages {
+    report.push((:total, stock_line("", forward.carried, sum, figures)))
+    report.push((:header, "STOCK LIST    PAGE {page + 2}"))
+    report.push((:total, stock_line("", forward.brought, sum, figures)))
+    for quantity in quantities {
+      report.push((:detail, stock_line(code, "WING NUT", quantity, figures)))
+      sum += quantity
+    }
+  }
+
+  expect_right_after_one_mark(marked, report)
+}
