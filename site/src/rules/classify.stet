@@ -42,7 +42,33 @@ pub fn classify(lines: [Line], examples: [Example]) -> List<Verdict> {
   claim every i in 0..lines.size { is_fair(result[i], lines[i], examples) }
 
   outlines = examples.map(example => Outline(Line(example.text)))
-  lines.map(line => verdict_for(line, examples, outlines))
+  verdicts = lines.map(line => verdict_for(line, examples, outlines))
+  is_repeat = repeats_of_totals(lines, verdicts)
+  List.filled_by(lines.size, i => match verdicts[i] {
+    :known(role, at) if is_repeat[i] and examples[at].text != lines[i].text => :torn(:total, role)
+    else => verdicts[i]
+  })
+}
+
+// Whether each line was taken for data, but has the layout and the figures of a total that's
+// printed since the last data. That's how BROUGHT FORWARD answers CARRIED FORWARD.
+fn repeats_of_totals(lines: [Line], verdicts: [Verdict]) -> List<Bool> {
+  var repeats = List.filled(lines.size, false), totals = Map<List<Text>, Shape>()
+  for i, verdict in verdicts {
+    role = verdict.role() else continue
+    if role == :total { totals[shape.figures_of(lines[i])] = Shape(lines[i]) }
+    if totals.is_empty() or not role.is_data() { continue }
+
+    figures = shape.figures_of(lines[i])
+    repeats[i] = not figures.is_empty()
+      and totals.get(figures) is some(total)
+      and layout_score(Shape(lines[i]), total) == 100
+
+    // A heading may be part of the banner between the two.
+    if not repeats[i] and role is not :heading | :subheading { totals.clear() }
+  }
+
+  repeats
 }
 
 // Only an empty line is called blank, a role always comes from an example, and a line that was
@@ -190,8 +216,14 @@ fn total_score(line: Shape, example: Shape) -> Int {
   if example.has_figure_apart() and not line.has_figure_apart() { return 0 }
   if line.begins_with_code() and not example.begins_with_code() { return 0 }
 
+  // Details may be laid out just as totals are, and then only the words tell them apart.
+  layout = layout_score(line, example)
+  if layout == 100 and line.wording == example.wording and not line.is_wordless {
+    return same_words + layout
+  }
+
   // Its label may start anywhere, so the name makes up for one field that doesn't line up.
-  min(layout_score(line, example) + 15, 100)
+  min(layout + 15, 100)
 }
 
 // A stray field counts for more than a missing one, since reports often leave a value blank.

@@ -71,3 +71,25 @@ test "a total that's brought forward is never a row, and the items around it sti
 
   expect_right_after_one_mark(marked, report)
 }
+
+test "a line that repeats a total keeps the mark that it's given" (role: Role) {
+  report: Printed = [
+    (:total, stock_line("", "CARRIED FORWARD", 14, 2)),
+    (role, stock_line("", "BROUGHT FORWARD", 14, 2)),
+  ]
+  expect_right(report, report)
+}
+
+test "an item may have the figures of the total above, if it has a code or follows another" {
+  marked: Printed = [
+    (:detail, stock_line("A-100", "HEX BOLT", 14, 2)),
+    (:total, stock_line("", "CARRIED FORWARD", 14, 2)),
+  ]
+  expect_right(
+    marked,
+    marked + [
+      (:detail, stock_line("A-200", "WING NUT", 14, 2)),
+      (:detail, stock_line("", "WING NUT", 14, 2)),
+    ],
+  )
+}

@@ -18,6 +18,9 @@ pub Role is Json
 // What it's called in a sentence.
 pub fn Role.noun(self) -> Text { @name.replace("_", " ") }
 
+// Whether its text goes into the table.
+pub fn Role.is_data(self) -> Bool { self is not :header | :total | :footer | :note }
+
 // A line that someone has marked.
 pub data Example { role: Role, text: Text }
 pub Example is Json
