@@ -93,3 +93,52 @@ test "an item may have the figures of the total above, if it has a code or follo
     ],
   )
 }
+
+// A heading as it's marked, and another of its kind.
+table Unlabeled | first: Str                             | later: Str {
+  words         | "HARDWARE STORE"                       | "SOFTWARE STORE"
+  one_word      | "HARDWARE"                             | "GARDEN TOOLS"
+  numbered      | "01 MAIN WAREHOUSE"                    | "02 SOUTH WAREHOUSE"
+  long_number   | "0001 NEW WAREHOUSE"                   | "0002 OLD WAREHOUSE"
+  coded         | "W1 NORTH QUAY"                        | "W2 SOUTH QUAY"
+  managed       | "NORTH QUAY                MANAGER AL" | "SOUTH QUAY                MANAGER JO"
+}
+
+// Three items' codes, each with the spaces that come before its description.
+table Codes   | first: Str  | second: Str | third: Str {
+  mixed       | "A-100    " | "A-200    " | "AB-3     "
+  numeric     | "1001     " | "1002     " | "1003     "
+  flush_right | "   1001  " | "     12  " | "1000003  "
+  full        | "A-100    " | "AB-20000 " | "AB-30000 "
+  tight       | "00441701 " | "00441702 " | "00441703 "
+}
+
+table Item | name: Str {
+  word     | "WASHER"
+  words    | "WING NUT"
+  sized    | "3 RING BINDER"
+}
+
+test "an item with blank figures is never a heading, and the headings around it still are" (
+  heading: Unlabeled,
+  is_subheading: Bool,
+  codes: Codes,
+  item: Item,
+  figures: Figures,
+) {
+  role: Role = if is_subheading { :subheading } else { :heading }
+  marked: Printed = [
+    (role, heading.first),
+    (:detail, stock_line(codes.first, "HEX BOLT", 10, figures)),
+  ]
+  expect_right(marked, [(role, heading.later)])
+  expect_right_after_one_mark(
+    marked,
+    marked + [
+      (:detail, codes.second + item.name),
+      (role, heading.later),
+      (:detail, codes.third + item.name),
+      (:detail, stock_line(codes.third, item.name, 1, figures)),
+    ],
+  )
+}
