@@ -93,7 +93,7 @@ fn verdict_for(line: Line, examples: [Example], outlines: [Outline]) -> Verdict 
   }
 
   outline = Outline(line)
-  scores = List.filled_by(examples.size, i => score(outline, outlines[i], examples[i].role))
+  scores = List.filled_by(examples.size, i => score_among(outline, i, examples, outlines))
   best = scores.find_max_by(points => points) else return :unlike_any
   if scores[best] < least_score { return :unlike_any }
 
@@ -107,6 +107,37 @@ fn verdict_for(line: Line, examples: [Example], outlines: [Outline]) -> Verdict 
   }
 
   :known(examples[best].role, best)
+}
+
+// An example counts for nothing if another shows that the line isn't of its kind.
+fn score_among(line: Outline, at: Int, examples: [Example], outlines: [Outline]) -> Int {
+  points = score(line, outlines[at], examples[at].role)
+  if points < least_score - too_close { return 0 }
+  for i, rival in examples {
+    if is_ruled_out(line, outlines[at], examples[at].role, outlines[i], rival.role) { return 0 }
+  }
+
+  points
+}
+
+fn is_ruled_out(
+  line: Outline,
+  example: Outline,
+  role: Role,
+  rival: Outline,
+  rival_role: Role,
+) -> Bool {
+  match (role, rival_role) {
+    // An item whose figures are blank is too short to be a detail, but begins as one.
+    (:heading | :subheading, :detail | :second_line) => example.heading_label.is_empty()
+      and line.shape.opening_fit(rival.shape) > line.shape.opening_fit(example.shape)
+    // Once such an item is marked, a heading may line up with all that it has.
+    (:detail, :heading | :subheading) => not example.shape.has_lone_figure()
+      and line.shape.opening_fit(example.shape) == 0
+      and line.shape.opening_fit(rival.shape) > 0
+      and heading_score(line, rival) >= least_score
+    else => false
+  }
 }
 
 // Whether a description could be this like the example. Then a higher score isn't enough to keep a

@@ -108,6 +108,11 @@ pub fn Shape.has_figure_apart(self) -> Bool {
   @fields.any(field => field[0].start > @indent and field.any(word => word.texture == :number))
 }
 
+// Unlike the 40 of "BOLT M10 X 40", such a figure has a field to itself.
+pub fn Shape.has_lone_figure(self) -> Bool {
+  @fields.any(field => field is [word] and word.start > @indent and word.texture == :number)
+}
+
 pub fn Shape.begins_with_code(self) -> Bool {
   @fields.first() is some(field) and field[0].texture is :number | :code
 }
@@ -128,8 +133,28 @@ pub fn Shape.alignment_with(self, other: Shape) -> Int {
 // Whether this line's first word lines up with the first word of any field of the other.
 pub fn Shape.starts_at_field_of(self, other: Shape) -> Bool {
   own = @fields.first() else return false
-  other.fields.any(field => field[0].start == own[0].start or end_together(field[0], own[0]))
+  other.fields.any(field => line_up(field[0], own[0]))
 }
+
+// How like the other's this line's first word is, if both that and the text after it line up, as
+// two items' codes and descriptions do. Otherwise it's 0.
+pub fn Shape.opening_fit(self, other: Shape) -> Int {
+  (own, theirs) = (@openers(), other.openers())
+  if own.size < 2 or theirs.is_empty() or not line_up(own[0], theirs[0]) { return 0 }
+  if not theirs[1..].any(word => line_up(own[1], word)) { return 0 }
+
+  likeness(own[0].texture, theirs[0].texture)
+}
+
+// The first word of each field, and the word after a leading code, which may fill its column.
+fn Shape.openers(self) -> List<Word> {
+  var words = @fields.map(field => field[0])
+  if @begins_with_code() and @fields[0].size > 1 { words.insert(1, @fields[0][1]) }
+
+  words
+}
+
+fn line_up(a: Word, b: Word) -> Bool { a.start == b.start or end_together(a, b) }
 
 fn end_together(a: Word, b: Word) -> Bool {
   a.texture == :number and b.texture == :number and a.digits_end == b.digits_end
