@@ -1,8 +1,22 @@
 // Reports that could be misread. The page has to read them rightly, or say that it isn't sure.
-import test_tabs
-import ./helpers { cells, findings, mark, open_pasted, sums }
+import test_tabs { BrowserTab }
+import ./helpers { cells, findings, mark, open_pasted, save_as, sums }
 
 with test_tabs
+
+// Opens a report, and marks its first lines with these roles.
+fn open_with_marks(report: Str, roles: [Str]) -> BrowserTab {
+  tab = open_pasted(report)
+  for i, role in roles { mark(tab, i + 1, role) }
+
+  tab
+}
+
+// Saves the recipe, and opens another report with it in a new tab.
+fn next_month(tab: BrowserTab, report: Str) -> BrowserTab {
+  save_as(tab, "Stock")
+  open_pasted(report)
+}
 
 test "BROUGHT FORWARD is asked about, and never becomes a row" {
   set_time_limit(120s)
@@ -45,5 +59,47 @@ test "an item with blank figures is asked about, and never becomes a heading" {
   expect findings(tab) == ["1 line is unrecognized", "Line 3"]
   mark(tab, 3, "detail")
   expect cells(tab).size == 3 and cells(tab)[1] == "{heading}|{second}|WASHER||"
+  expect findings(tab).is_empty()
+}
+
+test "a heading that shares words with the banner is asked about, and never dropped" {
+  set_time_limit(120s)
+  report = """
+    ACME SUPPLY CO
+    RIVER ROAD DEPOT
+    A-100    HEX BOLT              10      25.00
+    ACME SUPPLY NORTH
+    A-200    WING NUT               4       8.00
+    """
+  tab = if each(true, false) {
+    open_with_marks(report, ["header", "heading", "detail"])
+  } else {
+    next_month(
+      open_with_marks(report.lines()[..3].join("\n"), ["header", "heading", "detail"]),
+      report,
+    )
+  }
+
+  expect findings(tab) == ["1 line is unrecognized", "Line 4"]
+  mark(tab, 4, "heading")
+  expect cells(tab)[1] == "ACME SUPPLY NORTH|A-200|WING NUT|4|8.00" and findings(tab).is_empty()
+}
+
+test "a banner whose month and page number change is still a banner" {
+  set_time_limit(120s)
+  january = """
+    ACME SUPPLY CO   STOCK FOR JANUARY    PAGE 1
+    RIVER ROAD DEPOT
+    A-100    HEX BOLT              10      25.00
+    """
+  tab = next_month(open_with_marks(january, ["header", "heading", "detail"]), """
+    ACME SUPPLY CO   STOCK FOR FEBRUARY   PAGE 1
+    RIVER ROAD DEPOT
+    A-100    HEX BOLT              10      25.00
+    ACME SUPPLY CO   STOCK FOR FEBRUARY   PAGE 2
+    A-200    WING NUT               4       8.00
+    """)
+  expect cells(tab)
+    == ["RIVER ROAD DEPOT|A-100|HEX BOLT|10|25.00", "RIVER ROAD DEPOT|A-200|WING NUT|4|8.00"]
   expect findings(tab).is_empty()
 }
