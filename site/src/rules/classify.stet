@@ -37,12 +37,20 @@ fn Outline.new(printed: Line) -> Outline {
   Outline { shape: found, text: line.text.trim(), colon_label, heading_label }
 }
 
+// An example, as lines are compared with it.
+type Mark { role: Role, outline: Outline, phrasing: List<Text> }
+
+fn Mark.new(example: Example) -> Mark {
+  outline = Outline(Line(example.text))
+  Mark { role: example.role, phrasing: shape.phrasing(outline.text), outline }
+}
+
 pub fn classify(lines: [Line], examples: [Example]) -> List<Verdict> {
   claim result.size == lines.size
   claim every i in 0..lines.size { is_fair(result[i], lines[i], examples) }
 
-  outlines = examples.map(example => Outline(Line(example.text)))
-  verdicts = lines.map(line => verdict_for(line, examples, outlines))
+  marks = examples.map(example => Mark(example))
+  verdicts = lines.map(line => verdict_for(line, examples, marks))
   is_repeat = repeats_of_totals(lines, verdicts)
   List.filled_by(lines.size, i => match verdicts[i] {
     :known(role, at) if is_repeat[i] and examples[at].text != lines[i].text => :torn(:total, role)
@@ -84,7 +92,7 @@ pub spec fn is_fair(verdict: Verdict, line: Line, examples: [Example]) -> Bool {
   }
 }
 
-fn verdict_for(line: Line, examples: [Example], outlines: [Outline]) -> Verdict {
+fn verdict_for(line: Line, examples: [Example], marks: [Mark]) -> Verdict {
   claim is_fair(result, line, examples)
 
   if line.is_blank() { return :blank }
@@ -93,62 +101,97 @@ fn verdict_for(line: Line, examples: [Example], outlines: [Outline]) -> Verdict 
   }
 
   outline = Outline(line)
-  scores = List.filled_by(examples.size, i => score_among(outline, i, examples, outlines))
+  scores = marks.map(mark => score_among(outline, mark, marks))
   best = scores.find_max_by(points => points) else return :unlike_any
   if scores[best] < least_score { return :unlike_any }
 
-  is_doubtful = may_be_chance(outline, outlines[best], examples[best].role)
-  for i, rival in examples {
-    is_data = rival.role is :detail | :second_line | :wrap
-    enough = if is_doubtful and is_data { least_score } else { scores[best] - too_close }
-    if rival.role != examples[best].role and scores[i] >= enough {
-      return :torn(examples[best].role, rival.role)
+  for i, rival in marks {
+    if rival.role == marks[best].role { continue }
+    if scores[i] >= scores[best] - too_close or may_be_chance(outline, marks, scores, best, i) {
+      return :torn(marks[best].role, rival.role)
     }
   }
 
   :known(examples[best].role, best)
 }
 
-// An example counts for nothing if another shows that the line isn't of its kind.
-fn score_among(line: Outline, at: Int, examples: [Example], outlines: [Outline]) -> Int {
-  points = score(line, outlines[at], examples[at].role)
-  if points < least_score - too_close { return 0 }
-  for i, rival in examples {
-    if is_ruled_out(line, outlines[at], examples[at].role, outlines[i], rival.role) { return 0 }
+// A mark counts for nothing if another shows that the line isn't of its kind.
+fn score_among(line: Outline, mark: Mark, marks: [Mark]) -> Int {
+  points = score(line, mark.outline, mark.role)
+  if points < least_score - too_close or marks.any(rival => rules_out(line, mark, rival)) {
+    0
+  } else {
+    points
   }
-
-  points
 }
 
-fn is_ruled_out(
-  line: Outline,
-  example: Outline,
-  role: Role,
-  rival: Outline,
-  rival_role: Role,
-) -> Bool {
-  match (role, rival_role) {
+fn rules_out(line: Outline, mark: Mark, rival: Mark) -> Bool {
+  (own, other) = (mark.outline.shape, rival.outline.shape)
+  match (mark.role, rival.role) {
     // An item whose figures are blank is too short to be a detail, but begins as one.
-    (:heading | :subheading, :detail | :second_line) => example.heading_label.is_empty()
-      and line.shape.opening_fit(rival.shape) > line.shape.opening_fit(example.shape)
+    (:heading | :subheading, :detail | :second_line) => mark.outline.heading_label.is_empty()
+      and line.shape.opening_fit(other) > line.shape.opening_fit(own)
     // Once such an item is marked, a heading may line up with all that it has.
-    (:detail, :heading | :subheading) => not example.shape.has_lone_figure()
-      and line.shape.opening_fit(example.shape) == 0
-      and line.shape.opening_fit(rival.shape) > 0
-      and heading_score(line, rival) >= least_score
+    (:detail, :heading | :subheading) => not own.has_lone_figure()
+      and line.shape.opening_fit(own) == 0
+      and line.shape.opening_fit(other) > 0
+      and heading_score(line, rival.outline) >= least_score
+    // The words that it shares prove nothing, once she has marked data that has them too.
+    (:header | :footer | :note, _) => rival.role.is_data()
+      and not line.shape.is_wordless
+      and line.shape.wording.all(word => other.wording.has(word) or not own.wording.has(word))
+      and score(line, rival.outline, rival.role) >= least_score
+      and not says_the_same(line, mark)
+      and not is_reprint(line, mark, rival)
     else => false
   }
 }
 
-// Whether a description could be this like the example. Then a higher score isn't enough to keep a
-// line that has the shape of data out of its row.
-fn may_be_chance(line: Outline, example: Outline, role: Role) -> Bool {
-  match role {
-    :header | :footer | :note => line.shape.is_wordless and not has_same_figures(line, example)
-    :heading | :subheading =>
-      example.heading_label != "" and line.heading_label != example.heading_label
+// Whether data of the rival's kind could be this like the best mark. Then a higher score isn't
+// enough to keep a line that has the shape of data out of its row.
+fn may_be_chance(line: Outline, marks: [Mark], scores: [Int], best: Int, other: Int) -> Bool {
+  (label, rival) = (marks[best].outline.heading_label, marks[other])
+  is_like_data = rival.role.is_data() and scores[other] >= least_score
+  match marks[best].role {
+    :header | :footer | :note => {
+      if not is_like_data and not begins_as_item(line, rival) { return false }
+      for i, mark in marks {
+        is_like_it = mark.role is :header | :footer | :note and scores[i] >= least_score
+        if is_like_it and is_reprint(line, mark, rival) { return false }
+      }
+
+      true
+    }
+    :heading | :subheading => is_like_data
+      and rival.role is not :heading | :subheading
+      and label != ""
+      and line.heading_label != label
     :detail | :second_line | :wrap | :total => false
   }
+}
+
+fn begins_as_item(line: Outline, mark: Mark) -> Bool {
+  mark.role == :detail
+    and line.shape.begins_with_code()
+    and line.shape.opening_fit(mark.outline.shape) == 100
+}
+
+// Whether more than some shared words makes the line a header, a footer or a note like the mark,
+// and not data like the rival.
+fn is_reprint(line: Outline, mark: Mark, rival: Mark) -> Bool {
+  if line.shape.is_wordless { return has_same_figures(line, mark.outline) }
+
+  has_further_field = line.shape.fields.size > rival.outline.shape.fields.size
+    and layout_score(line.shape, mark.outline.shape) == 100
+  has_further_field
+    or (has_colon_label_of(line, mark.outline) and not has_colon_label_of(line, rival.outline))
+    or (says_the_same(line, mark) and not says_the_same(line, rival))
+}
+
+fn says_the_same(line: Outline, mark: Mark) -> Bool { shape.phrasing(line.text) == mark.phrasing }
+
+fn has_colon_label_of(line: Outline, example: Outline) -> Bool {
+  not example.colon_label.is_empty() and line.colon_label == example.colon_label
 }
 
 // Two dates or page numbers have the same form, and line up.
@@ -179,8 +222,7 @@ fn boilerplate_score(line: Outline, example: Outline) -> Int {
   if (line.shape.fields.size - example.shape.fields.size).abs() > 1 { return 0 }
 
   shared = line.shape.shared_wording(example.shape)
-  has_label = not example.colon_label.is_empty() and line.colon_label == example.colon_label
-  if shared < least_score and not has_label { return 0 }
+  if shared < least_score and not has_colon_label_of(line, example) { return 0 }
 
   // The layout counts too, so that a detail that happens to use a banner's words is still a detail.
   same_words + (max(shared, least_score) + layout_score(line.shape, example.shape)) / 2
