@@ -103,3 +103,21 @@ test "a banner whose month and page number change is still a banner" {
     == ["RIVER ROAD DEPOT|A-100|HEX BOLT|10|25.00", "RIVER ROAD DEPOT|A-200|WING NUT|4|8.00"]
   expect findings(tab).is_empty()
 }
+
+test "an item with a credit is asked about, and never becomes a second line" {
+  set_time_limit(120s)
+  tab = open_with_marks(
+    """
+      HX-2307  FLAT WASHER                0.00         0.00
+               NORTHERN BOLT                16
+      HX-8619  O-RING                        4         8.00
+      AB-3294  CABLE TIE                    3-        6.00-
+      """,
+    ["detail", "second line"],
+  )
+  expect cells(tab) == ["HX-2307|FLAT WASHER|0.00|0.00|NORTHERN BOLT|16", "HX-8619|O-RING|4|8.00||"]
+  expect findings(tab) == ["1 line is unrecognized", "Line 4", "1 row has no second line", "Line 3"]
+  mark(tab, 4, "detail")
+  expect cells(tab)[1..] == ["HX-8619|O-RING|4|8.00||", "AB-3294|CABLE TIE|-3|-6.00||"]
+  expect findings(tab) == ["2 rows have no second line", "Line 3", "Line 4"]
+}
