@@ -166,7 +166,11 @@ fn may_be_chance(line: Outline, marks: [Mark], scores: [Int], best: Int, other: 
       and rival.role is not :heading | :subheading
       and label != ""
       and line.heading_label != label
-    :detail | :second_line | :wrap | :total => false
+    // A credit's sign can push an item's figures out of line, but its code stays where it was.
+    :second_line => rival.role == :detail
+      and line.shape.starts_with_first_of(rival.outline.shape)
+      and not line.shape.starts_at_field_of(marks[best].outline.shape)
+    :detail | :wrap | :total => false
   }
 }
 

@@ -159,6 +159,13 @@ pub fn Shape.starts_at_field_of(self, other: Shape) -> Bool {
   other.fields.any(field => line_up(field[0], own[0]))
 }
 
+// Whether the two lines' first words start or end together, since a code may be flush right.
+pub fn Shape.starts_with_first_of(self, other: Shape) -> Bool {
+  own = @fields.first() else return false
+  theirs = other.fields.first() else return false
+  own[0].start == theirs[0].start or own[0].end == theirs[0].end
+}
+
 // How like the other's this line's first word is, if both that and the text after it line up, as
 // two items' codes and descriptions do. Otherwise it's 0.
 pub fn Shape.opening_fit(self, other: Shape) -> Int {
