@@ -121,3 +121,45 @@ test "an item with a credit is asked about, and never becomes a second line" {
   expect cells(tab)[1..] == ["HX-8619|O-RING|4|8.00||", "AB-3294|CABLE TIE|-3|-6.00||"]
   expect findings(tab) == ["2 rows have no second line", "Line 3", "Line 4"]
 }
+
+// Presses Download, and returns whether it asked first.
+fn download_asks(tab: BrowserTab) -> Bool {
+  tab.click("Download CSV")
+  asks = tab.downloads().is_empty()
+  if asks { tab.click("Cancel") }
+
+  asks
+}
+
+test "the end of a description among the quantities is a problem until the edge is moved" {
+  set_time_limit(120s)
+  january = """
+    A-100    HEX BOLT              10      25.00
+    A-200    WING NUT               4       8.00
+    """
+  tab = next_month(open_with_marks(january, ["detail"]), """
+    A-100    HEX BOLT              10      25.00
+    A-300    CHAIN 8 MM, HOT-       6       9.00
+    A-400    HEX BOLT M10 X 40              9.00
+    """)
+  expect findings(tab) == ["Text runs into Column 3 on 2 lines", "Line 2", "Line 3"]
+  expect download_asks(tab)
+  for _ in 0..4 { tab.press_in("Edge 2", "right") }
+
+  expect cells(tab)[1..] == ["A-300|CHAIN 8 MM, HOT-|6|9.00", "A-400|HEX BOLT M10 X 40||9.00"]
+  expect sums(tab)[0] == "16" and findings(tab).is_empty() and not download_asks(tab)
+}
+
+test "a description may end one space before a quantity in its usual place" {
+  set_time_limit(120s)
+  report = """
+    A-100    HEX BOLT M10 X 40 1200      25.00
+    A-200    WING NUT             4       8.00
+    A-300    RIVET                6-      9.00-
+    """
+  marked = open_with_marks(report, ["detail"])
+  tab = if each(true, false) { marked } else { next_month(marked, report) }
+  expect cells(tab)
+    == ["A-100|HEX BOLT M10 X 40|1,200|25.00", "A-200|WING NUT|4|8.00", "A-300|RIVET|-6|-9.00"]
+  expect findings(tab).is_empty()
+}
