@@ -1,0 +1,84 @@
+// A saved recipe's edges stay where they were, however next month's text moves. Whatever that makes
+// wrong in the table is listed, and nothing else is.
+import json
+import ./extraction { Extraction, extract }
+import ./printout { Line }
+import ./problems
+import ./recipe { Recipe }
+import ./role { Role }
+
+// Marks every line, and saves the recipe.
+fn saved_from(report: [(Role, Text)]) -> Recipe {
+  lines = report.map(((_, text)) => Line(text))
+  var marked = Recipe {}
+  for i, (role, _) in report { marked.mark(lines[i].text, role) }
+
+  json.decode<Recipe>(json.encode(marked.pinned(extract(lines, marked).layouts)))
+}
+
+// Returns the table, and the lines that have any problem.
+fn read_with(saved: Recipe, report: [Text]) -> (Extraction, List<Int>) {
+  lines = report.map(text => Line(text))
+  found = extract(lines, saved)
+  (found, problems.find(lines, found, []).flat_map(problem => problem.lines))
+}
+
+table Ending | text: Str {
+  word       | "ZINC"
+  hyphen     | "HOT-"
+  dash       | "ZINC -"
+  size       | "X 40"
+  digit      | "X 4"
+  code       | "M10"
+  credit     | "GRADE CR"
+  bracket    | "(40)"
+  decimal    | "X 2.5"
+}
+
+// Its units are always in the same place.
+table Quantity | text: Str | amount: Str {
+  blank        | ""        | ""
+  small        | "   6"    | "6"
+  large        | "1200"    | "1200"
+  credit       | "   6-"   | "-6"
+  fraction     | "   6.25" | "6.25"
+}
+
+// A description of up to this length ends a space before the largest quantity.
+const longest = 21
+
+fn item(code: Str, description: Str, quantity: Quantity, last: Str = "9.00") -> Text {
+  code.pad_end(9) + description.pad_end(longest + 1) + quantity.text.pad_end(10) + last
+}
+
+fn vendor(name: Str, quantity: Quantity) -> Text {
+  item("    V1", name, quantity, last: "B-11   C-7")
+}
+
+type Place = detail | second_line | wrap
+
+test "a quantity is right or its line is listed, however long the text before it grows" (
+  ending: Ending,
+  quantity: Quantity,
+  place: Place,
+) {
+  first = item("A-100", "HEX BOLT", :small)
+  saved = saved_from([
+    (:detail, first),
+    (:wrap, "         PLATED"),
+    (:second_line, vendor("ACME CO", :small)),
+  ])
+  for length in ending.text.size + 2..=longest {
+    text = "B".repeat(length - ending.text.size - 1) + " " + ending.text
+    (found, listed) = read_with(saved, match place {
+      :detail => [item("A-200", text, quantity)]
+      :wrap => [item("A-200", "NUT", quantity), "         {text}"]
+      :second_line => [first, vendor(text, quantity)]
+    })
+
+    cells = found.rows[0].cells[if place == :second_line { 5 } else { 1 }..]
+    is_right = cells[0].text.trim_prefix("NUT ") == text
+      and (cells[1].amount?.plain() else cells[1].text) == quantity.amount
+    expect listed.is_empty() == is_right
+  }
+}
