@@ -9,6 +9,7 @@ import ./layout { Layout }
 import ./printout { Line, is_letter }
 import ./recipe { Band, Layouts, Recipe, are_bands_of, bands_of }
 import ./records
+import ./role { Example }
 import ./shape
 import ./skipping
 
@@ -37,6 +38,8 @@ pub fn Cell.printed(self) -> Str {
 pub data Row { lines: List<Int>, cells: List<Cell> }
 
 pub data Extraction {
+  // The lines that were marked, which may be from an earlier month.
+  examples: List<Example>,
   verdicts: List<Verdict>,
   // The band whose edges cut each line.
   bands: List<Band?>,
@@ -95,7 +98,15 @@ pub fn extract(lines: [Line], recipe: Recipe) -> Extraction {
   )
   rows = filling.fill_down(printed, fields, verdicts, assembled.sections)
 
-  Extraction { verdicts, bands, layouts, assembly: assembled, fields, rows }
+  Extraction {
+    examples: recipe.examples,
+    verdicts,
+    bands,
+    layouts,
+    assembly: assembled,
+    fields,
+    rows,
+  }
 }
 
 // Each column that isn't left out has a field, and no other has.

@@ -2,6 +2,7 @@
 // wrong in the table is listed, and nothing else is.
 import json
 import ./extraction { Extraction, extract }
+import ./layout { Layout }
 import ./printout { Line }
 import ./problems
 import ./recipe { Recipe }
@@ -81,4 +82,35 @@ test "a quantity is right or its line is listed, however long the text before it
       and (cells[1].amount?.plain() else cells[1].text) == quantity.amount
     expect listed.is_empty() == is_right
   }
+}
+
+// The lines that have a problem, in a report whose every line is marked as a detail. The second
+// column is one of numbers, and starts at position 5.
+fn listed_in(report: [Text]) -> List<Int> {
+  var saved = Recipe {}, columns = Layout.with_edges([5])
+  for text in report { saved.mark(text, :detail) }
+
+  columns.set_kind(1, :number)
+  saved.layouts[:detail] = columns
+  read_with(saved, report).1
+}
+
+test "a figure that follows its text closely is no problem, however its column lines up" {
+  expect listed_in(
+    each(
+      ["NUT     12", "BOLT 1,200"],
+      ["NUT     12", "BOLT 1200-"],
+      ["NUT     12", "SCREW1,200"],
+      ["NUT   1.50", "BOLT 12.5"],
+      ["NUT  $   4", "BOLT $ 120"],
+      ["NUT      4", "BOLT $ 120"],
+      ["NUT  -   4", "BOLT -  12"],
+      ["NUT  4", "PIN  1200", "BOLT 12"],
+      ["BOLT 12", "RING 7"],
+    )
+  ).is_empty()
+}
+
+test "marking a line doesn't excuse the text that runs over its edge" {
+  expect listed_in(["NUT     12", each("BOLT 40", "BOLT -  12", "BOLTS-1200")]) == [1]
 }

@@ -5,6 +5,7 @@ import ./filling
 import ./printout { Line }
 import ./recipe { Band }
 import ./signs
+import ./spills
 import ./totals { Check }
 import ./classify { Verdict }
 
@@ -17,6 +18,7 @@ pub type Fault =
   | nothing_to_fill_from
   | cut(Band, Cut)
   | bare_signs(field: Int)
+  | spill(field: Int)
   | not_a_number(field: Int)
   | mismatch(first: Check)
 
@@ -63,6 +65,11 @@ pub fn find(lines: [Line], found: Extraction, checks: [Check]) -> List<Problem> 
     }
   }
 
+  // So is every line whose text is found to run into a column of numbers.
+  claim every i in 0..found.fields.size {
+    every line in spills.into_numbers(lines, found, i) { is_listed(result, :spill(i), line) }
+  }
+
   // So is every detail, second line or wrap that's overprinted.
   claim every i, line in lines {
     if line.is_overprinted and found.verdicts[i] is :known(:detail | :second_line | :wrap, _) {
@@ -88,6 +95,7 @@ pub fn find(lines: [Line], found: Extraction, checks: [Check]) -> List<Problem> 
   by_band = Band.all.map(band => cut_problems(lines, found, band))
   problems.append(by_band.flat_map(band_problems => band_problems))
   problems.append(sign_problems(lines, found))
+  problems.append(spill_problems(lines, found))
   problems.append(number_problems(found))
   problems.append(total_problems(checks))
   listed = problems.filter(problem => not problem.lines.is_empty())
@@ -178,6 +186,13 @@ fn sign_problems(lines: [Line], found: Extraction) -> List<Problem> {
         signs.bare_lines(lines, found, field.band, field.column)
       },
     }
+  })
+}
+
+fn spill_problems(lines: [Line], found: Extraction) -> List<Problem> {
+  List.filled_by(found.fields.size, i => Problem {
+    fault: :spill(i),
+    lines: spills.into_numbers(lines, found, i),
   })
 }
 

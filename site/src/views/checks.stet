@@ -122,6 +122,7 @@ fn title_of(problem: Problem) -> Text {
     :cut(_, cut) =>
       "An edge cuts through {count.with_noun(cut.through.name, "{cut.through.name}s")}"
     :bare_signs(field) => "{field_name(field)} has signs with no figures"
+    :spill(field) => "Text runs into {field_name(field)} on {count.with_noun("line", "lines")}"
     :not_a_number(field) => "{field_name(field)} isn't a number in {count.with_noun("row", "rows")}"
     :mismatch(check) => "{field_name(check.field)} doesn't add up"
   }
@@ -141,6 +142,7 @@ fn advice_for(fault: Fault) -> Text {
     :cut(band, _) =>
       "It's one of the {band.label.lower_ascii()}' edges. Drag it into a gap, or remove it."
     :bare_signs(_) => "If they mark credits, remove the edge between them and their figures. If not, leave the column out."
+    :spill(_) => "The end of the text is read as a figure or a sign. Drag the edge before this column to the right, past that text."
     :not_a_number(_) => "The text is kept, but it isn't counted in the sums."
     :mismatch(check) => "Line {check.line + 1} says {check.printed.grouped()}, but the rows come to {check.sum.grouped()}."
   }

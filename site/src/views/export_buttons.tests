@@ -1,7 +1,7 @@
 import csv
 import test_tabs { BrowserTab, css }
 import ../helpers {
-  open_file, open_marked, open_pasted, open_with_third_line, two_details, two_pages,
+  open_file, open_marked, open_pasted, open_with_third_line, save_as, two_details, two_pages,
 }
 import ../rules/amount
 import ../rules/cuts { Cut }
@@ -112,6 +112,12 @@ fn open_with_only(fault: Fault) -> (BrowserTab, Text) {
       open_with_third_line("A-900  RETURN      1  -    8.00"),
       "Column 4 has signs with no figures",
     )
+    :spill(_) => {
+      tab = open_pasted(two_details)
+      tab.click("Mark as detail")
+      save_as(tab, "Stock")
+      (open_pasted("A-900  EYE BOLT 4          9.00"), "Text runs into Column 3 on 1 line")
+    }
     :not_a_number(_) =>
       (open_marked(two_pages + "\nB-8   HASP            1,50"), "Column 3 isn't a number in 1 row")
     :mismatch(_) => (
@@ -134,6 +140,7 @@ test "Copy and Download each ask first, whatever kind of problem is the only one
       Fault.cut(:detail, Cut { edge: 4, through: :number }),
       Fault.cut(:detail, Cut { edge: 8, through: :word }),
       Fault.bare_signs(3),
+      Fault.spill(2),
       Fault.not_a_number(3),
       Fault.mismatch(Check { line: 2, field: 3, printed: amount.zero, sum: amount.zero }),
     )
