@@ -1,6 +1,6 @@
 // Reports that could be misread. The page has to read them rightly, or say that it isn't sure.
 import test_tabs { BrowserTab }
-import ./helpers { cells, findings, mark, open_pasted, save_as, sums }
+import ./helpers { cells, click_line, findings, mark, open_pasted, save_as, sums }
 
 with test_tabs
 
@@ -162,4 +162,37 @@ test "a description may end one space before a quantity in its usual place" {
   expect cells(tab)
     == ["A-100|HEX BOLT M10 X 40|1,200|25.00", "A-200|WING NUT|4|8.00", "A-300|RIVET|-6|-9.00"]
   expect findings(tab).is_empty()
+}
+
+// The second month's headings are longer, so they start further left.
+fn open_centered() -> BrowserTab {
+  january = """
+                 WAREHOUSE: 01 MAIN
+    A-100    HEX BOLT              10      25.00
+    """
+  next_month(open_with_marks(january, ["heading", "detail"]), """
+              WAREHOUSE: 02 RIVER ROAD
+    A-100    HEX BOLT              10      25.00
+              WAREHOUSE: 03 RIVER ROAD
+    A-200    WING NUT               4       8.00
+    """)
+}
+
+const lost_numbers: List<Text> = [
+  "2 headings lose text to a column that's left out",
+  "Line 1",
+  "Line 3",
+]
+
+fn warehouses(tab: BrowserTab) -> List<Text> { cells(tab).map(row => row.cut('|').0.text()) }
+
+test "a heading's number that slides under its label's column is a problem until the edge is moved" {
+  set_time_limit(120s)
+  tab = open_centered()
+  expect findings(tab) == lost_numbers and download_asks(tab)
+  click_line(tab, 1)
+  for _ in 0..2 { tab.press_in("Edge 1", "left") }
+
+  expect warehouses(tab) == ["02 RIVER ROAD", "03 RIVER ROAD"]
+  expect findings(tab).is_empty() and not download_asks(tab)
 }
