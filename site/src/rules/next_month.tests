@@ -114,3 +114,63 @@ test "a figure that follows its text closely is no problem, however its column l
 test "marking a line doesn't excuse the text that runs over its edge" {
   expect listed_in(["NUT     12", each("BOLT 40", "BOLT -  12", "BOLTS-1200")]) == [1]
 }
+
+// What a heading says besides its labels and its page number.
+table Name | text: Str {
+  short    | "01 MAIN"
+  numbered | "02 RIVER ROAD"
+  long     | "1204 OLD FERRY ROAD AND YARD"
+  longest  | "7 NORTH QUAY, SHEDS A TO F AND THE DOCK"
+}
+
+type Label = colon | word | starred
+type Tail = nothing | page | later_page | manager
+type Shift = Int where -4 <= it <= 4
+
+// The tail keeps its place on the line, unless the name pushes it on.
+fn heading(label: Label, name: Name, tail: Tail, shift: Shift = 0) -> Text {
+  start = match label {
+    :colon => "WAREHOUSE:"
+    :word => "WAREHOUSE"
+    :starred => "** COST CENTER:"
+  }
+
+  end = match tail {
+    :nothing => ""
+    :page | :later_page => "PAGE 2"
+    :manager => "MANAGER: AL"
+  }
+
+  " ".repeat(4 + shift) + "{start} {name.text} ".pad_end(40) + end
+}
+
+fn squeezed(text: Str) -> Text { text.replace(" ", "") }
+
+test "a heading's text reaches the table or is listed, wherever next month prints it" (
+  label: Label,
+  name: Name,
+  tail: Tail,
+  shift: Shift,
+  is_continued: Bool,
+) {
+  detail = item("A-100", "HEX BOLT", :small)
+
+  // A page number may be printed only on the later headings, which she doesn't mark.
+  january = [
+    heading(label, :short, if tail == :later_page { :nothing } else { tail }),
+    detail,
+    heading(label, :short, tail),
+  ].map(text => Line(text))
+  var marked = Recipe {}
+  marked.mark(january[0].text, :heading)
+  marked.mark(january[1].text, :detail)
+  saved = json.decode<Recipe>(json.encode(marked.pinned(extract(january, marked).layouts)))
+  printed = heading(label, name, tail, shift: shift)
+    + if is_continued { "  (CONTINUED)" } else { "" }
+  (found, listed) = read_with(saved, [printed, detail])
+  in_table = squeezed(found.rows[0].cells.map(cell => cell.text).join(""))
+  is_whole =
+    in_table.contains(squeezed(name.text)) and (tail != :manager or in_table.contains("ALA-100"))
+  expect is_whole or listed.has(0)
+  if shift == 0 and name is :short | :numbered { expect listed.is_empty() }
+}
