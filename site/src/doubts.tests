@@ -196,3 +196,14 @@ test "a heading's number that slides under its label's column is a problem until
   expect warehouses(tab) == ["02 RIVER ROAD", "03 RIVER ROAD"]
   expect findings(tab).is_empty() and not download_asks(tab)
 }
+
+test "she can keep the column that has a heading's number, or choose to leave the number out" {
+  set_time_limit(120s)
+  (button, expected) =
+    each(("Keep the column", "WAREHOUSE: 02"), ("Leave the text out", "RIVER ROAD"))
+  tab = open_centered()
+  tab.click(button)
+  expect warehouses(tab)[0] == expected and findings(tab).is_empty()
+  tab.click("Undo")
+  expect findings(tab) == lost_numbers
+}

@@ -177,13 +177,7 @@ pub fn heading_layout(headings: [Line]) -> Layout {
   for i, field in Shape(first).fields {
     start = field[0].start
     if page_start == start { continue }
-    label_end = if i == 0 {
-      shape.heading_label_end(first, field)
-    } else {
-      shape.colon_label_end(first, field)
-    }
-
-    end = label_end else continue
+    end = shape.label_end(first, field, is_first: i == 0) else continue
     label = first.between(start, end)
     if headings.any(line => line.between(start, end) != label and line.chars.size > start) {
       continue
@@ -195,7 +189,7 @@ pub fn heading_layout(headings: [Line]) -> Layout {
       found.remove_edge(found.column_at(start))
     }
 
-    found.set_kind(found.column_at(start), :left_out)
+    found.leave_out(found.column_at(start), :guess)
     found.rename(found.column_at(end), as_name(label))
   }
 
@@ -215,7 +209,7 @@ fn with_page_left_out(headings: [Line]) -> Layout {
 
   var found = Layout.with_edges([start])
   if next is some(at) { found.add_edge(at) }
-  found.set_kind(found.column_at(start), :left_out)
+  found.leave_out(found.column_at(start), :guess)
   found.rename(found.column_at(start), "Page")
   found
 }

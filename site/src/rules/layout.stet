@@ -10,8 +10,17 @@ pub table Kind | label: Str {
   left_out     | "Left out"
 }
 
+// Who left a column out. Earlier versions didn't record it.
+pub type Chooser = unknown | guess | clerk
+
 // A column runs from its `start` to the next one's, and the last runs to the end of the line.
-pub data Column { start: Size, name: Text = "", kind: Kind = :text, skips_zeros: Bool = false }
+pub data Column {
+  start: Size,
+  name: Text = "",
+  kind: Kind = :text,
+  skips_zeros: Bool = false,
+  left_out_by: Chooser = :unknown,
+}
 
 pub type Layout { pub readonly columns: List<Column> }
   // The columns begin at the margin and never cross, so every position is in just one.
@@ -72,7 +81,9 @@ pub fn Layout.remove_edge(edit self, column: Int) {
   if not 1 <= column < @columns.size { return }
   removed = @columns.remove(column)
   if @columns[column - 1].kind == :left_out {
+    is_her_choice = @columns[column - 1].left_out_by == :clerk and removed.kind == :left_out
     @columns[column - 1] = Column { ..removed, start: @columns[column - 1].start }
+    if is_her_choice { @columns[column - 1].left_out_by = :clerk }
   }
 
   @columns[column - 1].skips_zeros = false
@@ -94,10 +105,15 @@ pub fn Layout.rename(edit self, column: Int, name: Str) {
 }
 
 pub fn Layout.set_kind(edit self, column: Int, kind: Kind) {
-  if 0 <= column < @columns.size and @columns[column].kind != kind {
-    @columns[column].kind = kind
-    @columns[column].skips_zeros = false
-  }
+  if not 0 <= column < @columns.size { return }
+  if @columns[column].kind != kind { @columns[column].skips_zeros = false }
+  @columns[column].kind = kind
+  @columns[column].left_out_by = if kind == :left_out { :clerk } else { :unknown }
+}
+
+pub fn Layout.leave_out(edit self, column: Int, chooser: Chooser) {
+  @set_kind(column, :left_out)
+  if 0 <= column < @columns.size { @columns[column].left_out_by = chooser }
 }
 
 pub fn Layout.set_skips_zeros(edit self, column: Int, skips_zeros: Bool) {

@@ -3,6 +3,7 @@
 import json
 import ./extraction { Extraction, extract }
 import ./layout { Layout }
+import ./lost_text
 import ./printout { Line }
 import ./problems
 import ./recipe { Recipe }
@@ -173,4 +174,84 @@ test "a heading's text reaches the table or is listed, wherever next month print
     in_table.contains(squeezed(name.text)) and (tail != :manager or in_table.contains("ALA-100"))
   expect is_whole or listed.has(0)
   if shift == 0 and name is :short | :numbered { expect listed.is_empty() }
+}
+
+const bolt = "A-100    HEX BOLT              10      25.00"
+
+// The recipe as a version that didn't record who left a column out would have saved it.
+fn as_earlier(saved: Recipe) -> Recipe {
+  json.decode<Recipe>(json.encode(saved).replace("left_out_by", "not_yet_recorded"))
+}
+
+fn is_listed(saved: Recipe, text: Text) -> Bool { read_with(saved, [text, bolt]).1.has(0) }
+
+// Drags the headings' first edge, in a report with this heading.
+fn drag(edit saved: Recipe, text: Text, position: Size) {
+  lines = [text, bolt].map(printed => Line(printed))
+  saved.layouts[:heading] =
+    lost_text.with_edge_moved(lines, extract(lines, saved), :heading, 1, position)
+}
+
+test "a column that she left out is no problem, and one that the guess did still is" (
+  is_earlier: Bool,
+) {
+  var saved = saved_from([(:heading, "   DEPOT: 01 MAIN    MANAGER: AL"), (:detail, bolt)])
+  saved.layouts[:heading].set_kind(3, :left_out)
+  if is_earlier { saved = as_earlier(saved) }
+  expect (saved.layouts[:heading].columns[0].left_out_by == :unknown) == is_earlier
+  expect not is_listed(saved, "   DEPOT: 02 EAST    MANAGER: JO SMITH")
+  expect is_listed(saved, "DEPOT: 02 EAST       MANAGER: JO")
+
+  // Marking such a heading isn't a choice to lose its text.
+  saved.mark("DEPOT: 02 EAST       MANAGER: JO", :heading)
+  expect is_listed(saved, "DEPOT: 02 EAST       MANAGER: JO")
+}
+
+test "a column that she left out is no problem, even if it's blank in the marked heading" {
+  var saved = saved_from([(:heading, "DEPOT: 01 MAIN"), (:detail, bolt)])
+  saved.layouts[:heading].add_edge(20)
+  saved.layouts[:heading].set_kind(2, :left_out)
+  expect not is_listed(saved, "DEPOT: 02 EAST      CLOSED")
+}
+
+test "a column that she left out stays her choice when it's joined to a label's" {
+  var saved = saved_from([(:heading, "DEPOT: 01 MAIN    BY: AL    PAGE 1"), (:detail, bolt)])
+  saved.layouts[:heading].set_kind(3, :left_out)
+  saved.layouts[:heading].remove_edge(each(3, 4))
+  expect not is_listed(saved, "DEPOT: 02 EAST    BY: JO    PAGE 2")
+}
+
+test "dragging a label's edge over a heading's number leaves it out by choice, until it's dragged back" {
+  marked = "   DEPOT: 01 MAIN"
+  var saved = saved_from([(:heading, marked), (:detail, bolt)])
+  drag(edit saved, marked, 12)
+  expect not is_listed(saved, marked) and not is_listed(as_earlier(saved), marked)
+  drag(edit saved, marked, 9)
+  expect is_listed(saved, "DEPOT: 02 EAST")
+}
+
+test "an edge that's dragged after a label, or the wrong way, is no choice to lose anything" {
+  marked = "   DEPOT: 01 MAIN"
+  var saved = saved_from([(:heading, marked), (:detail, bolt)])
+  (printed, position) = each(("      DEPOT: 2 BY", 12), ("DEPOT: 02 EAST", 10))
+  drag(edit saved, printed, position)
+  expect is_listed(saved, if position == 12 { marked } else { printed })
+}
+
+test "a first word that's left out as a label is listed once it changes" {
+  var saved = saved_from([(:heading, "AISLE 1 NORTH"), (:detail, bolt)])
+  saved.mark("ANNEX 1 NORTH", :heading)
+  expect is_listed(saved, "ANNEX 1 NORTH") and not is_listed(saved, "AISLE 2 SOUTH")
+}
+
+test "a name may run up to a label or a page number, and a label may be new" {
+  saved = saved_from([(:heading, "DEPOT: 01 MAIN    MANAGER: AL   PAGE 1"), (:detail, bolt)])
+  expect not is_listed(
+    saved,
+    each(
+      "DEPOT: 02 RIVERS  MANAGER: JOAN PAGE 2",
+      "DEPOT: 2 OLD QUAY MANAGER: JO   PAGE 2",
+      "DEPOT: 02 EAST    DEPUTY:  JO   PAGE 2",
+    ),
+  )
 }

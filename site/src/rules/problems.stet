@@ -2,6 +2,7 @@
 import ./cuts { Cut }
 import ./extraction { Extraction, Row, kept_cells }
 import ./filling
+import ./lost_text
 import ./printout { Line }
 import ./recipe { Band }
 import ./signs
@@ -14,6 +15,7 @@ pub type Fault =
   | stranded_second_line
   | stranded
   | empty_heading
+  | lost_text(Band, column: Int)
   | overprinted
   | nothing_to_fill_from
   | cut(Band, Cut)
@@ -70,6 +72,15 @@ pub fn find(lines: [Line], found: Extraction, checks: [Check]) -> List<Problem> 
     every line in spills.into_numbers(lines, found, i) { is_listed(result, :spill(i), line) }
   }
 
+  // So is every heading that's found to lose text to a column that she didn't leave out.
+  claim every band in Band.all {
+    every column in 0..found.layouts.of(band).columns.size {
+      every line in lost_text.in_column(lines, found, band, column) {
+        is_listed(result, :lost_text(band, column), line) or is_listed(result, :empty_heading, line)
+      }
+    }
+  }
+
   // So is every detail, second line or wrap that's overprinted.
   claim every i, line in lines {
     if line.is_overprinted and found.verdicts[i] is :known(:detail | :second_line | :wrap, _) {
@@ -84,16 +95,18 @@ pub fn find(lines: [Line], found: Extraction, checks: [Check]) -> List<Problem> 
     }
   }
 
+  empty = empty_headings(lines, found)
   var problems: List<Problem> = [
     loose_problem(found, :unrecognized),
     loose_problem(found, :stranded_second_line),
     loose_problem(found, :stranded),
-    Problem { fault: :empty_heading, lines: empty_headings(lines, found) },
+    Problem { fault: :empty_heading, lines: empty },
     Problem { fault: :overprinted, lines: overprinted(lines, found.verdicts) },
     Problem { fault: :nothing_to_fill_from, lines: filling.with_nothing_above(found) },
   ]
   by_band = Band.all.map(band => cut_problems(lines, found, band))
   problems.append(by_band.flat_map(band_problems => band_problems))
+  problems.append(Band.all.flat_map(band => lost_text_problems(lines, found, band, empty)))
   problems.append(sign_problems(lines, found))
   problems.append(spill_problems(lines, found))
   problems.append(number_problems(found))
@@ -173,6 +186,15 @@ fn cut_problems(lines: [Line], found: Extraction, band: Band) -> List<Problem> {
 
   lines_by_cut(lines, found.bands, band, found.layouts.of(band).edges())
     .map((cut, cut_lines) => Problem { fault: :cut(band, cut), lines: cut_lines })
+}
+
+// A heading that loses all its text is listed as empty, and once is enough.
+fn lost_text_problems(lines: [Line], found: Extraction, band: Band, empty: [Int]) -> List<Problem> {
+  listed = Set.of(empty)
+  List.filled_by(found.layouts.of(band).columns.size, column => Problem {
+    fault: :lost_text(band, column),
+    lines: lost_text.in_column(lines, found, band, column).filter(line => not listed.has(line)),
+  })
 }
 
 fn sign_problems(lines: [Line], found: Extraction) -> List<Problem> {

@@ -237,6 +237,11 @@ pub fn heading_label_end(line: Line, field: [Word]) -> Int? {
   }
 }
 
+// Only a heading's first field can have a label with no colon.
+pub fn label_end(heading: Line, field: [Word], is_first: Bool) -> Int? {
+  if is_first { heading_label_end(heading, field) } else { colon_label_end(heading, field) }
+}
+
 // Where a field such as "PAGE   2" or "Page No. 2 of 9" starts and ends.
 pub fn page_number(line: Line) -> (Int, Int)? {
   for field in fields_of(words_of(line)) {

@@ -21,10 +21,12 @@ pub fn into_numbers(lines: [Line], found: Extraction, field: Int) -> List<Int> {
   counted = found.rows
     .filter(row => row.cells[field].amount is not none)
     .flat_map(row => lines_in(band, row.lines, found.bands))
-  suspects = counted.filter(at => runs_over(lines[at], edge) and cuts.in_line(lines[at], [edge]).is_empty())
+  suspects =
+    counted.filter(at => runs_over(lines[at], edge) and cuts.in_line(lines[at], [edge]).is_empty())
   if suspects.is_empty() { return [] }
 
-  marked = found.examples.filter(example => example.role == band.role).map(example => Line(example.text))
+  marked =
+    found.examples.filter(example => example.role == band.role).map(example => Line(example.text))
   usual = usual_spots(marked, counted.map(at => lines[at]), edge, end)
   suspects.filter(at => not is_in_place(lines[at], usual, edge, end))
 }
@@ -37,7 +39,9 @@ fn usual_spots(marked: [Line], printed: [Line], edge: Int, end: Int) -> Usual {
   apart = (marked + printed)
     .filter(line => not runs_over(line, edge))
     .flat_map(line => spots_in(line, edge, end))
-  if not apart.is_empty() { return Usual { spots: Set.of(apart).keys(), stand_apart: true } }
+  if not apart.is_empty() {
+    return Usual { spots: Set.of(apart).keys(), stand_apart: true }
+  }
 
   Usual { spots: marked.flat_map(line => spots_in(line, edge, end)), stand_apart: false }
 }
@@ -48,7 +52,8 @@ fn is_in_place(line: Line, usual: Usual, edge: Int, end: Int) -> Bool {
   first = spots_in(line, edge, end).first() else return true
 
   // Figures that stand apart and are all of one length don't show that they're flush left.
-  is_flush_left = usual.spots.all(spot => spot.start == first.start) and (usual.spots.size > 1 or not usual.stand_apart)
+  is_flush_left = usual.spots.all(spot => spot.start == first.start)
+    and (usual.spots.size > 1 or not usual.stand_apart)
   is_flush_left or usual.spots.any(spot => first.lines_up_with(spot))
 }
 

@@ -1,5 +1,6 @@
 // Changes to the columns of the band that's on the ruler.
 import ../rules/layout { Kind, Layout }
+import ../rules/lost_text
 import ../rules/recipe { Band }
 import ../rules/signs
 import ./workspace
@@ -31,7 +32,7 @@ pub fn drag_edge(characters: Int) {
 
 pub fn drop_edge() {
   held = @drag.take() else return
-  change(held.band, it => it.move_edge(held.column, held.to))
+  place_edge(held.band, held.column, held.to)
 }
 
 live edges_on_ruler = workspace.band.map(band => workspace.extracted.layouts.of(band).edges())
@@ -44,7 +45,15 @@ task abandon_drag {
 }
 
 pub fn move_edge(band: Band, from: Int, to: Int) {
-  change(band, it => it.move_edge(it.column_at(from), to))
+  place_edge(band, workspace.extracted.layouts.of(band).column_at(from), to)
+}
+
+fn place_edge(band: Band, column: Int, position: Size) {
+  change(
+    band,
+    it => it =
+      lost_text.with_edge_moved(workspace.lines, workspace.extracted, band, column, position),
+  )
 }
 
 pub fn add_edge(band: Band, position: Int) { change(band, it => it.add_edge(position)) }

@@ -66,6 +66,16 @@ view Finding(problem: Problem) {
         <LineLinks lines={problem.lines}/>
         if problem.fault is :cut(band, cut) { <MoveClear band={band} edge={cut.edge}/> }
       </p>
+      if problem.fault is :lost_text(band, column) {
+        <p class="choices">
+          <button class="small" on.click={columns.set_kind(band, column, :text)}>
+            "Keep the column"
+          </button>
+          <button class="small" on.click={columns.set_kind(band, column, :left_out)}>
+            "Leave the text out"
+          </button>
+        </p>
+      }
       if problem.fault is :bare_signs(field) {
         signs = workspace.extracted.fields[field]
         <SignChoices band={signs.band} column={signs.column}/>
@@ -117,6 +127,7 @@ fn title_of(problem: Problem) -> Text {
     :stranded_second_line => count.with_noun("second line has no row", "second lines have no row")
     :stranded => count.with_noun("wrap has no row", "wraps have no row")
     :empty_heading => count.with_noun("heading has no text", "headings have no text")
+    :lost_text(band, _) => "{count.with_noun("{band.role.noun()} loses", "{band.role.noun()}s lose")} text to a column that's left out"
     :overprinted => count.with_noun("line is overprinted", "lines are overprinted")
     :nothing_to_fill_from => "{count.with_noun("row has", "rows have")} nothing to be filled from"
     :cut(_, cut) =>
@@ -136,6 +147,7 @@ fn advice_for(fault: Fault) -> Text {
     :stranded =>
       "Its text isn't in the table. Look above it for a line that's unrecognized or wrongly marked."
     :empty_heading => "All of it is in columns that are left out. Select it, and move its edges."
+    :lost_text(_, _) => "That column was only meant for a label or a page number. Select the line and move the edge, or keep the column."
     :overprinted =>
       "It was printed on top of an earlier line, so its text may be in the table twice."
     :nothing_to_fill_from => "A Fill down cell is empty, and there's no row above it since the last heading or unrecognized line."

@@ -87,6 +87,17 @@ fn open_with_only(fault: Fault) -> (BrowserTab, Text) {
     }
     :stranded => (open_marked(two_pages + "\nDEPOT: EAST\n      STEEL"), "1 wrap has no row")
     :empty_heading => (open_marked(two_pages + "\nDEPOT:"), "1 heading has no text")
+    :lost_text(_, _) => {
+      save_as(open_marked(two_pages.replace("DEPOT", "    DEPOT")), "Stock")
+      (
+        open_pasted(
+          two_pages
+            .replace("DEPOT: NORTH", " DEPOT: 1 NORTH")
+            .replace("DEPOT: SOUTH", "    DEPOT: SOUTH")
+        ),
+        "1 heading loses text to a column that's left out",
+      )
+    }
     :overprinted => {
       tab = open_file(two_details.replace("\n", "\r") + "\n")
       tab.click("Mark as detail")
@@ -135,6 +146,7 @@ test "Copy and Download each ask first, whatever kind of problem is the only one
       Fault.stranded_second_line,
       Fault.stranded,
       Fault.empty_heading,
+      Fault.lost_text(:heading, 0),
       Fault.overprinted,
       Fault.nothing_to_fill_from,
       Fault.cut(:detail, Cut { edge: 4, through: :number }),

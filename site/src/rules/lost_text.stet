@@ -1,0 +1,102 @@
+// The guess leaves out a heading's labels and its page number. Next month other text may lie in
+// those columns, though the clerk never chose to lose it.
+import ./extraction { Extraction }
+import ./layout { Layout }
+import ./printout { Line }
+import ./recipe { Band }
+import ./shape
+
+// The headings that have more than labels and a page number in a column that's left out, unless she
+// left it out herself.
+pub fn in_column(lines: [Line], found: Extraction, band: Band, column: Int) -> List<Int> {
+  layout = found.layouts.of(band)
+  if not band.is_heading() or layout.columns[column].kind != :left_out { return [] }
+  if layout.kept().is_empty() { return [] }
+
+  is_her_choice = match layout.columns[column].left_out_by {
+    :clerk => true
+    :guess => false
+    // The guess never leaves out the text of the headings that she marked.
+    :unknown => marked_lines(found, band)
+      .all(line => has_text(line, known_labels(found, band), layout, column))
+  }
+
+  if is_her_choice { [] } else { with_text(lines, found, band, layout, column) }
+}
+
+// A band's columns, with one edge moved. Dragging a label's edge over a heading's text leaves that
+// out by choice, and dragging it clear of all such text takes the choice back.
+pub fn with_edge_moved(
+  lines: [Line],
+  found: Extraction,
+  band: Band,
+  column: Int,
+  position: Size,
+) -> Layout {
+  before = found.layouts.of(band)
+  var moved = copy before
+  moved.move_edge(column, position)
+  if not band.is_heading() or moved == before { return moved }
+
+  for side in [column - 1, column] {
+    if moved.columns[side].kind != :left_out { continue }
+    if with_text(lines, found, band, moved, side).is_empty() {
+      moved.leave_out(side, :guess)
+    } else if with_text(lines, found, band, before, side).is_empty() {
+      moved.leave_out(side, :clerk)
+    }
+  }
+
+  moved
+}
+
+fn with_text(
+  lines: [Line],
+  found: Extraction,
+  band: Band,
+  layout: Layout,
+  column: Int,
+) -> List<Int> {
+  known = known_labels(found, band)
+  List
+    .filled_by(lines.size, i => Int(i))
+    .filter(i => found.bands[i] == band and has_text(band.as_read(lines[i]), known, layout, column))
+}
+
+fn marked_lines(found: Extraction, band: Band) -> List<Line> {
+  found.examples
+    .filter(example => example.role == band.role)
+    .map(example => band.as_read(Line(example.text)))
+}
+
+// A label with no colon is only known from the first mark, since the ANNEX of a later "ANNEX 1" is
+// all that tells it from "AISLE 1".
+fn known_labels(found: Extraction, band: Band) -> List<Text> {
+  marked_lines(found, band).first().map(labels_of) else []
+}
+
+// The PAGE of a page number isn't one of them.
+fn labels_of(printed: Line) -> List<Text> {
+  heading = shape.without_page_number(printed)
+  var labels = List<Text>()
+  for i, field in shape.fields_of(shape.words_of(heading)) {
+    end = shape.label_end(heading, field, is_first: i == 0) else continue
+    labels.push(heading.between(field[0].start, end))
+  }
+
+  labels
+}
+
+// Whether a heading prints more than labels and a page number in a column.
+fn has_text(heading: Line, known: [Text], layout: Layout, column: Int) -> Bool {
+  // A name may run up to a label that's known, and isn't part of it.
+  others = labels_of(heading)
+    .filter(own => own.ends_with(":") and not known.any(label => own.contains(label)))
+  var rest = copy heading.text
+  for label in known + others {
+    (before, some(after)) = rest.cut_text(label) else continue
+    rest = before + " ".repeat(label.char_count()) + after
+  }
+
+  not shape.without_page_number(Line(layout.cells(Line(rest))[column])).is_blank()
+}
