@@ -255,3 +255,15 @@ test "a name may run up to a label or a page number, and a label may be new" {
     ),
   )
 }
+
+test "a heading isn't lost to the heading on the next line, though an empty group is no problem" {
+  role = each(Role.heading, Role.subheading)
+  (first, second) = each(
+    ("WAREHOUSE: 01 MAIN", "MANAGER:   AL"),
+    ("WAREHOUSE 01 MAIN", "MANAGER: AL"),
+    ("WAREHOUSE: 01 MAIN", "12 HIGH STREET"),
+  )
+  saved = saved_from([(role, first), (role, second), (:detail, bolt)])
+  expect read_with(saved, [first, second, bolt]).1 == [0]
+  expect read_with(saved, [first, first.replace("01", "02"), bolt, second, bolt]).1.is_empty()
+}
