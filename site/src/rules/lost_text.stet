@@ -1,5 +1,5 @@
-// The guess leaves out a heading's labels and its page number. Next month other text may lie in
-// those columns, though the clerk never chose to lose it.
+// Finds the headings whose text misses the table, though the clerk never chose to lose it. The
+// guess leaves out labels and page numbers, and next month other text may lie in their columns.
 import ./extraction { Extraction }
 import ./layout { Layout }
 import ./printout { Line }
@@ -22,6 +22,31 @@ pub fn in_column(lines: [Line], found: Extraction, band: Band, column: Int) -> L
   }
 
   if is_her_choice { [] } else { with_text(lines, found, band, layout, column) }
+}
+
+// The headings that have no row, since one with another label follows. Such a pair is two lines of
+// one heading, where two with the same label are just an empty group and the next.
+pub fn replaced(lines: [Line], found: Extraction) -> List<Int> {
+  var lost = List<Int>(), waiting: Int? = none
+  for i, line in lines {
+    band = found.bands[i] else continue
+    if waiting is some(above)
+        and found.bands[above] == band
+        and first_label(lines[above]) != first_label(line) {
+      lost.push(above)
+    }
+
+    section = found.assembly.sections[i]
+    is_new = section.heading == i or section.subheading == i
+    waiting = if is_new and not found.layouts.of(band).kept().is_empty() { i } else { none }
+  }
+
+  lost
+}
+
+fn first_label(heading: Line) -> Text? {
+  fields = shape.fields_of(shape.words_of(heading))
+  heading.between(0, try shape.colon_label_end(heading, try fields.first()))
 }
 
 // A band's columns, with one edge moved. Dragging a label's edge over a heading's text leaves that

@@ -267,3 +267,8 @@ test "a heading isn't lost to the heading on the next line, though an empty grou
   expect read_with(saved, [first, second, bolt]).1 == [0]
   expect read_with(saved, [first, first.replace("01", "02"), bolt, second, bolt]).1.is_empty()
 }
+
+test "an empty group is no problem, though it has a later label that the next one lacks" {
+  saved = saved_from([(:heading, "NORTH     MANAGER: AL"), (:heading, "SOUTH"), (:detail, bolt)])
+  expect read_with(saved, ["NORTH     MANAGER: AL", "SOUTH", bolt]).1.is_empty()
+}

@@ -16,6 +16,7 @@ pub type Fault =
   | stranded
   | empty_heading
   | lost_text(Band, column: Int)
+  | replaced_heading
   | overprinted
   | nothing_to_fill_from
   | cut(Band, Cut)
@@ -72,13 +73,18 @@ pub fn find(lines: [Line], found: Extraction, checks: [Check]) -> List<Problem> 
     every line in spills.into_numbers(lines, found, i) { is_listed(result, :spill(i), line) }
   }
 
-  // So is every heading that's found to lose text to a column that she didn't leave out.
+  // So is every heading that's found to lose text, to a column that she didn't leave out or to the
+  // next heading.
   claim every band in Band.all {
     every column in 0..found.layouts.of(band).columns.size {
       every line in lost_text.in_column(lines, found, band, column) {
         is_listed(result, :lost_text(band, column), line) or is_listed(result, :empty_heading, line)
       }
     }
+  }
+
+  claim every line in lost_text.replaced(lines, found) {
+    is_listed(result, :replaced_heading, line)
   }
 
   // So is every detail, second line or wrap that's overprinted.
@@ -101,6 +107,7 @@ pub fn find(lines: [Line], found: Extraction, checks: [Check]) -> List<Problem> 
     loose_problem(found, :stranded_second_line),
     loose_problem(found, :stranded),
     Problem { fault: :empty_heading, lines: empty },
+    Problem { fault: :replaced_heading, lines: lost_text.replaced(lines, found) },
     Problem { fault: :overprinted, lines: overprinted(lines, found.verdicts) },
     Problem { fault: :nothing_to_fill_from, lines: filling.with_nothing_above(found) },
   ]

@@ -128,6 +128,8 @@ fn title_of(problem: Problem) -> Text {
     :stranded => count.with_noun("wrap has no row", "wraps have no row")
     :empty_heading => count.with_noun("heading has no text", "headings have no text")
     :lost_text(band, _) => "{count.with_noun("{band.role.noun()} loses", "{band.role.noun()}s lose")} text to a column that's left out"
+    :replaced_heading =>
+      count.with_noun("heading is replaced by the next", "headings are replaced by the next")
     :overprinted => count.with_noun("line is overprinted", "lines are overprinted")
     :nothing_to_fill_from => "{count.with_noun("row has", "rows have")} nothing to be filled from"
     :cut(_, cut) =>
@@ -148,6 +150,7 @@ fn advice_for(fault: Fault) -> Text {
       "Its text isn't in the table. Look above it for a line that's unrecognized or wrongly marked."
     :empty_heading => "All of it is in columns that are left out. Select it, and move its edges."
     :lost_text(_, _) => "That column was only meant for a label or a page number. Select the line and move the edge, or keep the column."
+    :replaced_heading => "Its text isn't in the table. If the two belong together, mark one as a heading and the other as a subheading or a note."
     :overprinted =>
       "It was printed on top of an earlier line, so its text may be in the table twice."
     :nothing_to_fill_from => "A Fill down cell is empty, and there's no row above it since the last heading or unrecognized line."

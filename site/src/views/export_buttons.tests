@@ -98,6 +98,12 @@ fn open_with_only(fault: Fault) -> (BrowserTab, Text) {
         "1 heading loses text to a column that's left out",
       )
     }
+    :replaced_heading => {
+      tab = open_pasted("DEPOT: NORTH\nMANAGER: AL\n{two_details}")
+      for role in ["heading", "heading", "detail"] { tab.click("Mark as {role}") }
+
+      (tab, "1 heading is replaced by the next")
+    }
     :overprinted => {
       tab = open_file(two_details.replace("\n", "\r") + "\n")
       tab.click("Mark as detail")
@@ -147,6 +153,7 @@ test "Copy and Download each ask first, whatever kind of problem is the only one
       Fault.stranded,
       Fault.empty_heading,
       Fault.lost_text(:heading, 0),
+      Fault.replaced_heading,
       Fault.overprinted,
       Fault.nothing_to_fill_from,
       Fault.cut(:detail, Cut { edge: 4, through: :number }),
