@@ -1,17 +1,16 @@
 // Finds the headings whose text misses the table, though the clerk never chose to lose it. The
 // guess leaves out labels and page numbers, and next month other text may lie in their columns.
-import ./extraction { Extraction }
+import ./extraction { Extraction, kept_cells }
 import ./layout { Layout }
 import ./printout { Line }
 import ./recipe { Band }
 import ./shape
 
 // The headings that have more than labels and a page number in a column that's left out, unless she
-// left it out herself.
+// left it out herself. One that has nothing in the table is listed as empty instead.
 pub fn in_column(lines: [Line], found: Extraction, band: Band, column: Int) -> List<Int> {
   layout = found.layouts.of(band)
   if not band.is_heading() or layout.columns[column].kind != :left_out { return [] }
-  if layout.kept().is_empty() { return [] }
 
   is_her_choice = match layout.columns[column].left_out_by {
     :clerk => true
@@ -21,7 +20,10 @@ pub fn in_column(lines: [Line], found: Extraction, band: Band, column: Int) -> L
       .all(line => has_text(line, known_labels(found, band), layout, column))
   }
 
-  if is_her_choice { [] } else { with_text(lines, found, band, layout, column) }
+  if is_her_choice { return [] }
+
+  with_text(lines, found, band, layout, column)
+    .filter(i => kept_cells(band.as_read(lines[i]), layout).any(cell => not cell.is_empty()))
 }
 
 // The headings that have no row, since one with another label follows. Such a pair is two lines of

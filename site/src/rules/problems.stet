@@ -78,7 +78,7 @@ pub fn find(lines: [Line], found: Extraction, checks: [Check]) -> List<Problem> 
   claim every band in Band.all {
     every column in 0..found.layouts.of(band).columns.size {
       every line in lost_text.in_column(lines, found, band, column) {
-        is_listed(result, :lost_text(band, column), line) or is_listed(result, :empty_heading, line)
+        is_listed(result, :lost_text(band, column), line)
       }
     }
   }
@@ -101,19 +101,18 @@ pub fn find(lines: [Line], found: Extraction, checks: [Check]) -> List<Problem> 
     }
   }
 
-  empty = empty_headings(lines, found)
   var problems: List<Problem> = [
     loose_problem(found, :unrecognized),
     loose_problem(found, :stranded_second_line),
     loose_problem(found, :stranded),
-    Problem { fault: :empty_heading, lines: empty },
+    Problem { fault: :empty_heading, lines: empty_headings(lines, found) },
     Problem { fault: :replaced_heading, lines: lost_text.replaced(lines, found) },
     Problem { fault: :overprinted, lines: overprinted(lines, found.verdicts) },
     Problem { fault: :nothing_to_fill_from, lines: filling.with_nothing_above(found) },
   ]
   by_band = Band.all.map(band => cut_problems(lines, found, band))
   problems.append(by_band.flat_map(band_problems => band_problems))
-  problems.append(Band.all.flat_map(band => lost_text_problems(lines, found, band, empty)))
+  problems.append(Band.all.flat_map(band => lost_text_problems(lines, found, band)))
   problems.append(sign_problems(lines, found))
   problems.append(spill_problems(lines, found))
   problems.append(number_problems(found))
@@ -195,12 +194,10 @@ fn cut_problems(lines: [Line], found: Extraction, band: Band) -> List<Problem> {
     .map((cut, cut_lines) => Problem { fault: :cut(band, cut), lines: cut_lines })
 }
 
-// A heading that loses all its text is listed as empty, and once is enough.
-fn lost_text_problems(lines: [Line], found: Extraction, band: Band, empty: [Int]) -> List<Problem> {
-  listed = Set.of(empty)
+fn lost_text_problems(lines: [Line], found: Extraction, band: Band) -> List<Problem> {
   List.filled_by(found.layouts.of(band).columns.size, column => Problem {
     fault: :lost_text(band, column),
-    lines: lost_text.in_column(lines, found, band, column).filter(line => not listed.has(line)),
+    lines: lost_text.in_column(lines, found, band, column),
   })
 }
 
