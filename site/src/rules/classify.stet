@@ -61,16 +61,16 @@ pub fn classify(lines: [Line], examples: [Example]) -> List<Verdict> {
 // Whether each line was taken for data, but has the layout and the figures of a total that's
 // printed since the last data. That's how BROUGHT FORWARD answers CARRIED FORWARD.
 fn repeats_of_totals(lines: [Line], verdicts: [Verdict]) -> List<Bool> {
-  var repeats = List.filled(lines.size, false), totals = Map<List<Text>, Shape>()
+  var repeats = List.filled(lines.size, false), totals = Map<List<Text>, Int>()
   for i, verdict in verdicts {
     role = verdict.role() else continue
-    if role == :total { totals[shape.figures_of(lines[i])] = Shape(lines[i]) }
+    if role == :total { totals[shape.figures_of(lines[i])] = i }
     if totals.is_empty() or not role.is_data() { continue }
 
     figures = shape.figures_of(lines[i])
     repeats[i] = not figures.is_empty()
       and totals.get(figures) is some(total)
-      and layout_score(Shape(lines[i]), total) == 100
+      and layout_score(Shape(lines[i]), Shape(lines[total])) == 100
 
     // A heading may be part of the banner between the two.
     if not repeats[i] and role is not :heading | :subheading { totals.clear() }

@@ -116,6 +116,9 @@ fn labels_of(printed: Line) -> List<Text> {
 
 // Whether a heading prints more than labels and a page number in a column.
 fn has_text(heading: Line, known: [Text], layout: Layout, column: Int) -> Bool {
+  // Most headings have just their label there, and are quickly settled.
+  if known.has(layout.cells(heading)[column]) { return false }
+
   // A name may run up to a label that's known, and isn't part of it.
   others = labels_of(heading)
     .filter(own => own.ends_with(":") and not known.any(label => own.contains(label)))
