@@ -136,6 +136,12 @@ fn rules_out(line: Outline, mark: Mark, rival: Mark) -> Bool {
       and line.shape.opening_fit(own) == 0
       and line.shape.opening_fit(other) > 0
       and heading_score(line, rival.outline) >= least_score
+    // A heading may be a bare number, as a date is.
+    (:header | :footer | :note, :heading | :subheading) if line.shape.is_wordless => has_same_form(
+      line, rival.outline,
+    )
+      and not has_same_form(line, mark.outline)
+      and heading_score(line, rival.outline) >= least_score
     // The words that it shares prove nothing, once she has marked data that has them too.
     (:header | :footer | :note, _) => rival.role.is_data()
       and not line.shape.is_wordless
@@ -183,7 +189,12 @@ fn begins_as_item(line: Outline, mark: Mark) -> Bool {
 // Whether more than some shared words makes the line a header, a footer or a note like the mark,
 // and not data like the rival.
 fn is_reprint(line: Outline, mark: Mark, rival: Mark) -> Bool {
-  if line.shape.is_wordless { return has_same_figures(line, mark.outline) }
+  // A figure in a description is like a page number, so there the two have to line up as well.
+  if line.shape.is_wordless {
+    return has_same_form(line, mark.outline)
+      and (rival.role is :heading | :subheading
+        or layout_score(line.shape, mark.outline.shape) >= least_score)
+  }
 
   has_further_field = line.shape.fields.size > rival.outline.shape.fields.size
     and layout_score(line.shape, mark.outline.shape) == 100
@@ -198,11 +209,10 @@ fn has_colon_label_of(line: Outline, example: Outline) -> Bool {
   not example.colon_label.is_empty() and line.colon_label == example.colon_label
 }
 
-// Two dates or page numbers have the same form, and line up.
-fn has_same_figures(line: Outline, example: Outline) -> Bool {
+// Two dates or page numbers differ only by their digits and their months.
+fn has_same_form(line: Outline, example: Outline) -> Bool {
   line.shape.wording == example.shape.wording
     and punctuation(line.text) == punctuation(example.text)
-    and layout_score(line.shape, example.shape) >= least_score
 }
 
 fn punctuation(text: Str) -> List<Char> {

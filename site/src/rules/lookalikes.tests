@@ -274,3 +274,17 @@ test "a second line may start further left than the marked one, but for where th
     [(:second_line, "1200   ACME        B-12   16")],
   )
 }
+
+test "a banner that's only a date and a page number isn't asked about, though its fields move" {
+  expect_right(
+    [(:header, "MONDAY, JANUARY 31, 2027   1"), (:heading, "RIVER ROAD DEPOT")],
+    [(:header, "FRIDAY, MAY 1, 2027      2")],
+  )
+}
+
+test "a heading that's only a number is never taken for a date" {
+  expect_right_after_one_mark(
+    [(:header, "01/31/27"), (:heading, "101")],
+    [(:heading, "102"), (:heading, "103")],
+  )
+}
