@@ -1,7 +1,6 @@
 // Reports that print an item once over all its lots, as a clerk sees them.
-import csv
 import test_tabs { BrowserTab, css }
-import ./helpers { cells, findings, open_pasted, save_as }
+import ./helpers { cells, exported, findings, open_pasted, save_as }
 
 with test_tabs
 
@@ -42,11 +41,7 @@ test "lots get their item in the table, the CSV and Copy, and again from the sav
   tab = open_filled()
   expect cells(tab) == lot_rows
   expect findings(tab) == ["1 row has nothing to be filled from", "Line 9"]
-  for step in ["Download CSV", "Download anyway", "Copy", "Copy anyway"] { tab.click(step) }
-
-  file = csv.rows(tab.downloads()[0].text(), ',')
-  expect file[1..].map(row => row.join("|")) == lot_rows
-  expect csv.rows(tab.copied() else "", '\t') == file
+  expect exported(tab, asks: true)[1..] == lot_rows
   save_as(tab, "Lots")
   expect cells(open_pasted(with_lots)) == lot_rows
 }

@@ -1,3 +1,5 @@
+// What the page tests share.
+import csv
 import test_tabs { BrowserTab, css, open_tab }
 
 pub fn open_pasted(report: Str) -> BrowserTab {
@@ -19,6 +21,12 @@ pub fn tags(tab: BrowserTab) -> Text { tab.texts(css(".line .tag")).join(" ") }
 
 pub fn selected_line(tab: BrowserTab) -> Text {
   tab.texts(css(".line[aria-selected=true] .line-number")).join(" ")
+}
+
+// Clicks a line, and returns what the page says became of it.
+pub fn story(tab: BrowserTab, number: Int) -> Text {
+  click_line(tab, number)
+  tab.texts(css(".story")).join("")
 }
 
 pub const two_pages = """
@@ -56,6 +64,20 @@ pub fn sums(tab: BrowserTab) -> List<Text> { tab.texts(css(".sums dd")) }
 
 pub fn findings(tab: BrowserTab) -> List<Text> {
   tab.texts(css(":is(.problem, .remark) :is(h3, .link)"))
+}
+
+pub fn downloaded(tab: BrowserTab) -> List<List<Text>> { csv.rows(tab.downloads()[0].text(), ',') }
+pub fn copied(tab: BrowserTab) -> List<List<Text>> { csv.rows(tab.copied() else "", '\t') }
+
+// Downloads and copies the table, and returns the names and the rows that both have. Each has to ask
+// first just if `asks` is true.
+pub fn exported(tab: BrowserTab, asks: Bool = false) -> List<Text> {
+  tab.click("Download CSV")
+  if asks { tab.click("Download anyway") }
+  tab.click("Copy")
+  if asks { tab.click("Copy anyway") }
+  expect copied(tab) == downloaded(tab)
+  downloaded(tab).map(row => row.join("|"))
 }
 
 pub fn save_as(tab: BrowserTab, name: Str) {

@@ -1,8 +1,8 @@
 // Reports whose items have a second line, as a clerk sees them.
-import csv
 import test_tabs { BrowserTab, css }
 import ./helpers {
-  cells, click_line, column_names, findings, mark, open_pasted, rows, save_as, with_vendors,
+  cells, click_line, column_names, exported, findings, mark, open_pasted, rows, save_as,
+  with_vendors,
 }
 
 with test_tabs
@@ -55,15 +55,11 @@ test "second lines have their own columns, in the table, the CSV and Copy" {
   expect column_names(tab) == vendor_columns
   expect cells(tab) == vendor_rows and findings(tab).is_empty()
   expect tab.is_visible("The rows add up to 2 of 2 printed totals.")
-  tab.click("Download CSV")
-  tab.click("Copy")
-  file = csv.rows(tab.downloads()[0].text(), ',')
+  file = exported(tab)
+  expect "Lines|{file[0]}" == vendor_columns
 
   // A spreadsheet would change a date, so it's protected like any such text.
-  expect file[1..].map(row => "{row[..8].join("|")}|{row[8].strip_prefix("'") else "unprotected"}")
-    == vendor_rows
-  expect "Lines|" + file[0].join("|") == vendor_columns
-  expect csv.rows(tab.copied() else "", '\t') == file
+  expect file[1..] == vendor_rows.map(row => row.replace("|01/", "|'01/").replace("|12/", "|'12/"))
 }
 
 test "a page may break before a second line, after it, or before its wrap" {

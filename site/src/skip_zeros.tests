@@ -1,7 +1,8 @@
 // Reports that list items with no stock, as a clerk sees them.
-import csv
 import test_tabs { BrowserTab, css }
-import ./helpers { cells, click_line, column_names, findings, mark, open_pasted, save_as, sums }
+import ./helpers {
+  cells, column_names, exported, findings, mark, open_pasted, save_as, story, sums,
+}
 
 with test_tabs
 
@@ -35,15 +36,6 @@ fn open_stock(report: Str = stock) -> BrowserTab {
 
 fn items(tab: BrowserTab) -> Text {
   cells(tab).map(row => row.split_text("|")[1].text()).join(" ")
-}
-
-// Downloads and copies the table, with no question asked, and returns the cells that both have.
-fn exported(tab: BrowserTab) -> List<Text> {
-  tab.click("Download CSV")
-  tab.click("Copy")
-  file = csv.rows(tab.downloads()[0].text(), ',')
-  expect csv.rows(tab.copied() else "", '\t') == file
-  file.map(row => row.join("|"))
 }
 
 test "a tick takes the zeros out of the table, its sums, its search, the CSV and Copy" {
@@ -150,21 +142,16 @@ test "the second lines' numbers have the box, and a heading's don't" {
   expect items(tab) == "A-100 A-300"
 }
 
-fn story_of(tab: BrowserTab, line: Int) -> Text {
-  click_line(tab, line)
-  tab.texts(css(".story"))[0]
-}
-
 test "the page says which rows were skipped, and numbers the others as the table has them" {
   set_time_limit(120s)
   tab = open_stock()
   expect not tab.screen().contains("skipped")
   tab.click(on_hand)
   expect tab.is_visible("3 skipped")
-  expect story_of(tab, 2) == "Line 2 is carried down to 4 rows."
-  expect story_of(tab, 7) == "Line 7 is row 2."
+  expect story(tab, 2) == "Line 2 is carried down to 4 rows."
+  expect story(tab, 7) == "Line 7 is row 2."
   for line in [4, 6] {
-    expect story_of(tab, line).starts_with("Line {line} is skipped")
+    expect story(tab, line).starts_with("Line {line} is skipped")
   }
 
   expect tab.count(css("tr[aria-current=true]")) == 0

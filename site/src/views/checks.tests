@@ -1,18 +1,12 @@
-import csv
 import test_tabs { BrowserTab, css }
 import ../helpers {
-  click_line, mark, open_file, open_marked, open_with_third_line, rows, selected_line, two_details,
-  two_pages,
+  click_line, exported, mark, open_file, open_marked, open_with_third_line, rows, selected_line,
+  story, two_details, two_pages,
 }
 
 with test_tabs
 
 fn titles(tab: BrowserTab) -> List<Text> { tab.texts(css(".problem h3")) }
-
-fn story(tab: BrowserTab, line: Int) -> Text {
-  click_line(tab, line)
-  tab.texts(css(".story")).join("")
-}
 
 test "a report with nothing wrong says so" {
   tab = open_marked(two_pages + "\n   GRAND TOTAL       1,235")
@@ -74,11 +68,6 @@ test "a subheading says how many rows it covers, and its repeat says that it's o
   expect story(tab, 32) == "Line 32 repeats an earlier heading, so its group carries on."
 }
 
-fn downloaded(tab: BrowserTab) -> List<Text> {
-  tab.click("Download CSV")
-  csv.rows(tab.downloads()[0].text(), ',')[1..].map(row => row.join("|"))
-}
-
 test "a column of signs is a problem until the edge by its figures is removed" {
   set_time_limit(120s)
   (value, column) =
@@ -90,7 +79,7 @@ test "a column of signs is a problem until the edge by its figures is removed" {
   tab.click("Cancel")
   tab.click("Remove edge 4")
   expect titles(tab).is_empty()
-  expect downloaded(tab)
+  expect exported(tab)[1..]
     == ["A-100|HEX BOLT|10|25.00", "A-200|WING NUT|4|8.00", "A-900|RETURN|1|-8.00"]
 }
 
@@ -98,7 +87,7 @@ test "a column of signs can be left out, and then its figures stay as they are" 
   tab = open_with_third_line("A-900  RETURN      1  -    8.00")
   tab.click("Leave it out")
   expect titles(tab).is_empty()
-  expect downloaded(tab)
+  expect exported(tab)[1..]
     == ["A-100|HEX BOLT|10|25.00", "A-200|WING NUT|4|8.00", "A-900|RETURN|1|8.00"]
 }
 
@@ -119,7 +108,7 @@ test "a total that can't be checked is remarked on, and Download doesn't ask" {
   expect tab.count(css(".tick")) == 0
   click_line(tab, 1)
   tab.click("Line 3")
-  expect selected_line(tab) == "3" and downloaded(tab).size == 2
+  expect selected_line(tab) == "3" and exported(tab)[1..].size == 2
 }
 
 test "stars beside a total's figure aren't remarked on" {

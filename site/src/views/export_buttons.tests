@@ -1,7 +1,7 @@
-import csv
 import test_tabs { BrowserTab, css }
 import ../helpers {
-  open_file, open_marked, open_pasted, open_with_third_line, save_as, two_details, two_pages,
+  copied, downloaded, open_file, open_marked, open_pasted, open_with_third_line, save_as,
+  two_details, two_pages,
 }
 import ../rules/amount
 import ../rules/cuts { Cut }
@@ -26,7 +26,7 @@ test "the file has every row, whatever is searched for" {
 test "the table is copied with tabs between its cells" {
   tab = open_marked()
   tab.click("Copy")
-  expect csv.rows(tab.copied() else "", '\t')[2] == ["NORTH", "A-2", "WING NUT, BRASS", "-5"]
+  expect copied(tab)[2] == ["NORTH", "A-2", "WING NUT, BRASS", "-5"]
 }
 
 test "a table that leaves out a line isn't downloaded without a warning" {
@@ -48,7 +48,7 @@ test "a table that leaves out a line isn't copied without a warning" {
   expect tab.copied() is none
   tab.click("Copy")
   tab.click("Copy anyway")
-  expect csv.rows(tab.copied() else "", '\t').map(row => row.join("|")) == [
+  expect copied(tab).map(row => row.join("|")) == [
     "Depot|Column 1|Column 2|Column 3",
     "NORTH|A-1|BOLT|1200",
     "NORTH|A-2|WING NUT, BRASS|-5",
@@ -70,8 +70,8 @@ test "Copy protects codes as the CSV does" {
   tab = open_with_third_line("007    1-2         1       8.00-")
   tab.click("Copy")
   tab.click("Download CSV")
-  expect csv.rows(tab.downloads()[0].text(), ',')[3] == ["'007", "'1-2", "1", "-8.00"]
-  expect csv.rows(tab.copied() else "", '\t')[3] == ["'007", "'1-2", "1", "-8.00"]
+  expect downloaded(tab)[3] == ["'007", "'1-2", "1", "-8.00"]
+  expect copied(tab)[3] == ["'007", "'1-2", "1", "-8.00"]
 }
 
 // Opens a report that has no other problem, and returns some of what Checks should say of it. A new
