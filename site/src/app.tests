@@ -60,6 +60,26 @@ test "a report is marked from the keyboard, and each mark can be undone" {
   expect tab.is_visible("1 unrecognized")
 }
 
+test "the key N goes round the unrecognized lines, and keys undo and redo a mark" {
+  tab = open_pasted("""
+    A-100    HEX BOLT              10      25.00
+             RECOUNT
+    A-200    WING NUT               4       8.00
+             DAMAGED
+    A-300    RIVET                  1       1.00
+    """)
+  mark(tab, 1, "detail")
+  click_line(tab, 3)
+  tab.press("n")
+  expect selected_line(tab) == "4"
+  tab.press("n")
+  expect selected_line(tab) == "2"
+  tab.press("ctrl+z")
+  expect tab.is_visible("5 unrecognized")
+  tab.press("ctrl+shift+z")
+  expect tab.is_visible("2 unrecognized")
+}
+
 test "a key that's held down marks one line" {
   tab = open_pasted(two_pages)
   tab.key_down("1")

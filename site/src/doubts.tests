@@ -1,22 +1,10 @@
 // Reports that could be misread. The page has to read them rightly, or say that it isn't sure.
 import test_tabs { BrowserTab }
-import ./helpers { cells, click_line, findings, mark, open_pasted, save_as, sums }
+import ./helpers {
+  cells, click_line, findings, mark, next_month, open_pasted, open_with_marks, sums,
+}
 
 with test_tabs
-
-// Opens a report, and marks its first lines with these roles.
-fn open_with_marks(report: Str, roles: [Str]) -> BrowserTab {
-  tab = open_pasted(report)
-  for i, role in roles { mark(tab, i + 1, role) }
-
-  tab
-}
-
-// Saves the recipe, and opens another report with it in a new tab.
-fn next_month(tab: BrowserTab, report: Str) -> BrowserTab {
-  save_as(tab, "Stock")
-  open_pasted(report)
-}
 
 test "BROUGHT FORWARD is asked about, and never becomes a row" {
   set_time_limit(120s)
@@ -206,4 +194,22 @@ test "she can keep the column that has a heading's number, or choose to leave th
   expect warehouses(tab)[0] == expected and findings(tab).is_empty()
   tab.click("Undo")
   expect findings(tab) == lost_numbers
+}
+
+test "a subheading that slides under its label's column is a problem until the column is kept" {
+  set_time_limit(120s)
+  january = """
+    WAREHOUSE: 01 MAIN
+                 CLASS: 10 BOLTS
+    A-100    HEX BOLT              10      25.00
+    """
+  tab = next_month(open_with_marks(january, ["heading", "subheading", "detail"]), """
+    WAREHOUSE: 01 MAIN
+              CLASS: 20 WING NUTS
+    A-200    WING NUT               4       8.00
+    """)
+  expect findings(tab) == ["1 subheading loses text to a column that's left out", "Line 2"]
+  tab.click("Keep the column")
+  expect findings(tab).is_empty()
+  expect cells(tab) == ["01 MAIN|CLASS: 20|WING NUTS|A-200|WING NUT|4|8.00"]
 }

@@ -17,6 +17,14 @@ pub fn mark(tab: BrowserTab, number: Int, role: Str) {
   tab.click("Mark as {role}")
 }
 
+// Opens a report, and marks its first lines with these roles.
+pub fn open_with_marks(report: Str, roles: [Str]) -> BrowserTab {
+  tab = open_pasted(report)
+  for i, role in roles { mark(tab, i + 1, role) }
+
+  tab
+}
+
 pub fn tags(tab: BrowserTab) -> Text { tab.texts(css(".line .tag")).join(" ") }
 
 pub fn selected_line(tab: BrowserTab) -> Text {
@@ -84,6 +92,12 @@ pub fn save_as(tab: BrowserTab, name: Str) {
   tab.click("Save recipe")
   tab.type(css("dialog input"), name)
   tab.press("enter")
+}
+
+// Saves the recipe, and opens another report with it in a new tab.
+pub fn next_month(tab: BrowserTab, report: Str) -> BrowserTab {
+  save_as(tab, "Stock")
+  open_pasted(report)
 }
 
 pub const two_details = """

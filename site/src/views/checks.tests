@@ -1,7 +1,7 @@
 import test_tabs { BrowserTab, css }
 import ../helpers {
-  click_line, exported, mark, open_file, open_marked, open_with_third_line, rows, selected_line,
-  story, two_details, two_pages,
+  click_line, exported, findings, mark, open_file, open_marked, open_with_marks,
+  open_with_third_line, rows, selected_line, story, sums, two_details, two_pages,
 }
 
 with test_tabs
@@ -150,4 +150,26 @@ test "a carriage return that ends a line is no problem" {
   tab = open_file("{details[0]}{end}{details[0]}{end}{details[1]}{end}")
   mark(tab, 1, "detail")
   expect rows(tab).size == 3 and titles(tab).is_empty()
+}
+
+test "a problem links to six of its lines, and counts the rest" {
+  (count, more) = each((8, ["and 2 more".text()].list()), (6, List<Text>()))
+  report = "A-100    HEX BOLT              10      25.00" + "\n         RECOUNT".repeat(count)
+  tab = open_with_marks(report, ["detail"])
+  expect titles(tab) == ["{count} lines are unrecognized"]
+  expect tab.texts(css(".problem .links > *")) == List.filled_by(6, i => "Line {i + 2}") + more
+}
+
+test "dollars, euros and pounds are amounts, and another currency is a problem" {
+  report = """
+    A-100    HEX BOLT      $25.00
+    A-200    WING NUT       €8.00
+    A-300    RIVET          £1.00
+    A-400    PIN            ¥4.00
+    """
+  tab = open_with_marks(report, List.filled(4, "detail"))
+  expect findings(tab) == ["Column 3 isn't a number in 1 row", "Line 4"]
+  expect sums(tab) == ["34.00"]
+  expect exported(tab, asks: true)[1..]
+    == ["A-100|HEX BOLT|25.00", "A-200|WING NUT|8.00", "A-300|RIVET|1.00", "A-400|PIN|¥4.00"]
 }

@@ -63,6 +63,11 @@ test "what isn't a report is refused with a reason" {
   expect tab.screen().contains("a line of over 1,000 characters")
 }
 
+test "a line may have 1,000 characters, and any spaces after them" {
+  tab = open_pasted("X".repeat(1000) + " ".repeat(20))
+  expect tab.is_visible("1 unrecognized") and not tab.screen().contains("a line of over")
+}
+
 test "a saved recipe keeps a column that's empty next month" {
   save_as(open_marked(), "Stock")
   tab = open_pasted("DEPOT: WEST\nC-3                      7")

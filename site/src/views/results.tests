@@ -1,5 +1,7 @@
 import test_tabs { css, role }
-import ../helpers { click_line, column_names, open_marked, rows, selected_line }
+import ../helpers {
+  click_line, column_names, exported, open_marked, open_with_marks, rows, selected_line,
+}
 
 with test_tabs
 
@@ -22,6 +24,22 @@ test "numbers sort by value, and rows can be searched" {
   tab.type("Search the rows", "brass")
   test_tabs.wait(1s)
   expect tab.texts(css(".source")) == ["4, 7"]
+}
+
+test "text sorts whatever its capitals, an empty cell sorts as zero, and the CSV isn't sorted" {
+  report = """
+    A-100    Washer          2
+    A-200    bolt           1-
+    A-300    RIVET
+    A-400    Anchor         10
+    """
+  tab = open_with_marks(report, List.filled(4, "detail"))
+  tab.click(css("th button", text: "Column 2"))
+  expect rows(tab) == ["4|A-400|Anchor|10", "2|A-200|bolt|-1", "3|A-300|RIVET|", "1|A-100|Washer|2"]
+  tab.click(css("th button", text: "Column 3"))
+  expect rows(tab) == ["2|A-200|bolt|-1", "3|A-300|RIVET|", "1|A-100|Washer|2", "4|A-400|Anchor|10"]
+  expect exported(tab)[1..]
+    == ["A-100|Washer|2", "A-200|bolt|-1", "A-300|RIVET|", "A-400|Anchor|10"]
 }
 
 test "a row leads to its lines, and a line to its row" {
