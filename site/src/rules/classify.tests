@@ -1,3 +1,5 @@
+import ./helpers { indented }
+
 const marked: List<Example> = [
   Example { role: :header, text: "INV40   STOCK AT 31 JANUARY 2027     PAGE  1" },
   Example { role: :heading, text: "DEPOT: 01 NORTH" },
@@ -102,8 +104,6 @@ table Wrapped | text: Str {
 }
 
 type Indent = Int where 0 <= it <= 12
-
-fn indented(by: Int, text: Str) -> Text { " ".repeat(by) + text }
 
 test "a wrap is a wrap or is unrecognized, whatever else is marked and wherever it's printed" (
   other_indent: Indent,

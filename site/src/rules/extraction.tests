@@ -1,4 +1,5 @@
 import ../samples/samples
+import ./helpers { recipe_marking }
 import ./printout { read_lines }
 import ./role { Example, Role }
 
@@ -127,23 +128,17 @@ test "a report reads back as its items, wherever the pages break" (
 
 test "any text with any marks gives rows of the same length" (marks: List<(Example, Bool)>) {
   lines = marks.map(((example, _)) => Line(example.text))
-  var marked = Recipe {}
-  for i, (example, is_marked) in marks {
-    if is_marked { marked.mark(lines[i].text, example.role) }
-  }
-
-  found = extract(lines, marked)
+  roles = marks.map(((example, is_marked)) => if is_marked { some(example.role) } else { none })
+  found = extract(lines, recipe_marking(lines, roles))
   expect found.rows.all(row => row.cells.size == found.fields.size)
 }
 
 test "a wrap's text is joined in every column that's kept" {
   lines = read_lines("A1 B1 C1 D1 E1 F1\nA2 B2 C2 D2 E2 F2\nPAGE 2\n      C3       F3 AND ON")
-  var marked = Recipe {}, columns = Layout.with_edges([3, 6, 9, 12, 15])
-  for i, role in [Role.detail, :wrap, :header, :wrap] { marked.mark(lines[i].text, role) }
-
+  var columns = Layout.with_edges([3, 6, 9, 12, 15])
   left_out = each(0..6)
   columns.set_kind(left_out, :left_out)
-  marked.layouts[:detail] = columns
+  marked = recipe_marking(lines, [:detail, :wrap, :header, :wrap], details: columns)
   var expected: List<Text> = ["A1 A2", "B1 B2", "C1 C2 C3", "D1 D2", "E1 E2", "F1 F2 F3 AND ON"]
   expected.remove(left_out)
   expect table_of(extract(lines, marked)) == [expected.join("|")]
@@ -219,9 +214,7 @@ fn print_depots(
   }
 
   lines = printed.map(((_, text)) => Line(text))
-  var marked = Recipe {}
-  for i, (role, _) in printed { marked.mark(lines[i].text, role) }
-
+  marked = recipe_marking(lines, printed.map(((role, _)) => some(role)))
   (lines, marked, rows)
 }
 

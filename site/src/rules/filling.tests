@@ -1,6 +1,6 @@
+import ./helpers { recipe_marking }
 import ./layout { Layout }
 import ./printout { Line }
-import ./recipe { Recipe }
 import ./role { Role }
 
 // A lot's line has an item, a name and a lot, and a wrap may go on with either of the first two.
@@ -23,8 +23,8 @@ fn printed(print: Print, number: Int) -> (Text, Text) {
 }
 
 // Prints the steps, and marks every line but the misfeeds. The first two columns are filled down.
-fn extracted(steps: [Step]) -> extraction.Extraction {
-  var lines = List<Line>(), marked = Recipe {}, depot = 0
+fn read_steps(steps: [Step]) -> extraction.Extraction {
+  var lines = List<Line>(), roles = List<Role?>(), depot = 0
   for number, step in [Step.new_depot].list() + steps {
     if step == :new_depot { depot += 1 }
     (kind, text): (Role?, Text) = match step {
@@ -46,19 +46,18 @@ fn extracted(steps: [Step]) -> extraction.Extraction {
     }
 
     lines.push(Line(text))
-    if kind is some(marked_as) { marked.mark(lines[number].text, marked_as) }
+    roles.push(kind)
   }
 
   var columns = Layout.with_edges([8, 16])
   for column in 0..2 { columns.set_kind(column, :fill_down) }
 
-  marked.layouts[:detail] = columns
-  extraction.extract(lines, marked)
+  extraction.extract(lines, recipe_marking(lines, roles, details: columns))
 }
 
 // Each row's item and name, with brackets around text that was filled.
 fn table_of(steps: [Step]) -> List<Text> {
-  found = extracted(steps)
+  found = read_steps(steps)
   first = found.fields.find_where(field => field.band == :detail) else return []
   found.rows.map(
     row => row.cells[first..first + 2]
@@ -114,5 +113,5 @@ test "a report fills as a clerk would, going down it with the last item in mind"
   }
 
   expect table_of(unwrapped) == expected
-  expect with_nothing_above(extracted(unwrapped)) == listed
+  expect with_nothing_above(read_steps(unwrapped)) == listed
 }

@@ -1,6 +1,7 @@
 // Lines that look like more than one kind. Each gets its own role or is unrecognized, and one mark
 // settles it along with the lines like it.
 import ./classify { classify }
+import ./helpers { indented }
 import ./printout { Line }
 import ./role { Example, Role }
 
@@ -194,8 +195,6 @@ test "data never stays out of the table for sharing words with a banner, a foote
   ]
   expect_right_after_one_mark(marked, marked + printed[1..])
 }
-
-fn indented(by: Int, text: Str) -> Text { " ".repeat(by) + text }
 
 // A line that stays out of the table, as it's marked and as it's printed later on.
 table Reprint | first: Str                | later: Str {

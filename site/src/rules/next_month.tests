@@ -2,7 +2,7 @@
 // wrong in the table is listed, and nothing else is.
 import json
 import ./extraction { Extraction, extract }
-import ./layout { Layout }
+import ./helpers { columns_at, extract_details, recipe_marking }
 import ./lost_text
 import ./printout { Line }
 import ./problems
@@ -12,9 +12,7 @@ import ./role { Role }
 // Marks every line, and saves the recipe.
 fn saved_from(report: [(Role, Text)]) -> Recipe {
   lines = report.map(((_, text)) => Line(text))
-  var marked = Recipe {}
-  for i, (role, _) in report { marked.mark(lines[i].text, role) }
-
+  marked = recipe_marking(lines, report.map(((role, _)) => some(role)))
   json.decode<Recipe>(json.encode(marked.pinned(extract(lines, marked).layouts)))
 }
 
@@ -88,12 +86,9 @@ test "a quantity is right or its line is listed, however long the text before it
 // The lines that have a problem, in a report whose every line is marked as a detail. The second
 // column is one of numbers, and starts at position 5.
 fn listed_in(report: [Text]) -> List<Int> {
-  var saved = Recipe {}, columns = Layout.with_edges([5])
-  for text in report { saved.mark(text, :detail) }
-
-  columns.set_kind(1, :number)
-  saved.layouts[:detail] = columns
-  read_with(saved, report).1
+  lines = report.map(text => Line(text))
+  found = extract_details(lines, columns_at([5], [1]))
+  problems.find(lines, found, []).flat_map(problem => problem.lines)
 }
 
 test "a figure that follows its text closely is no problem, however its column lines up" {
@@ -162,9 +157,7 @@ test "a heading's text reaches the table or is listed, wherever next month print
     detail,
     heading(label, :short, tail),
   ].map(text => Line(text))
-  var marked = Recipe {}
-  marked.mark(january[0].text, :heading)
-  marked.mark(january[1].text, :detail)
+  marked = recipe_marking(january, [:heading, :detail, none])
   saved = json.decode<Recipe>(json.encode(marked.pinned(extract(january, marked).layouts)))
   printed = heading(label, name, tail, shift: shift)
     + if is_continued { "  (CONTINUED)" } else { "" }

@@ -1,5 +1,6 @@
 import ../samples/samples
 import ./amount
+import ./helpers { columns_at, extract_details, recipe_marking }
 import ./layout { Layout }
 import ./recipe { Recipe }
 import ./role { Role }
@@ -65,8 +66,10 @@ test "a number that's cut is listed on every kind of line that has edges" {
 }
 
 // Whether the table has the amount that's printed, and whether an edge is said to cut a number.
+// There's a column of numbers on each side of the edge.
 fn read_with_edge(printed: Str, edge: Int) -> (Bool, Bool) {
-  (lines, found) = with_edge(printed, edge)
+  lines = printout.read_lines("  {printed}")
+  found = extract_details(lines, columns_at([edge], [0, 1]))
   amounts = found.rows[0].cells.filter_map(cell => cell.amount)
   is_flagged = is_listed_as_cut(find(lines, found, []), edge)
   (amounts.size == 1 and amounts.first() == amount.parse(printed), is_flagged)
@@ -74,18 +77,6 @@ fn read_with_edge(printed: Str, edge: Int) -> (Bool, Bool) {
 
 fn is_listed_as_cut(listed: [Problem], edge: Int) -> Bool {
   listed.any(problem => problem.fault == :cut(:detail, Cut { edge, through: :number }))
-}
-
-// A report of one detail, with a column of numbers on each side of the edge.
-fn with_edge(printed: Str, edge: Int) -> (List<Line>, Extraction) {
-  lines = printout.read_lines("  {printed}")
-  var marked = Recipe {}, columns = Layout.with_edges([edge])
-  for column in 0..2 { columns.set_kind(column, :number) }
-
-  marked.mark(lines[0].text, :detail)
-  marked.layouts[:detail] = columns
-  found = extraction.extract(lines, marked)
-  (lines, found)
 }
 
 test "an edge that changes an amount is flagged, and is moved to where it doesn't" {
@@ -96,7 +87,8 @@ test "an edge that changes an amount is flagged, and is moved to where it doesn'
     (is_right, is_flagged) = read_with_edge(printed, edge)
     expect is_right or is_flagged
 
-    (lines, found) = with_edge(printed, edge)
+    lines = printout.read_lines("  {printed}")
+    found = extract_details(lines, columns_at([edge], [0, 1]))
     clear = clear_position(lines, found, :detail, edge) else panic("the margin is clear")
     expect read_with_edge(printed, clear) == (true, false)
   }
@@ -124,9 +116,7 @@ fn signed(value: Int, style: Style, gap: Gap) -> Text {
 // A detail for each value, with a quantity on its left.
 fn ledger(values: Values, style: Style, gap: Gap) -> (List<Line>, Recipe) {
   lines = values.map(value => Line("BOLT   4  {signed(value, style, gap)}"))
-  var marked = Recipe {}
-  for line in lines { marked.mark(line.text, :detail) }
-
+  marked = recipe_marking(lines, List.filled(lines.size, some(Role.detail)))
   (lines, marked)
 }
 
@@ -175,9 +165,8 @@ test "once signs are joined to their figures, every amount is right and nothing 
 fn problems_with_total(values: Values, total: Int, style: Style, gap: Gap) -> List<Problem> {
   (details, recipe) = ledger(values, style, gap)
   lines = details + [Line("TOTAL     {signed(total, style, gap)}")]
-  var marked = recipe, columns = Layout.with_edges([5, 9])
-  columns.set_kind(2, :number)
-  marked.layouts[:detail] = columns
+  var marked = recipe
+  marked.layouts[:detail] = columns_at([5, 9], [2])
   marked.mark(lines[values.size].text, :total)
   found = extraction.extract(lines, marked)
   checks = totals.check(lines, found)
@@ -217,14 +206,13 @@ test "an overprinted line is a problem just when it's a detail, a second line or
 
 // A detail, its wrap, its second line and that line's wrap. Both kinds have a column of numbers.
 fn problems_with_second_line(second: Str, wrap: Str, edges: [Int]) -> List<Problem> {
-  var marked = Recipe {}, details = Layout.with_edges([8]), seconds = Layout.with_edges(edges)
   printed: List<Text> = ["BOLT        1200", "ZINC 45", second, wrap]
-  for i, role in [Role.detail, :wrap, :second_line, :wrap] { marked.mark(printed[i], role) }
-
-  details.set_kind(1, :number)
-  seconds.set_kind(edges.size, :number)
-  marked.layouts[:detail] = details
-  marked.layouts[:second_line] = seconds
+  marked = recipe_marking(
+    printed.map(text => Line(text)),
+    [:detail, :wrap, :second_line, :wrap],
+    details: columns_at([8], [1]),
+    second_lines: columns_at(edges, [edges.size]),
+  )
   problems_of(printed.join("\n"), marked)
 }
 

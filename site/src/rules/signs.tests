@@ -1,20 +1,16 @@
-import ./recipe { Recipe }
+import ./helpers { recipe_marking }
+import ./role { Role }
 
 // An indented line is a wrap, and the others are details.
-fn extracted(report: Str, columns: Layout) -> (List<Line>, Extraction) {
+fn read_wrapped(report: Str, columns: Layout) -> (List<Line>, Extraction) {
   lines = printout.read_lines(report)
-  var marked = Recipe {}
-  for line in lines {
-    marked.mark(line.text, if line.at(0) == ' ' { :wrap } else { :detail })
-  }
-
-  marked.layouts[:detail] = columns
-  found = extraction.extract(lines, marked)
+  roles = lines.map(line => some(if line.at(0) == ' ' { Role.wrap } else { Role.detail }))
+  found = extraction.extract(lines, recipe_marking(lines, roles, details: columns))
   (lines, found)
 }
 
 fn bare_in_second_column(report: Str) -> List<Int> {
-  (lines, found) = extracted(report, Layout.with_edges([2]))
+  (lines, found) = read_wrapped(report, Layout.with_edges([2]))
   bare_lines(lines, found, :detail, 1)
 }
 
@@ -31,7 +27,7 @@ test bare_in_second_column {
 }
 
 fn joined(report: Str, columns: Layout) -> Text {
-  (lines, found) = extracted(report, columns)
+  (lines, found) = read_wrapped(report, columns)
   column = without_edge(lines, found, :detail, 2).columns[1]
   "{column.kind.name} {column.name}".trim()
 }

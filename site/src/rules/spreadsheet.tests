@@ -1,21 +1,15 @@
-import ./layout { Layout }
+import ./helpers { columns_at, extract_details }
 import ./printout
-import ./recipe { Recipe }
 
-// Every line is a detail, with a column of text and one of numbers.
-fn extracted(report: Str) -> Extraction {
-  lines = printout.read_lines(report)
-  var marked = Recipe {}, columns = Layout.with_edges([8])
-  for line in lines { marked.mark(line.text, :detail) }
-
+// The report has a column of items, and then one of numbers.
+fn item_table(report: Str) -> Extraction {
+  var columns = columns_at([8], [1])
   columns.rename(0, "Item")
-  columns.set_kind(1, :number)
-  marked.layouts[:detail] = columns
-  extraction.extract(lines, marked)
+  extract_details(printout.read_lines(report), columns)
 }
 
 test "a spreadsheet can add the amounts, and neither runs nor changes the text" {
-  file = to_csv(extracted("""
+  file = to_csv(item_table("""
     007     1,200.50-
     =A1     (0.0125)
     CAFÉ 6" *****
@@ -38,7 +32,7 @@ test "Copy and the CSV give the same cells" (
   rows: List<(List<Piece>, List<Piece>)>,
 ) {
   printed = rows.map(((item, value)) => text_of(item).first_bytes(8).pad_end(8) + text_of(value))
-  var found = extracted("A\n" + printed.join("\n"))
+  var found = item_table("A\n" + printed.join("\n"))
   found.fields[0].name = text_of(name)
   expect csv.rows(to_clipboard(found), '\t') == csv.rows(to_csv(found), ',')
 }

@@ -1,5 +1,5 @@
 import ../samples/samples
-import ./recipe { Recipe }
+import ./helpers { columns_at, recipe_marking }
 import ./role { Role }
 
 fn checked(report: Str) -> List<Text> {
@@ -45,10 +45,7 @@ test "a total may be that of one subheading" {
 
 fn is_fully_checked(detail: Str, total: Str) -> Bool {
   lines = [Line(detail), Line(total)]
-  var marked = Recipe {}
-  marked.mark(lines[0].text, :detail)
-  marked.mark(lines[1].text, :total)
-  found = extraction.extract(lines, marked)
+  found = extraction.extract(lines, recipe_marking(lines, [:detail, :total]))
   not_fully_checked(lines, found, check(lines, found)).is_empty()
 }
 
@@ -120,35 +117,23 @@ const two_items = """
    ACME      20   120   B
   """
 
-fn two_line_report(report: Str) -> (List<Line>, Extraction) {
-  lines = printout.read_lines(report)
-  var marked = Recipe {}
-  for line in lines {
-    kind: Role = match line.text.words().list()[0] {
-      "BOLT" | "NUT" => :detail
-      "ACME" => :second_line
-      "TOTAL" => :total
-      else => :header
-    }
-
-    marked.mark(line.text, kind)
-  }
-
-  var details = Layout.with_edges([6, 15, 21]), seconds = Layout.with_edges([7, 14, 21])
-  for column in [2, 3] { details.set_kind(column, :number) }
-  for column in [1, 2] { seconds.set_kind(column, :number) }
-  for column, name in ["Item", "Unit", "Qty", "Value"] { details.rename(column, name) }
-  for column, name in ["Vendor", "Weight", "Reorder"] { seconds.rename(column, name) }
-
-  marked.layouts[:detail] = details
-  marked.layouts[:second_line] = seconds
-  found = extraction.extract(lines, marked)
-  (lines, found)
+table role_by_first_word(word: Str) -> Role? {
+  "BOLT" or "NUT" => :detail
+  "ACME"          => :second_line
+  "TOTAL"         => :total
+  else            => :header
 }
 
 // The column that each figure is checked against, with the rows' sum if they differ.
 fn outcome(report: Str) -> Text {
-  (lines, found) = two_line_report(report)
+  var details = columns_at([6, 15, 21], [2, 3]), seconds = columns_at([7, 14, 21], [1, 2])
+  for column, name in ["Item", "Unit", "Qty", "Value"] { details.rename(column, name) }
+  for column, name in ["Vendor", "Weight", "Reorder"] { seconds.rename(column, name) }
+
+  lines = printout.read_lines(report)
+  roles = lines.map(line => role_by_first_word(line.text.words().list()[0]))
+  found =
+    extraction.extract(lines, recipe_marking(lines, roles, details: details, second_lines: seconds))
   checks = check(lines, found)
   var words = checks.map(
     done => found.fields[done.field].name + if done.agrees() { "" } else { "={done.sum.plain()}" }
