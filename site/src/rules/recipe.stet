@@ -108,7 +108,7 @@ pub fn Recipe.closeness(self, lines: [Line]) -> Int {
   var points = 0
   for i, verdict in classify.classify(lines, @examples) {
     :known(role, example) = verdict else continue
-    is_word_for_word = role is :header | :footer | :note
+    is_word_for_word = role.is_boilerplate()
       and Shape(lines[i]).wording == Shape(Line(@examples[example].text)).wording
     points += if is_word_for_word { 2 } else { 1 }
   }

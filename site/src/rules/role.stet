@@ -19,7 +19,13 @@ pub Role is Json
 pub fn Role.noun(self) -> Text { @name.replace("_", " ") }
 
 // Whether its text goes into the table.
-pub fn Role.is_data(self) -> Bool { self is not :header | :total | :footer | :note }
+pub fn Role.is_data(self) -> Bool { not @is_boilerplate() and self != :total }
+
+// Whether it's printed around the data, and is known by its words. Such a line is never in the
+// table.
+pub fn Role.is_boilerplate(self) -> Bool { self is :header | :footer | :note }
+
+pub fn Role.is_heading(self) -> Bool { self is :heading | :subheading }
 
 // A line that someone has marked.
 pub data Example { role: Role, text: Text }

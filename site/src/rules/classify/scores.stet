@@ -1,0 +1,139 @@
+// How like a marked line another line is, going by that one mark alone.
+import ../headings { without_continued }
+import ../printout { Line }
+import ../role { Example, Role }
+import ../shape { Shape }
+
+// A line that lines up with an example scores up to 100, and one that shares its words scores more.
+pub const least_score = 60
+const same_words = 30
+
+// A centered title moves a little when its date gets longer.
+const drift = 4
+
+// A line, as it's compared with others.
+pub data Outline { shape: Shape, text: Text, colon_label: Text, heading_label: Text }
+
+pub fn Outline.new(printed: Line) -> Outline {
+  line = without_continued(printed)
+  found = Shape(line)
+  var colon_label = "", heading_label = ""
+  if found.fields.first() is some(field) {
+    colon_label = line.between(0, shape.colon_label_end(line, field) else 0)
+    heading_label = line.between(0, shape.heading_label_end(line, field) else 0)
+  }
+
+  Outline { shape: found, text: line.text.trim(), colon_label, heading_label }
+}
+
+pub fn Outline.has_colon_label_of(self, example: Outline) -> Bool {
+  not example.colon_label.is_empty() and @colon_label == example.colon_label
+}
+
+// An example, as lines are compared with it.
+pub data Mark { role: Role, outline: Outline, phrasing: List<Text> }
+
+pub fn Mark.new(example: Example) -> Mark {
+  outline = Outline(Line(example.text))
+  Mark { role: example.role, phrasing: shape.phrasing(outline.text), outline }
+}
+
+pub fn score(line: Outline, mark: Mark) -> Int {
+  example = mark.outline
+  match mark.role {
+    :header | :footer | :note => boilerplate_score(line, example)
+    :heading | :subheading => heading_score(line, example)
+    :detail => detail_score(line.shape, example.shape)
+    :second_line => second_line_score(line.shape, example.shape)
+    :wrap => wrap_score(line.shape, example.shape)
+    :total => total_score(line.shape, example.shape)
+  }
+}
+
+// These lines stay out of the table, so lining up is never enough. They have to say the same thing.
+fn boilerplate_score(line: Outline, example: Outline) -> Int {
+  if (line.shape.indent - example.shape.indent).abs() > drift { return 0 }
+  if (line.shape.fields.size - example.shape.fields.size).abs() > 1 { return 0 }
+
+  shared = line.shape.shared_wording(example.shape)
+  if shared < least_score and not line.has_colon_label_of(example) { return 0 }
+
+  // The layout counts too, so that a detail that happens to use a banner's words is still a detail.
+  same_words + (max(shared, least_score) + layout_score(line.shape, example.shape)) / 2
+}
+
+fn heading_score(line: Outline, example: Outline) -> Int {
+  if line.shape.says_total() and not example.shape.says_total() { return 0 }
+  shift = (line.shape.indent - example.shape.indent).abs()
+  if example.heading_label.is_empty() {
+    return if shift == 0 and line.colon_label.is_empty() {
+      layout_score(line.shape, example.shape)
+    } else {
+      0
+    }
+  }
+
+  // A detail may begin with the same word, but it has more fields.
+  has_label =
+    line.heading_label == example.heading_label or line.text.starts_with("{example.heading_label} ")
+  if shift > drift or not has_label or line.shape.fields.size > example.shape.fields.size + 1 {
+    return 0
+  }
+
+  same_words + (100 + layout_score(line.shape, example.shape)) / 2
+}
+
+// Column titles and totals line up with details too, and neither should become a row.
+fn detail_score(line: Shape, example: Shape) -> Int {
+  if example.has_digits() and not line.has_digits() { return 0 }
+  if line.says_total() and not example.says_total() and example.alignment_with(line) < 100 {
+    return 0
+  }
+
+  if example.alignment_with(line) <= 50 { return 0 }
+
+  layout_score(line, example)
+}
+
+// A long wrap is one field, but may have a word under each of the example's.
+fn second_line_score(line: Shape, example: Shape) -> Int {
+  if line.fields.size == 1 and example.fields.size > 1 { return 0 }
+
+  detail_score(line, example)
+}
+
+// A detail whose figures are blank has a field that no wrap has, and mustn't be joined to another.
+fn wrap_score(line: Shape, example: Shape) -> Int {
+  if line.says_total() or line.indent < example.indent or line.alignment_with(example) < 70 {
+    return 0
+  }
+
+  // The later words of a description fall anywhere, so a banner may well start under one of them.
+  if not line.starts_at_field_of(example) { return 0 }
+
+  layout_score(line, example)
+}
+
+fn total_score(line: Shape, example: Shape) -> Int {
+  is_named_alike =
+    (line.says_total() and example.says_total()) or line.wording.first() == example.wording.first()
+  if not is_named_alike { return 0 }
+
+  // A description may say TOTAL too, but its figures don't stand apart, or an item's code is first.
+  if example.has_figure_apart() and not line.has_figure_apart() { return 0 }
+  if line.begins_with_code() and not example.begins_with_code() { return 0 }
+
+  // Details may be laid out just as totals are, and then only the words tell them apart.
+  layout = layout_score(line, example)
+  if layout == 100 and line.wording == example.wording and not line.is_wordless {
+    return same_words + layout
+  }
+
+  // Its label may start anywhere, so the name makes up for one field that doesn't line up.
+  min(layout + 15, 100)
+}
+
+// A stray field counts for more than a missing one, since reports often leave a value blank.
+pub fn layout_score(line: Shape, example: Shape) -> Int {
+  (2 * line.alignment_with(example) + example.alignment_with(line)) / 3
+}
