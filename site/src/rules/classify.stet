@@ -1,5 +1,6 @@
 // Gives each line the role of the example that it's most like, or says that it can't.
-import ./classify/scores { Mark, Outline, layout_score, least_score, score }
+import ./classify/scores { Fit, Mark, Outline, layout_score, least_score, score }
+import ./classify/shared_words
 import ./printout { Line }
 import ./role { Example, Role }
 import ./shape { Shape }
@@ -72,28 +73,35 @@ fn verdict_for(line: Line, examples: [Example], marks: [Mark]) -> Verdict {
   }
 
   outline = Outline(line)
-  scores = marks.map(mark => score_among(outline, mark, marks))
-  best = scores.find_max_by(points => points) else return :unlike_any
-  if scores[best] < least_score { return :unlike_any }
+  fits = marks.map(mark => Fit { mark, points: score_among(outline, mark, marks) })
+  at = fits.find_max_by(fit => fit.points) else return :unlike_any
+  best = fits[at]
+  if not best.is_good() { return :unlike_any }
 
-  for i, rival in marks {
-    if rival.role == marks[best].role { continue }
-    if scores[i] >= scores[best] - too_close or may_be_chance(outline, marks, scores, best, i) {
-      return :torn(marks[best].role, rival.role)
+  for rival in fits {
+    if rival.mark.role != best.mark.role and casts_doubt(outline, best, rival, fits) {
+      return :torn(best.mark.role, rival.mark.role)
     }
   }
 
-  :known(examples[best].role, best)
+  :known(examples[at].role, at)
 }
 
 // A mark counts for nothing if another shows that the line isn't of its kind.
 fn score_among(line: Outline, mark: Mark, marks: [Mark]) -> Int {
   points = score(line, mark)
-  if points < least_score - too_close or marks.any(rival => rules_out(line, mark, rival)) {
-    0
-  } else {
-    points
-  }
+  if points < least_score - too_close { return 0 }
+
+  is_ruled_out =
+    marks.any(rival => rules_out(line, mark, rival) or shared_words.rules_out(line, mark, rival))
+  if is_ruled_out { 0 } else { points }
+}
+
+// Whether the line could as well be of the rival's kind, though `best` is the best of its `fits`.
+fn casts_doubt(line: Outline, best: Fit, rival: Fit, fits: [Fit]) -> Bool {
+  rival.points >= best.points - too_close
+    or shared_words.casts_doubt(line, best, rival, fits)
+    or may_be_chance(line, best, rival)
 }
 
 fn rules_out(line: Outline, mark: Mark, rival: Mark) -> Bool {
@@ -107,78 +115,23 @@ fn rules_out(line: Outline, mark: Mark, rival: Mark) -> Bool {
       and line.shape.opening_fit(own) == 0
       and line.shape.opening_fit(other) > 0
       and score(line, rival) >= least_score
-    // A heading may be a bare number, as a date is.
-    (:header | :footer | :note, :heading | :subheading) if line.shape.is_wordless => has_same_form(
-      line, rival.outline,
-    )
-      and not has_same_form(line, mark.outline)
-      and score(line, rival) >= least_score
-    // The words that it shares prove nothing, once she has marked data that has them too.
-    (:header | :footer | :note, _) => rival.role.is_data()
-      and not line.shape.is_wordless
-      and line.shape.wording.all(word => other.wording.has(word) or not own.wording.has(word))
-      and score(line, rival) >= least_score
-      and not says_the_same(line, mark)
-      and not is_reprint(line, mark, rival)
     else => false
   }
 }
 
 // Whether data of the rival's kind could be this like the best mark. Then a higher score isn't
 // enough to keep a line that has the shape of data out of its row.
-fn may_be_chance(line: Outline, marks: [Mark], scores: [Int], best: Int, other: Int) -> Bool {
-  (label, rival) = (marks[best].outline.heading_label, marks[other])
-  is_like_data = rival.role.is_data() and scores[other] >= least_score
-  match marks[best].role {
-    :header | :footer | :note => {
-      if not is_like_data and not begins_as_item(line, rival) { return false }
-      for i, mark in marks {
-        is_like_it = mark.role.is_boilerplate() and scores[i] >= least_score
-        if is_like_it and is_reprint(line, mark, rival) { return false }
-      }
-
-      true
-    }
-    :heading | :subheading =>
-      is_like_data and not rival.role.is_heading() and label != "" and line.heading_label != label
+fn may_be_chance(line: Outline, best: Fit, rival: Fit) -> Bool {
+  label = best.mark.outline.heading_label
+  match best.mark.role {
+    :heading | :subheading => rival.is_good_as_data()
+      and not rival.mark.role.is_heading()
+      and label != ""
+      and line.heading_label != label
     // A credit's sign can push an item's figures out of line, but its code stays where it was.
-    :second_line => rival.role == :detail
-      and line.shape.starts_with_first_of(rival.outline.shape)
-      and not line.shape.starts_at_field_of(marks[best].outline.shape)
-    :detail | :wrap | :total => false
+    :second_line => rival.mark.role == :detail
+      and line.shape.starts_with_first_of(rival.mark.outline.shape)
+      and not line.shape.starts_at_field_of(best.mark.outline.shape)
+    else => false
   }
-}
-
-fn begins_as_item(line: Outline, mark: Mark) -> Bool {
-  mark.role == :detail
-    and line.shape.begins_with_code()
-    and line.shape.opening_fit(mark.outline.shape) == 100
-}
-
-// Whether more than some shared words makes the line a header, a footer or a note like the mark,
-// and not data like the rival.
-fn is_reprint(line: Outline, mark: Mark, rival: Mark) -> Bool {
-  // A figure in a description is like a page number, so there the two have to line up as well.
-  if line.shape.is_wordless {
-    return has_same_form(line, mark.outline)
-      and (rival.role.is_heading() or layout_score(line.shape, mark.outline.shape) >= least_score)
-  }
-
-  has_further_field = line.shape.fields.size > rival.outline.shape.fields.size
-    and layout_score(line.shape, mark.outline.shape) == 100
-  has_further_field
-    or (line.has_colon_label_of(mark.outline) and not line.has_colon_label_of(rival.outline))
-    or (says_the_same(line, mark) and not says_the_same(line, rival))
-}
-
-fn says_the_same(line: Outline, mark: Mark) -> Bool { shape.phrasing(line.text) == mark.phrasing }
-
-// Two dates or page numbers differ only by their digits and their months.
-fn has_same_form(line: Outline, example: Outline) -> Bool {
-  line.shape.wording == example.shape.wording
-    and punctuation(line.text) == punctuation(example.text)
-}
-
-fn punctuation(text: Str) -> List<Char> {
-  text.char_list().filter(c => c != ' ' and not c.is_digit() and not printout.is_letter(c))
 }

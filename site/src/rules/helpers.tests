@@ -1,9 +1,10 @@
 // What the tests of the rules share.
+import ./classify { classify }
 import ./extraction { Extraction, extract }
 import ./layout { Layout }
 import ./printout { Line }
 import ./recipe { Recipe }
-import ./role { Role }
+import ./role { Example, Role }
 
 pub fn indented(by: Int, text: Str) -> Text { " ".repeat(by) + text }
 
@@ -40,5 +41,29 @@ pub fn extract_details(lines: [Line], columns: Layout) -> Extraction {
   extract(
     lines,
     recipe_marking(lines, List.filled(lines.size, some(Role.detail)), details: columns),
+  )
+}
+
+// Each line is given with the role that it should have.
+pub type Printed = List<(Role, Text)>
+
+fn roles_under(marked: Printed, report: Printed) -> List<Role?> {
+  examples = marked.map(((role, text)) => Example { role, text: Line(text).text })
+  classify(report.map(((_, text)) => Line(text)), examples).map(verdict => verdict.role())
+}
+
+pub fn expect_right(marked: Printed, report: Printed) {
+  expect roles_under(marked, report) == report.map(((role, _)) => some(role))
+}
+
+// A line that looks like more than one kind may be unrecognized at first, but never gets a wrong
+// role, and one mark settles it along with the lines like it.
+pub fn expect_right_after_one_mark(marked: Printed, report: Printed) {
+  found = roles_under(marked, report)
+  for i, (role, _) in report { expect found[i] is none or found[i] == role }
+
+  expect_right(
+    if found.find(none) is some(asked) { marked + [report[asked]] } else { marked },
+    report,
   )
 }

@@ -28,6 +28,8 @@ const calendar_words = Set.of(
   ).split_text(" ").flat_map(name => [name.text(), name.first_bytes(3).text()])
 )
 
+pub fn is_calendar_word(word: Str) -> Bool { calendar_words.has(word) }
+
 pub fn Shape.new(line: Line) -> Shape {
   words = words_of(line)
   plain = plain_words(line, words)
@@ -90,33 +92,10 @@ fn plain_words(line: Line, words: [Word]) -> List<Text> {
   for word in words {
     if word.texture != :letters { continue }
     letters = unicode.upper(printout.text_of(line.chars[word.start..word.end].filter(is_letter)))
-    if not letters.is_empty() and not calendar_words.has(letters) { wording.push(letters) }
+    if not letters.is_empty() and not is_calendar_word(letters) { wording.push(letters) }
   }
 
   wording
-}
-
-// All that a line says, in order, with one "#" for each date, time or number in it. Unlike its
-// wording, this tells "ACME CO 2" from "ACME CO".
-pub fn phrasing(text: Str) -> List<Text> {
-  chars = unicode.upper(without_page_number(Line(text)).text).replace(".", "").char_list()
-  var parts = List<Text>(), start = 0
-  for end in 0..=chars.size {
-    if chars.get(end) is some(c) and is_letter(c) { continue }
-    word = printout.text_of(chars[start..end])
-
-    // That's the end of 31ST, or of 9:05A.
-    is_suffix = word.size <= 2 and start > 0 and chars[start - 1].is_digit()
-    is_changing = is_suffix or calendar_words.has(word)
-    if not is_changing and not word.is_empty() { parts.push(word) }
-    if (is_changing or chars.get(end)?.is_digit() == true) and parts.last() != "#" {
-      parts.push("#")
-    }
-
-    start = end + 1
-  }
-
-  parts
 }
 
 fn outline(line: Line, word: Word) -> Text {

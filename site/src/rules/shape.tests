@@ -32,10 +32,3 @@ expect label("COST CENTER: 12 NORTH") == "COST CENTER:"
 expect label("** WAREHOUSE 01 NORTH") == "** WAREHOUSE"
 expect label("NORTH DEPOT") is none
 expect label("12:30 SHIFT") is none
-
-test phrasing {
-  "Stock at 31st Jan. 2027, 9:05 P.M.   Page 2" => ["STOCK", "AT", "#"]
-  "IC40  ACME CO 2"                             => ["IC", "#", "ACME", "CO", "#"]
-  "MAY ACME"                                    => ["#", "ACME"]
-  "-----"                                       => []
-}

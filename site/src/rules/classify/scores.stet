@@ -3,13 +3,14 @@ import ../headings { without_continued }
 import ../printout { Line }
 import ../role { Example, Role }
 import ../shape { Shape }
+import ./shared_words
 
 // A line that lines up with an example scores up to 100, and one that shares its words scores more.
 pub const least_score = 60
-const same_words = 30
+pub const same_words = 30
 
 // A centered title moves a little when its date gets longer.
-const drift = 4
+pub const drift = 4
 
 // A line, as it's compared with others.
 pub data Outline { shape: Shape, text: Text, colon_label: Text, heading_label: Text }
@@ -26,40 +27,30 @@ pub fn Outline.new(printed: Line) -> Outline {
   Outline { shape: found, text: line.text.trim(), colon_label, heading_label }
 }
 
-pub fn Outline.has_colon_label_of(self, example: Outline) -> Bool {
-  not example.colon_label.is_empty() and @colon_label == example.colon_label
-}
-
 // An example, as lines are compared with it.
-pub data Mark { role: Role, outline: Outline, phrasing: List<Text> }
+pub data Mark { role: Role, outline: Outline, full_wording: List<Text> }
 
 pub fn Mark.new(example: Example) -> Mark {
   outline = Outline(Line(example.text))
-  Mark { role: example.role, phrasing: shape.phrasing(outline.text), outline }
+  Mark { role: example.role, full_wording: shared_words.full_wording(outline.text), outline }
 }
+
+// A mark, and what one line scores against it.
+pub data Fit { mark: read Mark, points: Int }
+
+pub fn Fit.is_good(self) -> Bool { @points >= least_score }
+pub fn Fit.is_good_as_data(self) -> Bool { @is_good() and @mark.role.is_data() }
 
 pub fn score(line: Outline, mark: Mark) -> Int {
   example = mark.outline
   match mark.role {
-    :header | :footer | :note => boilerplate_score(line, example)
+    :header | :footer | :note => shared_words.score(line, example)
     :heading | :subheading => heading_score(line, example)
     :detail => detail_score(line.shape, example.shape)
     :second_line => second_line_score(line.shape, example.shape)
     :wrap => wrap_score(line.shape, example.shape)
     :total => total_score(line.shape, example.shape)
   }
-}
-
-// These lines stay out of the table, so lining up is never enough. They have to say the same thing.
-fn boilerplate_score(line: Outline, example: Outline) -> Int {
-  if (line.shape.indent - example.shape.indent).abs() > drift { return 0 }
-  if (line.shape.fields.size - example.shape.fields.size).abs() > 1 { return 0 }
-
-  shared = line.shape.shared_wording(example.shape)
-  if shared < least_score and not line.has_colon_label_of(example) { return 0 }
-
-  // The layout counts too, so that a detail that happens to use a banner's words is still a detail.
-  same_words + (max(shared, least_score) + layout_score(line.shape, example.shape)) / 2
 }
 
 fn heading_score(line: Outline, example: Outline) -> Int {
