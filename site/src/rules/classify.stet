@@ -1,9 +1,22 @@
-// Gives each line the role of the example that it's most like, or says that it can't.
-import ./classify/scores { Fit, Mark, Outline, layout_score, least_score, score }
+// Gives each line the role of the mark that it's most like, or says that it can't. The steps are in
+// this order, and each rule that's named has a file in classify/, with its tests beside it.
+//
+// 1. An empty line is blank, and a marked line keeps its mark whatever follows.
+// 2. The line is scored against each mark, by scores.
+// 3. A mark is ruled out if another shows that the line isn't of its kind, by blank_figures or
+//    shared_words.
+// 4. The best mark that's left gives the role, if it scores well enough.
+// 5. The line is torn if a mark of another role casts doubt on that, by scoring nearly as well, or
+//    by shared_words, heading_labels or item_codes.
+// 6. Once all the lines have their roles, data is torn if it repeats a total, by brought_forward.
+import ./classify/blank_figures
+import ./classify/brought_forward
+import ./classify/heading_labels
+import ./classify/item_codes
+import ./classify/scores { Fit, Mark, Outline, least_score, score }
 import ./classify/shared_words
 import ./printout { Line }
 import ./role { Example, Role }
-import ./shape { Shape }
 
 // Two roles that score as near as this are too close to call.
 const too_close = 5
@@ -23,32 +36,11 @@ pub fn classify(lines: [Line], examples: [Example]) -> List<Verdict> {
 
   marks = examples.map(example => Mark(example))
   verdicts = lines.map(line => verdict_for(line, examples, marks))
-  is_repeat = repeats_of_totals(lines, verdicts)
+  is_repeat = brought_forward.repeats(lines, verdicts.map(verdict => verdict.role()))
   List.filled_by(lines.size, i => match verdicts[i] {
     :known(role, at) if is_repeat[i] and examples[at].text != lines[i].text => :torn(:total, role)
     else => verdicts[i]
   })
-}
-
-// Whether each line was taken for data, but has the layout and the figures of a total that's
-// printed since the last data. That's how BROUGHT FORWARD answers CARRIED FORWARD.
-fn repeats_of_totals(lines: [Line], verdicts: [Verdict]) -> List<Bool> {
-  var repeats = List.filled(lines.size, false), totals = Map<List<Text>, Int>()
-  for i, verdict in verdicts {
-    role = verdict.role() else continue
-    if role == :total { totals[shape.figures_of(lines[i])] = i }
-    if totals.is_empty() or not role.is_data() { continue }
-
-    figures = shape.figures_of(lines[i])
-    repeats[i] = not figures.is_empty()
-      and totals.get(figures) is some(total)
-      and layout_score(Shape(lines[i]), Shape(lines[total])) == 100
-
-    // A heading may be part of the banner between the two.
-    if not repeats[i] and not role.is_heading() { totals.clear() }
-  }
-
-  repeats
 }
 
 // Only an empty line is called blank, a role always comes from an example, and a line that was
@@ -92,8 +84,9 @@ fn score_among(line: Outline, mark: Mark, marks: [Mark]) -> Int {
   points = score(line, mark)
   if points < least_score - too_close { return 0 }
 
-  is_ruled_out =
-    marks.any(rival => rules_out(line, mark, rival) or shared_words.rules_out(line, mark, rival))
+  is_ruled_out = marks.any(
+    rival => blank_figures.rules_out(line, mark, rival) or shared_words.rules_out(line, mark, rival)
+  )
   if is_ruled_out { 0 } else { points }
 }
 
@@ -101,37 +94,6 @@ fn score_among(line: Outline, mark: Mark, marks: [Mark]) -> Int {
 fn casts_doubt(line: Outline, best: Fit, rival: Fit, fits: [Fit]) -> Bool {
   rival.points >= best.points - too_close
     or shared_words.casts_doubt(line, best, rival, fits)
-    or may_be_chance(line, best, rival)
-}
-
-fn rules_out(line: Outline, mark: Mark, rival: Mark) -> Bool {
-  (own, other) = (mark.outline.shape, rival.outline.shape)
-  match (mark.role, rival.role) {
-    // An item whose figures are blank is too short to be a detail, but begins as one.
-    (:heading | :subheading, :detail | :second_line) => mark.outline.heading_label.is_empty()
-      and line.shape.opening_fit(other) > line.shape.opening_fit(own)
-    // Once such an item is marked, a heading may line up with all that it has.
-    (:detail, :heading | :subheading) => not own.has_lone_figure()
-      and line.shape.opening_fit(own) == 0
-      and line.shape.opening_fit(other) > 0
-      and score(line, rival) >= least_score
-    else => false
-  }
-}
-
-// Whether data of the rival's kind could be this like the best mark. Then a higher score isn't
-// enough to keep a line that has the shape of data out of its row.
-fn may_be_chance(line: Outline, best: Fit, rival: Fit) -> Bool {
-  label = best.mark.outline.heading_label
-  match best.mark.role {
-    :heading | :subheading => rival.is_good_as_data()
-      and not rival.mark.role.is_heading()
-      and label != ""
-      and line.heading_label != label
-    // A credit's sign can push an item's figures out of line, but its code stays where it was.
-    :second_line => rival.mark.role == :detail
-      and line.shape.starts_with_first_of(rival.mark.outline.shape)
-      and not line.shape.starts_at_field_of(best.mark.outline.shape)
-    else => false
-  }
+    or heading_labels.casts_doubt(line, best, rival)
+    or item_codes.casts_doubt(line, best, rival)
 }

@@ -67,3 +67,20 @@ pub fn expect_right_after_one_mark(marked: Printed, report: Printed) {
     report,
   )
 }
+
+// How many figures a line has.
+pub type Figures = Int where 1 <= it <= 7
+
+pub fn stock_line(code: Str, name: Str, quantity: Int, figures: Figures) -> Text {
+  columns = List.filled_by(figures, i => "{quantity * (i + 1)}".pad_start(10))
+  code.pad_end(9) + name.pad_end(20) + columns.join("")
+}
+
+// Three items' codes, each with the spaces that come before its description.
+pub table Codes | first: Str  | second: Str | third: Str {
+  mixed         | "A-100    " | "A-200    " | "AB-3     "
+  numeric       | "1001     " | "1002     " | "1003     "
+  flush_right   | "   1001  " | "     12  " | "1000003  "
+  full          | "A-100    " | "AB-20000 " | "AB-30000 "
+  tight         | "00441701 " | "00441702 " | "00441703 "
+}

@@ -79,14 +79,6 @@ pub fn fields_of(words: [Word]) -> List<List<Word>> {
   fields
 }
 
-// The numbers that follow a line's first field, which may be a label such as "TO PAGE 2".
-pub fn figures_of(line: Line) -> List<Text> {
-  fields = fields_of(words_of(line))
-  fields[min(1, fields.size)..]
-    .flat_map(field => field.filter(word => word.texture == :number))
-    .map(word => line.between(word.start, word.end))
-}
-
 fn plain_words(line: Line, words: [Word]) -> List<Text> {
   var wording = List<Text>()
   for word in words {
