@@ -6,11 +6,11 @@ import ./filling
 import ./headings { Level, Section, Title, without_continued }
 import ./ink
 import ./layout { Layout }
+import ./page_number
 import ./printout { Line, is_letter }
 import ./recipe { Band, Layouts, Recipe, are_bands_of, bands_of }
 import ./records
 import ./role { Example }
-import ./shape
 import ./skipping
 
 // A column of the table, and the column of the report that it comes from. `place` is like
@@ -280,7 +280,7 @@ fn title_of(line: Line, verdict: Verdict, layouts: Layouts) -> Title? {
 
   plain = without_continued(line)
   cells = kept_cells(plain, layouts.of(band)).map(cell => single_spaced(cell))
-  whole = single_spaced(shape.without_page_number(plain).text)
+  whole = single_spaced(page_number.removed_from(plain).text)
   Title { level, cells, whole, is_continued: plain.text != line.text }
 }
 

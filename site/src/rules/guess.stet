@@ -2,9 +2,11 @@
 import unicode
 import ./amount
 import ./cuts
+import ./labels { Label }
 import ./layout { Layout }
+import ./page_number
 import ./printout { Line, is_letter }
-import ./shape { Shape, Word }
+import ./shape { Word }
 
 // With fewer lines than this, spaces between words may line up by chance.
 const enough_lines = 8
@@ -173,24 +175,21 @@ fn inked_under(ink: [Bool], words: [Word]) -> Int? {
 pub fn heading_layout(headings: [Line]) -> Layout {
   var found = with_page_left_out(headings)
   first = headings.first() else return found
-  page_start = shape.page_number(first)?.0
-  for i, field in Shape(first).fields {
-    start = field[0].start
+  page_start = page_number.find(first)?.0
+  for Label { start, end, text } in labels.all_in(first) {
     if page_start == start { continue }
-    end = shape.label_end(first, field, is_first: i == 0) else continue
-    label = first.between(start, end)
-    if headings.any(line => line.between(start, end) != label and line.chars.size > start) {
+    if headings.any(line => line.between(start, end) != text and line.chars.size > start) {
       continue
     }
 
     found.add_edge(start)
     found.add_edge(end)
-    if i == 0 and headings.all(line => line.between(0, start).is_empty()) {
+    if headings.all(line => line.between(0, start).is_empty()) {
       found.remove_edge(found.column_at(start))
     }
 
     found.leave_out(found.column_at(start), :guess)
-    found.rename(found.column_at(end), as_name(label))
+    found.rename(found.column_at(end), as_name(text))
   }
 
   found
@@ -199,10 +198,10 @@ pub fn heading_layout(headings: [Line]) -> Layout {
 // A page number would make each repeat of a heading look like a new one. Its column is only left
 // out if no heading prints anything else there.
 fn with_page_left_out(headings: [Line]) -> Layout {
-  numbers = headings.filter_map(shape.page_number)
+  numbers = headings.filter_map(page_number.find)
   var start = numbers.map(number => number.0).min() else return Layout()
   end = numbers.map(number => number.1).max() else panic("there's a page number")
-  ink = ink_of(headings.map(shape.without_page_number))
+  ink = ink_of(headings.map(page_number.removed_from))
   next = ink[min(start, ink.size)..].find(true).map(at => start + at)
   if next is some(at) and at < end { return Layout() }
   if not ink.first_items(start).has(true) { start = 0 }

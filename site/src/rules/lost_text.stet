@@ -1,7 +1,9 @@
 // Finds the headings whose text misses the table, though the clerk never chose to lose it. The
 // guess leaves out labels and page numbers, and next month other text may lie in their columns.
 import ./extraction { Extraction, kept_cells }
+import ./labels { Label }
 import ./layout { Layout }
+import ./page_number
 import ./printout { Line }
 import ./recipe { Band }
 import ./shape
@@ -34,7 +36,7 @@ pub fn replaced(lines: [Line], found: Extraction) -> List<Int> {
     band = found.bands[i] else continue
     if waiting is some(above)
         and found.bands[above] == band
-        and first_label(lines[above]) != first_label(line) {
+        and colon_label(lines[above]) != colon_label(line) {
       lost.push(above)
     }
 
@@ -46,9 +48,9 @@ pub fn replaced(lines: [Line], found: Extraction) -> List<Int> {
   lost
 }
 
-fn first_label(heading: Line) -> Text? {
-  fields = shape.fields_of(shape.words_of(heading))
-  heading.between(0, try shape.colon_label_end(heading, try fields.first()))
+fn colon_label(heading: Line) -> Text? {
+  label = try labels.opening(heading, shape.fields_of(shape.words_of(heading)))
+  if label.has_colon() { label.text } else { none }
 }
 
 // A band's columns, with one edge moved. Dragging a label's edge over a heading's text leaves that
@@ -99,20 +101,11 @@ fn marked_lines(found: Extraction, band: Band) -> List<Line> {
 // A label with no colon is only known from the first mark, since the ANNEX of a later "ANNEX 1" is
 // all that tells it from "AISLE 1".
 fn known_labels(found: Extraction, band: Band) -> List<Text> {
-  marked_lines(found, band).first().map(labels_of) else []
+  marked_lines(found, band).first_items(1).flat_map(labels_of).map(label => copy label.text)
 }
 
 // The PAGE of a page number isn't one of them.
-fn labels_of(printed: Line) -> List<Text> {
-  heading = shape.without_page_number(printed)
-  var labels = List<Text>()
-  for i, field in shape.fields_of(shape.words_of(heading)) {
-    end = shape.label_end(heading, field, is_first: i == 0) else continue
-    labels.push(heading.between(field[0].start, end))
-  }
-
-  labels
-}
+fn labels_of(heading: Line) -> List<Label> { labels.all_in(page_number.removed_from(heading)) }
 
 // Whether a heading prints more than labels and a page number in a column.
 fn has_text(heading: Line, known: [Text], layout: Layout, column: Int) -> Bool {
@@ -121,12 +114,13 @@ fn has_text(heading: Line, known: [Text], layout: Layout, column: Int) -> Bool {
 
   // A name may run up to a label that's known, and isn't part of it.
   others = labels_of(heading)
-    .filter(own => own.ends_with(":") and not known.any(label => own.contains(label)))
+    .filter(own => own.has_colon() and not known.any(label => own.text.contains(label)))
+    .map(own => copy own.text)
   var rest = copy heading.text
   for label in known + others {
     (before, some(after)) = rest.cut_text(label) else continue
     rest = before + " ".repeat(label.char_count()) + after
   }
 
-  not shape.without_page_number(Line(layout.cells(Line(rest))[column])).is_blank()
+  not page_number.removed_from(Line(layout.cells(Line(rest))[column])).is_blank()
 }

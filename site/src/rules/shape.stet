@@ -185,60 +185,3 @@ pub fn Shape.shared_wording(self, other: Shape) -> Int {
     + other.wording.count(word => @wording.has(word))
   if shared == 0 { 0 } else { 100 * shared / (@wording.size + other.wording.size) }
 }
-
-// Where a field's label ends, if it begins with one such as "RUN DATE:".
-pub fn colon_label_end(line: Line, field: [Word]) -> Int? {
-  for at in field[0].start..field[field.size - 1].end {
-    if line.at(at).is_digit() { return none }
-    if line.at(at) == ':' { return at + 1 }
-  }
-
-  none
-}
-
-// A heading's label may also be a word before a number, as in "WAREHOUSE 01 NORTH".
-pub fn heading_label_end(line: Line, field: [Word]) -> Int? {
-  if colon_label_end(line, field) is some(end) { return end }
-  first = try field.find_where(word => word.texture != :rule)
-  next = try field.get(first + 1)
-  if field[first].texture == :letters and next.texture is :number | :code {
-    field[first].end
-  } else {
-    none
-  }
-}
-
-// Only a heading's first field can have a label with no colon.
-pub fn label_end(heading: Line, field: [Word], is_first: Bool) -> Int? {
-  if is_first { heading_label_end(heading, field) } else { colon_label_end(heading, field) }
-}
-
-// Where a field such as "PAGE   2" or "Page No. 2 of 9" starts and ends.
-pub fn page_number(line: Line) -> (Int, Int)? {
-  for field in fields_of(words_of(line)) {
-    start = field[0].start
-    if line.between(start, start + "PAGE".size).upper_ascii() != "PAGE" { continue }
-
-    after_label = line.between(start, line.chars.size).upper_ascii().trim_prefix("PAGE").text()
-    after_no = after_label.trim_prefix(" NUMBER").trim_prefix(" NO")
-    var rest = after_number(after_no.trim_start_chars(ascii_set(" .:#"))) else continue
-    if rest.trim_start().strip_prefix("OF ") is some(count) {
-      rest = after_number(count.trim_start()) else rest
-    }
-
-    return (start, line.chars.size - rest.char_count())
-  }
-
-  none
-}
-
-pub fn without_page_number(line: Line) -> Line {
-  (start, end) = page_number(line) else return line
-  line.without(start, end)
-}
-
-// What follows the first word, if that has a digit.
-fn after_number(text: Str) -> Str? {
-  word = text.cut(' ').0
-  if word.bytes.any(byte => byte.is_digit()) { text[word.size..] } else { none }
-}

@@ -1,10 +1,5 @@
 fn shape(text: Str) -> Shape { Shape(Line(text)) }
 
-fn label(text: Str) -> Text? {
-  line = Line(text)
-  line.between(0, try heading_label_end(line, Shape(line).fields[0]))
-}
-
 test "fields are parted by two spaces" {
   found = shape("  HB-10  HEX BOLT   1,200  4.50CR  ***")
   expect found.indent == 2
@@ -27,8 +22,3 @@ test "dates and page numbers are no part of the wording" {
 
 expect shape("  SUB-TOTAL:    12").says_total()
 expect not shape("  12 PIECES IN TOTAL").says_total()
-
-expect label("COST CENTER: 12 NORTH") == "COST CENTER:"
-expect label("** WAREHOUSE 01 NORTH") == "** WAREHOUSE"
-expect label("NORTH DEPOT") is none
-expect label("12:30 SHIFT") is none

@@ -4,10 +4,9 @@
 import ./scores { Fit, Outline }
 
 pub fn casts_doubt(line: Outline, best: Fit, rival: Fit) -> Bool {
-  label = best.mark.outline.heading_label
   best.mark.role.is_heading()
     and rival.is_good_as_data()
     and not rival.mark.role.is_heading()
-    and label != ""
-    and line.heading_label != label
+    and best.mark.outline.label is some(label)
+    and line.label?.text != label.text
 }

@@ -1,5 +1,6 @@
 // How like a marked line another line is, going by that one mark alone.
 import ../headings { without_continued }
+import ../labels { Label }
 import ../printout { Line }
 import ../role { Example, Role }
 import ../shape { Shape }
@@ -13,18 +14,12 @@ pub const same_words = 30
 pub const drift = 4
 
 // A line, as it's compared with others.
-pub data Outline { shape: Shape, text: Text, colon_label: Text, heading_label: Text }
+pub data Outline { shape: Shape, text: Text, label: Label? }
 
 pub fn Outline.new(printed: Line) -> Outline {
   line = without_continued(printed)
   found = Shape(line)
-  var colon_label = "", heading_label = ""
-  if found.fields.first() is some(field) {
-    colon_label = line.between(0, shape.colon_label_end(line, field) else 0)
-    heading_label = line.between(0, shape.heading_label_end(line, field) else 0)
-  }
-
-  Outline { shape: found, text: line.text.trim(), colon_label, heading_label }
+  Outline { shape: found, text: line.text.trim(), label: labels.opening(line, found.fields) }
 }
 
 // An example, as lines are compared with it.
@@ -56,17 +51,13 @@ pub fn score(line: Outline, mark: Mark) -> Int {
 fn heading_score(line: Outline, example: Outline) -> Int {
   if line.shape.says_total() and not example.shape.says_total() { return 0 }
   shift = (line.shape.indent - example.shape.indent).abs()
-  if example.heading_label.is_empty() {
-    return if shift == 0 and line.colon_label.is_empty() {
-      layout_score(line.shape, example.shape)
-    } else {
-      0
-    }
+  label = example.label else {
+    could_be_one = shift == 0 and line.label?.has_colon() != true
+    return if could_be_one { layout_score(line.shape, example.shape) } else { 0 }
   }
 
   // A detail may begin with the same word, but it has more fields.
-  has_label =
-    line.heading_label == example.heading_label or line.text.starts_with("{example.heading_label} ")
+  has_label = line.label?.text == label.text or line.text.starts_with("{label.text} ")
   if shift > drift or not has_label or line.shape.fields.size > example.shape.fields.size + 1 {
     return 0
   }

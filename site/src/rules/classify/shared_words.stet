@@ -2,6 +2,7 @@
 // out of the table, so data that's taken for it vanishes. The rule has a part in three of the steps
 // that give a line its role, which are `score`, `rules_out` and `casts_doubt`, in that order.
 import unicode
+import ../page_number
 import ../printout { Line, is_letter }
 import ../shape
 import ./scores { Fit, Mark, Outline, drift, layout_score, least_score, same_words }
@@ -76,7 +77,7 @@ fn is_reprint(line: Outline, mark: Mark, rival: Mark) -> Bool {
 }
 
 fn has_colon_label_of(line: Outline, example: Outline) -> Bool {
-  not example.colon_label.is_empty() and line.colon_label == example.colon_label
+  example.label is some(label) and label.has_colon() and line.label?.text == label.text
 }
 
 fn says_the_same(line: Outline, mark: Mark) -> Bool { full_wording(line.text) == mark.full_wording }
@@ -84,7 +85,7 @@ fn says_the_same(line: Outline, mark: Mark) -> Bool { full_wording(line.text) ==
 // All that a line says, in order, with one "#" for each date, time or number in it. Unlike its
 // wording, this tells "ACME CO 2" from "ACME CO".
 pub fn full_wording(text: Str) -> List<Text> {
-  chars = unicode.upper(shape.without_page_number(Line(text)).text).replace(".", "").char_list()
+  chars = unicode.upper(page_number.removed_from(Line(text)).text).replace(".", "").char_list()
   var parts = List<Text>(), start = 0
   for end in 0..=chars.size {
     if chars.get(end) is some(c) and is_letter(c) { continue }
