@@ -13,10 +13,10 @@ const enough_lines = 8
 
 // `above` is the text over the first detail, where the columns' titles may be.
 pub fn detail_layout(details: [Line], wraps: [Line], above: [Line]) -> Layout {
-  ink = ink_of(details.list() + wraps.list())
+  ink = inked_positions(details.list() + wraps.list())
   var found = Layout.with_edges(edges_between(blocks_of(ink), details))
   rows = details.map(line => found.cells(line))
-  for column, name in titles_of(found, ink, above) { found.rename(column, name) }
+  for column, name in names_from_titles(found, ink, above) { found.rename(column, name) }
   for column in 0..found.columns.size {
     if are_amounts(rows.map(cells => cells[column])) { found.set_kind(column, :number) }
   }
@@ -32,7 +32,8 @@ pub fn two_line_layouts(
 ) -> (Layout, Layout) {
   var first = detail_layout(details.0, details.1, above)
   var second = detail_layout(second_lines.0, second_lines.1, [])
-  (first_ink, second_ink) = (ink_of(details.0 + details.1), ink_of(second_lines.0 + second_lines.1))
+  (first_ink, second_ink) =
+    (inked_positions(details.0 + details.1), inked_positions(second_lines.0 + second_lines.1))
   uppers = above.map(line => words_over_columns(first, first_ink, line))
   lowers = above.map(line => words_over_columns(second, second_ink, line))
   if title_lines(uppers, lowers) is some((upper, lower)) {
@@ -65,7 +66,7 @@ fn title_lines(uppers: [List<Text>], lowers: [List<Text>]) -> (Int, Int)? {
 fn count_named(names: [Text]) -> Int { names.count(name => not name.is_empty()) }
 
 // Whether any of the lines prints something at each position.
-fn ink_of(lines: [Line]) -> List<Bool> {
+fn inked_positions(lines: [Line]) -> List<Bool> {
   var ink = List.filled(printout.width_of(lines), false)
   for line in lines {
     for at, c in line.chars {
@@ -134,7 +135,7 @@ fn are_amounts(cells: [Text]) -> Bool {
 }
 
 // The titles are on the line that has words over the most columns, and may begin on the one before.
-fn titles_of(found: Layout, ink: [Bool], above: [Line]) -> List<Text> {
+fn names_from_titles(found: Layout, ink: [Bool], above: [Line]) -> List<Text> {
   candidates = above.map(line => words_over_columns(found, ink, line))
   counts = candidates.map(names => count_named(names))
   most = counts.max() else return []
@@ -201,7 +202,7 @@ fn with_page_left_out(headings: [Line]) -> Layout {
   numbers = headings.filter_map(page_number.find)
   var start = numbers.map(number => number.0).min() else return Layout()
   end = numbers.map(number => number.1).max() else panic("there's a page number")
-  ink = ink_of(headings.map(page_number.removed_from))
+  ink = inked_positions(headings.map(page_number.removed_from))
   next = ink[min(start, ink.size)..].find(true).map(at => start + at)
   if next is some(at) and at < end { return Layout() }
   if not ink.first_items(start).has(true) { start = 0 }

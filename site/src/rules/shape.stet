@@ -37,7 +37,7 @@ pub fn Shape.new(line: Line) -> Shape {
     indent: words.first()?.start else 0,
     fields: fields_of(words),
     is_wordless: plain.is_empty(),
-    wording: if plain.is_empty() { words.map(word => outline(line, word)) } else { plain },
+    wording: if plain.is_empty() { words.map(word => symbol_for(line, word)) } else { plain },
   }
 }
 
@@ -90,7 +90,7 @@ fn plain_words(line: Line, words: [Word]) -> List<Text> {
   wording
 }
 
-fn outline(line: Line, word: Word) -> Text {
+fn symbol_for(line: Line, word: Word) -> Text {
   if word.texture == :rule { "{line.at(word.start)}" } else { word.texture.name }
 }
 
@@ -124,14 +124,14 @@ pub fn Shape.alignment_with(self, other: Shape) -> Int {
   if @fields.is_empty() { 0 } else { @fields.sum(field => other.fit_of(field)) / @fields.size }
 }
 
-// Whether this line's first word lines up with the first word of any field of the other.
-pub fn Shape.starts_at_field_of(self, other: Shape) -> Bool {
+// Whether this line starts under one of the other's fields, be that its first or a later one.
+pub fn Shape.starts_under_any_field_of(self, other: Shape) -> Bool {
   own = @fields.first() else return false
   other.fields.any(field => line_up(field[0], own[0]))
 }
 
 // Whether the two lines' first words start or end together, since a code may be flush right.
-pub fn Shape.starts_with_first_of(self, other: Shape) -> Bool {
+pub fn Shape.has_first_word_flush_with(self, other: Shape) -> Bool {
   own = @fields.first() else return false
   theirs = other.fields.first() else return false
   own[0].start == theirs[0].start or own[0].end == theirs[0].end
@@ -139,7 +139,7 @@ pub fn Shape.starts_with_first_of(self, other: Shape) -> Bool {
 
 // How like the other's this line's first word is, if both that and the text after it line up, as
 // two items' codes and descriptions do. Otherwise it's 0.
-pub fn Shape.opening_fit(self, other: Shape) -> Int {
+pub fn Shape.code_and_description_fit(self, other: Shape) -> Int {
   (own, theirs) = (@openers(), other.openers())
   if own.size < 2 or theirs.is_empty() or not line_up(own[0], theirs[0]) { return 0 }
   if not theirs[1..].any(word => line_up(own[1], word)) { return 0 }

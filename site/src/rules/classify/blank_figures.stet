@@ -6,12 +6,12 @@ pub fn rules_out(line: Outline, mark: Mark, rival: Mark) -> Bool {
   (own, other) = (mark.outline.shape, rival.outline.shape)
   match (mark.role, rival.role) {
     // A line that begins more as an item does isn't a heading.
-    (:heading | :subheading, :detail | :second_line) =>
-      mark.outline.label is none and line.shape.opening_fit(other) > line.shape.opening_fit(own)
+    (:heading | :subheading, :detail | :second_line) => mark.outline.label is none
+      and line.shape.code_and_description_fit(other) > line.shape.code_and_description_fit(own)
     // Once such an item is marked, a line that begins only as the heading does isn't a detail.
     (:detail, :heading | :subheading) => not own.has_lone_figure()
-      and line.shape.opening_fit(own) == 0
-      and line.shape.opening_fit(other) > 0
+      and line.shape.code_and_description_fit(own) == 0
+      and line.shape.code_and_description_fit(other) > 0
       and score(line, rival) >= least_score
     else => false
   }

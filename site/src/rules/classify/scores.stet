@@ -91,7 +91,7 @@ fn wrap_score(line: Shape, example: Shape) -> Int {
   }
 
   // The later words of a description fall anywhere, so a banner may well start under one of them.
-  if not line.starts_at_field_of(example) { return 0 }
+  if not line.starts_under_any_field_of(example) { return 0 }
 
   layout_score(line, example)
 }

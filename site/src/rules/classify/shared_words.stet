@@ -54,7 +54,7 @@ pub fn casts_doubt(line: Outline, best: Fit, rival: Fit, fits: [Fit]) -> Bool {
 fn begins_as_item(line: Outline, mark: Mark) -> Bool {
   mark.role == :detail
     and line.shape.begins_with_code()
-    and line.shape.opening_fit(mark.outline.shape) == 100
+    and line.shape.code_and_description_fit(mark.outline.shape) == 100
 }
 
 // Whether more than some shared words makes the line boilerplate like the mark, and not data like
