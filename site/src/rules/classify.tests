@@ -137,7 +137,7 @@ test "a line is only a wrap if it starts where the marked wrap does" (phrases: L
   }
 }
 
-test "a wrap may have any of its example's fields" {
+test "a wrap may have any of its example's phrases" {
   examples = [Example { role: :wrap, text: "   PLATED   BIN A   1,200" }]
   expect verdict(each("   ZINC", "            BIN B", "                        5"), examples).role()
     == :wrap
@@ -154,11 +154,11 @@ test "a line with a second line's shape is one, and other lines keep their roles
   expect verdict("        VENDOR     BIN  REORDER", examples) == :unlike_any
 }
 
-test "a line with one field is only like a second line that has one" {
+test "a line with one phrase is only like a second line that has one" {
   text = each("        PLATED", "        ACME CORPS B-11 PACKS 5", "                   B-11")
   expect verdict(text, [second_line]) == :unlike_any
-  one_field = Example { role: :second_line, text: "        ACME CORP" }
-  expect verdict("        NORTHERN", [one_field]).role() == :second_line
+  one_phrase = Example { role: :second_line, text: "        ACME CORP" }
+  expect verdict("        NORTHERN", [one_phrase]).role() == :second_line
 }
 
 test "a second line isn't dropped for a chance likeness to a page number" {

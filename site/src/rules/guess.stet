@@ -154,9 +154,9 @@ fn words_over_columns(found: Layout, ink: [Bool], line: Line) -> List<Text> {
   words = shape.words_of(line)
   if words.any(word => word.texture == :number) { return names }
 
-  for field in shape.fields_of(words.filter(word => word.texture != :rule)) {
-    for word in field {
-      under = inked_under(ink, [word]) else inked_under(ink, field) else word.start
+  for phrase in shape.phrases_of(words.filter(word => word.texture != :rule)) {
+    for word in phrase {
+      under = inked_under(ink, [word]) else inked_under(ink, phrase) else word.start
       names[found.column_at(under)].add(" " + line.between(word.start, word.end))
     }
   }

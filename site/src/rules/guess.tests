@@ -42,7 +42,7 @@ test "a dash between a code and its name isn't taken for the code's sign" {
   expect described(detail_layout(lines, [], [])) == ["0 text", "5 text"]
 }
 
-test "a page number is found after hundreds of fields" {
+test "a page number is found after hundreds of phrases" {
   expect described(heading_layout([Line("A  ".repeat(331) + "PAGE 1")]))
     == ["0 text", "993 left_out Page"]
 }

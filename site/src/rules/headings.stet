@@ -150,7 +150,7 @@ fn marker_start(line: Line, word_start: Int) -> Int {
   if line.at(at) == ',' { at } else { at + 1 }
 }
 
-// Steps over any words such as ** or -, as far as the end of the field.
+// Steps over any words such as ** or -, as far as the end of the phrase.
 fn past_ornaments(line: Line, from: Int, step: Int) -> Int {
   var at = from
   loop {

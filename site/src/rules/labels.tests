@@ -1,6 +1,6 @@
 fn label(text: Str) -> Text? {
   line = Line(text)
-  opening(line, shape.Shape(line).fields)?.text
+  opening(line, shape.phrases_in(line))?.text
 }
 
 expect label("COST CENTER: 12 NORTH") == "COST CENTER:"

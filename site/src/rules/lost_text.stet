@@ -49,7 +49,7 @@ pub fn replaced(lines: [Line], found: Extraction) -> List<Int> {
 }
 
 fn colon_label(heading: Line) -> Text? {
-  label = try labels.opening(heading, shape.fields_of(shape.words_of(heading)))
+  label = try labels.opening(heading, shape.phrases_in(heading))
   if label.has_colon() { label.text } else { none }
 }
 

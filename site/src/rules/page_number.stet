@@ -2,10 +2,10 @@
 import ./printout { Line }
 import ./shape
 
-// Where a field such as "PAGE   2" or "Page No. 2 of 9" starts and ends.
+// Where a phrase such as "PAGE   2" or "Page No. 2 of 9" starts and ends.
 pub fn find(line: Line) -> (Int, Int)? {
-  for field in shape.fields_of(shape.words_of(line)) {
-    start = field[0].start
+  for phrase in shape.phrases_in(line) {
+    start = phrase[0].start
     if line.between(start, start + "PAGE".size).upper_ascii() != "PAGE" { continue }
 
     after_label = line.between(start, line.chars.size).upper_ascii().trim_prefix("PAGE").text()

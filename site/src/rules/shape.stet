@@ -1,4 +1,4 @@
-// The shape of a line: where its fields lie, what they're made of, and the words that it uses.
+// The shape of a line: where its phrases lie, what they're made of, and the words that it uses.
 import unicode
 import ./printout { Line, is_letter }
 
@@ -9,10 +9,12 @@ pub type Texture = number | letters | code | rule
 // that.
 pub data Word { start: Int, end: Int, digits_end: Int, texture: Texture }
 
+// A run of words with single spaces between them, such as HEX BOLT or 25.00.
+pub type Phrase = List<Word>
+
 pub type Shape {
   pub readonly indent: Int,
-  // A field is a run of words with single spaces between them.
-  pub readonly fields: List<List<Word>>,
+  pub readonly phrases: List<Phrase>,
   // What stays the same from page to page, and from month to month.
   pub readonly wording: List<Text>,
   // A line with no plain words, such as a rule or "- 2 -", has its marks for its wording.
@@ -35,7 +37,7 @@ pub fn Shape.new(line: Line) -> Shape {
   plain = plain_words(line, words)
   Shape {
     indent: words.first()?.start else 0,
-    fields: fields_of(words),
+    phrases: phrases_of(words),
     is_wordless: plain.is_empty(),
     wording: if plain.is_empty() { words.map(word => symbol_for(line, word)) } else { plain },
   }
@@ -69,14 +71,16 @@ fn word_between(line: Line, start: Int, end: Int) -> Word {
   Word { start, end, digits_end, texture }
 }
 
-pub fn fields_of(words: [Word]) -> List<List<Word>> {
-  var fields = List<List<Word>>()
+pub fn phrases_in(line: Line) -> List<Phrase> { phrases_of(words_of(line)) }
+
+pub fn phrases_of(words: [Word]) -> List<Phrase> {
+  var phrases = List<Phrase>()
   for i, word in words {
-    if i == 0 or word.start - words[i - 1].end > 1 { fields.push([]) }
-    fields[fields.size - 1].push(word)
+    if i == 0 or word.start - words[i - 1].end > 1 { phrases.push([]) }
+    phrases[phrases.size - 1].push(word)
   }
 
-  fields
+  phrases
 }
 
 fn plain_words(line: Line, words: [Word]) -> List<Text> {
@@ -95,45 +99,45 @@ fn symbol_for(line: Line, word: Word) -> Text {
 }
 
 pub fn Shape.has_digits(self) -> Bool {
-  @fields.any(field => field.any(word => word.texture is :number | :code))
+  @phrases.any(phrase => phrase.any(word => word.texture is :number | :code))
 }
 
 pub fn Shape.has_figure_apart(self) -> Bool {
-  @fields.any(field => field[0].start > @indent and field.any(word => word.texture == :number))
+  @phrases.any(phrase => phrase[0].start > @indent and phrase.any(word => word.texture == :number))
 }
 
-// Unlike the 40 of "BOLT M10 X 40", such a figure has a field to itself.
+// Unlike the 40 of "BOLT M10 X 40", such a figure has a phrase to itself.
 pub fn Shape.has_lone_figure(self) -> Bool {
-  @fields.any(field => field is [word] and word.start > @indent and word.texture == :number)
+  @phrases.any(phrase => phrase is [word] and word.start > @indent and word.texture == :number)
 }
 
 pub fn Shape.begins_with_code(self) -> Bool {
-  @fields.first() is some(field) and field[0].texture is :number | :code
+  @phrases.first() is some(phrase) and phrase[0].texture is :number | :code
 }
 
 // Whether it has a word such as TOTAL, and a figure that stands apart or comes last.
 pub fn Shape.says_total(self) -> Bool {
   if not @wording.any(word => total_words.has(word)) { return false }
 
-  @fields.last()?.last()?.texture == :number
-    or @fields.any(field => field[0].start > @indent and field[0].texture == :number)
+  @phrases.last()?.last()?.texture == :number
+    or @phrases.any(phrase => phrase[0].start > @indent and phrase[0].texture == :number)
 }
 
-// The percentage of this line's fields that line up with something in the other.
+// The percentage of this line's phrases that line up with something in the other.
 pub fn Shape.alignment_with(self, other: Shape) -> Int {
-  if @fields.is_empty() { 0 } else { @fields.sum(field => other.fit_of(field)) / @fields.size }
+  if @phrases.is_empty() { 0 } else { @phrases.sum(phrase => other.fit_of(phrase)) / @phrases.size }
 }
 
-// Whether this line starts under one of the other's fields, be that its first or a later one.
-pub fn Shape.starts_under_any_field_of(self, other: Shape) -> Bool {
-  own = @fields.first() else return false
-  other.fields.any(field => line_up(field[0], own[0]))
+// Whether this line starts under one of the other's phrases, be that its first or a later one.
+pub fn Shape.starts_under_any_phrase_of(self, other: Shape) -> Bool {
+  own = @phrases.first() else return false
+  other.phrases.any(phrase => line_up(phrase[0], own[0]))
 }
 
 // Whether the two lines' first words start or end together, since a code may be flush right.
 pub fn Shape.has_first_word_flush_with(self, other: Shape) -> Bool {
-  own = @fields.first() else return false
-  theirs = other.fields.first() else return false
+  own = @phrases.first() else return false
+  theirs = other.phrases.first() else return false
   own[0].start == theirs[0].start or own[0].end == theirs[0].end
 }
 
@@ -147,10 +151,10 @@ pub fn Shape.code_and_description_fit(self, other: Shape) -> Int {
   likeness(own[0].texture, theirs[0].texture)
 }
 
-// The first word of each field, and the word after a leading code, which may fill its column.
+// The first word of each phrase, and the word after a leading code, which may fill its column.
 fn Shape.openers(self) -> List<Word> {
-  var words = @fields.map(field => field[0])
-  if @begins_with_code() and @fields[0].size > 1 { words.insert(1, @fields[0][1]) }
+  var words = @phrases.map(phrase => phrase[0])
+  if @begins_with_code() and @phrases[0].size > 1 { words.insert(1, @phrases[0][1]) }
 
   words
 }
@@ -161,14 +165,17 @@ fn end_together(a: Word, b: Word) -> Bool {
   a.texture == :number and b.texture == :number and a.digits_end == b.digits_end
 }
 
-// Text lines up on the left and numbers on the right. Any word will do, and not just a field's
-// first, since a long description can run up against the next field.
-fn Shape.fit_of(self, field: [Word]) -> Int {
+// Text lines up on the left and numbers on the right. Any word will do, and not just a phrase's
+// first, since a long description can run up against the next phrase.
+fn Shape.fit_of(self, phrase: [Word]) -> Int {
   var best = 0
-  for own in @fields {
+  for own in @phrases {
     for word in own {
-      if word.start == field[0].start { best = max(best, likeness(word.texture, field[0].texture)) }
-      if field.any(other => end_together(word, other)) { return 100 }
+      if word.start == phrase[0].start {
+        best = max(best, likeness(word.texture, phrase[0].texture))
+      }
+
+      if phrase.any(other => end_together(word, other)) { return 100 }
     }
   }
 

@@ -1,9 +1,10 @@
 fn shape(text: Str) -> Shape { Shape(Line(text)) }
 
-test "fields are parted by two spaces" {
+test "phrases are parted by two spaces" {
   found = shape("  HB-10  HEX BOLT   1,200  4.50CR  ***")
   expect found.indent == 2
-  expect found.fields.map(field => field[0].texture) == [:code, :letters, :number, :number, :rule]
+  expect found.phrases.map(phrase => phrase[0].texture)
+    == [:code, :letters, :number, :number, :rule]
 }
 
 test "text lines up on the left, and numbers by their last digit" {

@@ -114,9 +114,9 @@ fn last_digit_of(field: Int, lines: [Line], found: Extraction) -> Int? {
 // The columns of numbers under which a total has stars that may stand for a figure.
 fn starred_fields(line: Line, found: Extraction, last_digits: [Int?]) -> List<Int> {
   var fields = List<Int>()
-  for words in shape.fields_of(shape.words_of(line)) {
-    for i, word in words {
-      if not is_starred(line, word) or frames_label(line, words, word) { continue }
+  for phrase in shape.phrases_in(line) {
+    for i, word in phrase {
+      if not is_starred(line, word) or frames_label(line, phrase, word) { continue }
       for field, last_digit in last_digits {
         if last_digit is some(at) and word.start <= at < word.end { fields.push(field) }
       }
@@ -134,10 +134,10 @@ fn starred_fields(line: Line, found: Extraction, last_digits: [Int?]) -> List<In
 }
 
 // Whether these are the stars that open a label such as "*** TOTAL ***", or are just like them.
-fn frames_label(line: Line, field: [Word], stars: Word) -> Bool {
+fn frames_label(line: Line, phrase: [Word], stars: Word) -> Bool {
   line.at(stars.start) == '*'
-    and line.between(stars.start, stars.end) == line.between(0, field[0].end)
-    and field.any(word => printout.is_letter(line.at(word.start)))
+    and line.between(stars.start, stars.end) == line.between(0, phrase[0].end)
+    and phrase.any(word => printout.is_letter(line.at(word.start)))
 }
 
 // The sum of the rows before each position, and then of them all.
@@ -160,19 +160,19 @@ fn number_field_at(found: Extraction, band: Band, position: Int) -> Int? {
 // Each figure, with where its last digit is. A total is often wider than its column, so it's read
 // whole, and isn't cut at the edges.
 fn figures(line: Line, columns: Layout) -> List<(Int, Amount)> {
-  by_column = shape.fields_of(shape.words_of(line))
-    .group_by(field => columns.column_at(field[field.size - 1].end - 1))
-  by_column.values().flat_map(fields => {
+  by_column =
+    shape.phrases_in(line).group_by(phrase => columns.column_at(phrase[phrase.size - 1].end - 1))
+  by_column.values().flat_map(phrases => {
     // As in a row, a sign belongs to the figure in its column, however far apart they are.
-    words = fields.flat_map(field => field.filter(word => not is_starred(line, word)))
+    words = phrases.flat_map(phrase => phrase.filter(word => not is_starred(line, word)))
     if figure(line, words) is some(whole) { return [whole] }
 
-    fields.flat_map(field => field_figures(line, field))
+    phrases.flat_map(phrase => figures_in_phrase(line, phrase))
   })
 }
 
-fn field_figures(line: Line, field: [Word]) -> List<(Int, Amount)> {
-  words = without_label(line, field)
+fn figures_in_phrase(line: Line, phrase: [Word]) -> List<(Int, Amount)> {
+  words = without_label(line, phrase)
   if figure(line, words) is some(whole) { return [whole] }
 
   words.filter_map(word => figure(line, [word]))
@@ -186,11 +186,11 @@ fn is_starred(line: Line, word: Word) -> Bool {
 }
 
 // The 01 of "TOTAL WAREHOUSE 01" is part of its label, but the 12 of "TOTAL: 12" is a figure.
-fn without_label(line: Line, field: [Word]) -> List<Word> {
-  first = field.first_where(word => word.texture == :number) else return []
-  if not line.chars[field[0].start..first.start].any(printout.is_letter) { return field }
-  colon = field.find_last_where(word => line.at(word.end - 1) == ':') else return []
-  field[colon + 1..]
+fn without_label(line: Line, phrase: [Word]) -> List<Word> {
+  first = phrase.first_where(word => word.texture == :number) else return []
+  if not line.chars[phrase[0].start..first.start].any(printout.is_letter) { return phrase }
+  colon = phrase.find_last_where(word => line.at(word.end - 1) == ':') else return []
+  phrase[colon + 1..]
 }
 
 fn figure(line: Line, words: [Word]) -> (Int, Amount)? {

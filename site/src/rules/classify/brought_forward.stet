@@ -26,10 +26,10 @@ pub fn repeats(lines: [Line], roles: [Role?]) -> List<Bool> {
   is_repeat
 }
 
-// The numbers that follow a line's first field, which may be a label such as "TO PAGE 2".
+// The numbers that follow a line's first phrase, which may be a label such as "TO PAGE 2".
 fn figures_of(line: Line) -> List<Text> {
-  fields = shape.fields_of(shape.words_of(line))
-  fields[min(1, fields.size)..]
-    .flat_map(field => field.filter(word => word.texture == :number))
+  phrases = shape.phrases_in(line)
+  phrases[min(1, phrases.size)..]
+    .flat_map(phrase => phrase.filter(word => word.texture == :number))
     .map(word => line.between(word.start, word.end))
 }

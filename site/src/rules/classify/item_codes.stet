@@ -6,5 +6,5 @@ pub fn casts_doubt(line: Outline, best: Fit, rival: Fit) -> Bool {
   best.mark.role == :second_line
     and rival.mark.role == :detail
     and line.shape.has_first_word_flush_with(rival.mark.outline.shape)
-    and not line.shape.starts_under_any_field_of(best.mark.outline.shape)
+    and not line.shape.starts_under_any_phrase_of(best.mark.outline.shape)
 }

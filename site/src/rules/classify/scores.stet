@@ -19,7 +19,7 @@ pub data Outline { shape: Shape, text: Text, label: Label? }
 pub fn Outline.new(printed: Line) -> Outline {
   line = without_continued(printed)
   found = Shape(line)
-  Outline { shape: found, text: line.text.trim(), label: labels.opening(line, found.fields) }
+  Outline { shape: found, text: line.text.trim(), label: labels.opening(line, found.phrases) }
 }
 
 // An example, as lines are compared with it.
@@ -56,9 +56,9 @@ fn heading_score(line: Outline, example: Outline) -> Int {
     return if could_be_one { layout_score(line.shape, example.shape) } else { 0 }
   }
 
-  // A detail may begin with the same word, but it has more fields.
+  // A detail may begin with the same word, but it has more phrases.
   has_label = line.label?.text == label.text or line.text.starts_with("{label.text} ")
-  if shift > drift or not has_label or line.shape.fields.size > example.shape.fields.size + 1 {
+  if shift > drift or not has_label or line.shape.phrases.size > example.shape.phrases.size + 1 {
     return 0
   }
 
@@ -77,21 +77,21 @@ fn detail_score(line: Shape, example: Shape) -> Int {
   layout_score(line, example)
 }
 
-// A long wrap is one field, but may have a word under each of the example's.
+// A long wrap is one phrase, but may have a word under each of the example's.
 fn second_line_score(line: Shape, example: Shape) -> Int {
-  if line.fields.size == 1 and example.fields.size > 1 { return 0 }
+  if line.phrases.size == 1 and example.phrases.size > 1 { return 0 }
 
   detail_score(line, example)
 }
 
-// A detail whose figures are blank has a field that no wrap has, and mustn't be joined to another.
+// A detail whose figures are blank has a phrase that no wrap has, and mustn't be joined to another.
 fn wrap_score(line: Shape, example: Shape) -> Int {
   if line.says_total() or line.indent < example.indent or line.alignment_with(example) < 70 {
     return 0
   }
 
   // The later words of a description fall anywhere, so a banner may well start under one of them.
-  if not line.starts_under_any_field_of(example) { return 0 }
+  if not line.starts_under_any_phrase_of(example) { return 0 }
 
   layout_score(line, example)
 }
@@ -111,11 +111,11 @@ fn total_score(line: Shape, example: Shape) -> Int {
     return same_words + layout
   }
 
-  // Its label may start anywhere, so the name makes up for one field that doesn't line up.
+  // Its label may start anywhere, so the name makes up for one phrase that doesn't line up.
   min(layout + 15, 100)
 }
 
-// A stray field counts for more than a missing one, since reports often leave a value blank.
+// A stray phrase counts for more than a missing one, since reports often leave a value blank.
 pub fn layout_score(line: Shape, example: Shape) -> Int {
   (2 * line.alignment_with(example) + example.alignment_with(line)) / 3
 }

@@ -10,7 +10,7 @@ import ./scores { Fit, Mark, Outline, drift, layout_score, least_score, same_wor
 // Lining up with boilerplate is never enough. A line has to share its words or its label.
 pub fn score(line: Outline, example: Outline) -> Int {
   if (line.shape.indent - example.shape.indent).abs() > drift { return 0 }
-  if (line.shape.fields.size - example.shape.fields.size).abs() > 1 { return 0 }
+  if (line.shape.phrases.size - example.shape.phrases.size).abs() > 1 { return 0 }
 
   shared = line.shape.shared_wording(example.shape)
   if shared < least_score and not has_colon_label_of(line, example) { return 0 }
@@ -67,11 +67,11 @@ fn is_reprint(line: Outline, mark: Mark, rival: Mark) -> Bool {
   }
 
   // These two exceptions let its words differ, which keeps ordinary reports free of further marks.
-  has_further_field = line.shape.fields.size > rival.outline.shape.fields.size
+  has_further_phrase = line.shape.phrases.size > rival.outline.shape.phrases.size
     and layout_score(line.shape, mark.outline.shape) == 100
   has_its_label =
     has_colon_label_of(line, mark.outline) and not has_colon_label_of(line, rival.outline)
-  if has_further_field or has_its_label { return true }
+  if has_further_phrase or has_its_label { return true }
 
   says_the_same(line, mark) and not says_the_same(line, rival)
 }

@@ -82,14 +82,14 @@ test "a banner, a footer or a note needs no new mark for a date, a page number o
   )
 }
 
-test "a banner's other words may change, if it has a field that the heading lacks" {
+test "a banner's other words may change, if it has a phrase that the heading lacks" {
   expect_right(
     [(:header, "ACME STOCK LIST    RUN BY AL"), (:heading, "RIVER ROAD DEPOT")],
     [(:header, "ACME STOCK LIST    RUN BY JO")],
   )
 }
 
-test "a banner that's only a date and a page number isn't asked about, though its fields move" {
+test "a banner that's only a date and a page number isn't asked about, though its phrases move" {
   expect_right(
     [(:header, "MONDAY, JANUARY 31, 2027   1"), (:heading, "RIVER ROAD DEPOT")],
     [(:header, "FRIDAY, MAY 1, 2027      2")],
