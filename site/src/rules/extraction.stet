@@ -7,9 +7,10 @@ import ./headings { Level, Section, Title, without_continued }
 import ./ink
 import ./layout { Layout }
 import ./page_number
-import ./printout { Line, is_letter }
+import ./printout { Line }
 import ./recipe { Band, Layouts, Recipe, are_bands_of, bands_of }
 import ./records
+import ./rejoining { record_ink, rejoined }
 import ./role { Example }
 import ./skipping
 
@@ -157,15 +158,6 @@ pub spec fn has_its_print(
   }
 }
 
-spec fn record_ink(record: [Int], lines: [Line], layout: Layout, column: Int) -> List<Int> {
-  record.flat_map(at => line_ink(at, lines, layout, column))
-}
-
-spec fn line_ink(at: Int, lines: [Line], layout: Layout, column: Int) -> List<Int> {
-  line = lines.get(at) else return []
-  layout.ink_under(column, line)
-}
-
 spec fn heading_ink(heading_line: Int?, lines: [Line], layout: Layout, column: Int) -> List<Int> {
   at = heading_line else return []
   line = lines.get(at) else return []
@@ -279,7 +271,7 @@ fn title_of(line: Line, verdict: Verdict, layouts: Layouts) -> Title? {
   }
 
   plain = without_continued(line)
-  cells = kept_cells(plain, layouts.of(band)).map(cell => single_spaced(cell))
+  cells = layouts.of(band).kept_cells(plain).map(cell => single_spaced(cell))
   whole = single_spaced(page_number.removed_from(plain).text)
   Title { level, cells, whole, is_continued: plain.text != line.text }
 }
@@ -291,72 +283,14 @@ fn single_spaced(text: Str) -> Text {
   text.words().list().join(" ")
 }
 
-pub fn kept_cells(line: Line, layout: Layout) -> List<Text> {
-  claim result.size == layout.kept().size and every place, column in layout.kept() {
-    ink.of_text(result[place]) == layout.ink_under(column, line)
-  }
-
-  cells = layout.cells(line)
-  layout.kept().map(column => copy cells[column])
-}
-
 fn carried(heading_line: Int?, titles: [Title?], layout: Layout) -> List<Text> {
   if heading_line is some(at) and titles[at] is some(title) { return title.cells }
 
   List.filled(layout.kept().size, "")
 }
 
-pub fn rejoined(record: [Int], lines: [Line], layout: Layout) -> List<Text> {
-  spec kept = layout.kept()
-  claim result.size == kept.size and every place, column in kept {
-    ink.of_text(result[place]) == record_ink(record, lines, layout, column)
-  }
-
-  if record.is_empty() { return List.filled(layout.kept().size, "") }
-
-  var cells = kept_cells(lines[record[0]], layout)
-  for wrap in 1..record.size {
-    invariant cells.size == kept.size and every place, column in kept {
-      ink.of_text(cells[place]) == record_ink(record[..wrap], lines, layout, column)
-    }
-
-    rejoin_each(edit cells, kept_cells(lines[record[wrap]], layout))
-  }
-
-  cells
-}
-
-fn rejoin_each(edit cells: List<Text>, pieces: [Text]) {
-  require pieces.size == cells.size
-  claim cells.size == pieces.size and every i, piece in pieces {
-    ink.of_text(cells[i]) == ink.of_text((old cells)[i]) + ink.of_text(piece)
-  }
-
-  for place, piece in pieces { rejoin(edit cells[place], piece) }
-}
-
-// A line may break at a space or after a hyphen, as in "HOT-" and "DIPPED".
-fn rejoin(edit text: Text, piece: Str) {
-  claim ink.of_text(text) == ink.of_text(old text) + ink.of_text(piece)
-
-  if piece.is_empty() { return }
-  proof ink.survives_joining(text, " ")
-  is_hyphenated = text.char_list().last_items(2) is [before, '-'] and is_letter(before)
-  if not text.is_empty() and not is_hyphenated { text.add(" ") }
-  text.add(piece)
-}
-
 fn cell_of(text: Str, field: Field) -> Cell {
   Cell { text, amount: if field.is_number { amount.parse(text) } else { none } }
-}
-
-pub fn sum_of(rows: [Row], field: Int) -> Amount {
-  var sum = amount.zero
-  for row in rows {
-    if row.cells[field].amount is some(value) { sum = sum.plus(value) }
-  }
-
-  sum
 }
 
 // How many rows start above a line, which is also the position of a row that starts on it.
@@ -383,28 +317,4 @@ pub fn Extraction.source_line(self, row: Row, field: Field) -> Int {
   } else {
     row.lines[0]
   }
-}
-
-// The details that have no second line.
-pub fn Extraction.without_second_line(self) -> List<Int> {
-  @rows.filter_map(row => if @second_line_of(row) is none { row.lines[0] } else { none })
-}
-
-pub fn Extraction.crosses_page(self, row: Row) -> Bool {
-  @verdicts[row.lines[0]..row.lines[row.lines.size - 1]].any(
-    verdict => verdict is :known(:header | :footer, _)
-  )
-}
-
-// Where a row came from, as in "21–23, 33".
-pub fn Row.line_numbers(self) -> Text {
-  var runs = List<Text>(), first = @lines[0]
-  for i, line in @lines {
-    next = @lines.get(i + 1)
-    if next == line + 1 { continue }
-    runs.push(if first == line { "{line + 1}" } else { "{first + 1}–{line + 1}" })
-    first = next else break
-  }
-
-  runs.join(", ")
 }

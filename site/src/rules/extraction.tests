@@ -2,6 +2,7 @@ import ../samples/samples
 import ./helpers { recipe_marking }
 import ./printout { read_lines }
 import ./role { Example, Role }
+import ./row_facts
 
 fn table_of(found: Extraction) -> List<Text> {
   found.rows.map(row => row.cells.map(cell => cell.text).join("|"))
@@ -17,9 +18,9 @@ test "January's report becomes a table" {
     == "01 NORTH QUAY|R. OKAFOR|ROPE AND CHAIN|RC-0808|ANCHOR CHAIN 8 MM, HOT-DIPPED GALVANIZED|M|420|7.80|3,276.00"
   expect rows[19]
     == "07 FERRY ROAD|T. ABARA|ELECTRICAL|EL-0112|MASTHEAD LIGHT, LED|EA|27|58.90|1,590.30"
-  expect found.rows.filter(row => found.crosses_page(row)).map(row => row.lines)
+  expect found.rows.filter(row => row_facts.crosses_page(found, row)).map(row => row.lines)
     == [[20, 21, 22, 32]]
-  expect sum_of(found.rows, 8).grouped() == "41,038.80"
+  expect row_facts.sum_of(found.rows, 8).grouped() == "41,038.80"
 }
 
 type Word = bolt | washer | page | depot | total
@@ -142,21 +143,6 @@ test "a wrap's text is joined in every column that's kept" {
   var expected: List<Text> = ["A1 A2", "B1 B2", "C1 C2 C3", "D1 D2", "E1 E2", "F1 F2 F3 AND ON"]
   expected.remove(left_out)
   expect table_of(extract(lines, marked)) == [expected.join("|")]
-}
-
-fn joined(text: Str, piece: Str) -> Text {
-  var whole = text.text()
-  rejoin(edit whole, piece)
-  whole
-}
-
-test joined {
-  "HOT-", "DIPPED" => "HOT-DIPPED"
-  "BOLT -", "ZINC" => "BOLT - ZINC"
-  "12-", "34"      => "12- 34"
-  "12", "34"       => "12 34"
-  "", "ZINC"       => "ZINC"
-  "BOLT", ""       => "BOLT"
 }
 
 type PageStyle = unnumbered | plain | padded | with_colon | with_no | of_pages

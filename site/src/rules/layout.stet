@@ -159,6 +159,15 @@ pub fn Layout.cells(self, line: Line) -> List<Text> {
   @cut(line.chars).map(piece => trimmed(piece))
 }
 
+// The cells of the columns that aren't left out.
+pub fn Layout.kept_cells(self, line: Line) -> List<Text> {
+  claim result.size == @kept().size
+    and every place, column in @kept() { ink.of_text(result[place]) == @ink_under(column, line) }
+
+  cells = @cells(line)
+  @kept().map(column => copy cells[column])
+}
+
 fn trimmed(piece: [Char]) -> Text {
   claim ink.of_text(result) == ink.of_chars(piece)
 

@@ -1,6 +1,6 @@
 // Finds the headings whose text misses the table, though the clerk never chose to lose it. The
 // guess leaves out labels and page numbers, and next month other text may lie in their columns.
-import ./extraction { Extraction, kept_cells }
+import ./extraction { Extraction }
 import ./labels { Label }
 import ./layout { Layout }
 import ./page_number
@@ -25,7 +25,7 @@ pub fn in_column(lines: [Line], found: Extraction, band: Band, column: Int) -> L
   if is_her_choice { return [] }
 
   with_text(lines, found, band, layout, column)
-    .filter(i => kept_cells(band.as_read(lines[i]), layout).any(cell => not cell.is_empty()))
+    .filter(i => layout.kept_cells(band.as_read(lines[i])).any(cell => not cell.is_empty()))
 }
 
 // The headings that have no row, since one with another label follows. Such a pair is two lines of

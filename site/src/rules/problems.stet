@@ -1,6 +1,6 @@
 // What a clerk should look at before she trusts the table.
 import ./cuts { Cut }
-import ./extraction { Extraction, Row, kept_cells }
+import ./extraction { Extraction, Row }
 import ./filling
 import ./lost_text
 import ./printout { Line }
@@ -255,7 +255,7 @@ fn empty_headings(lines: [Line], found: Extraction) -> List<Int> {
   for i, line in lines {
     band = found.bands[i] else continue
     if not band.is_heading() or found.layouts.of(band).kept().is_empty() { continue }
-    if kept_cells(band.as_read(line), found.layouts.of(band)).all(cell => cell.is_empty()) {
+    if found.layouts.of(band).kept_cells(band.as_read(line)).all(cell => cell.is_empty()) {
       empty.push(i)
     }
   }

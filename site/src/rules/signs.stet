@@ -2,10 +2,11 @@
 // dash that stands for "none", so only the clerk can say whether it belongs to a figure.
 import unicode
 import ./amount
-import ./extraction { Extraction, lines_in, rejoined }
+import ./extraction { Extraction, lines_in }
 import ./layout { Layout }
 import ./printout { Line }
 import ./recipe { Band }
+import ./rejoining { rejoined }
 
 // If a column of the details or the second lines holds nothing but signs, currency marks and
 // blanks, returns the lines that have a sign other than + there.

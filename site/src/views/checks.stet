@@ -4,6 +4,7 @@ import ../rules/extraction { column_name }
 import ../rules/problems { Fault, Problem }
 import ../rules/recipe { Band }
 import ../rules/role { Role }
+import ../rules/row_facts
 import ../samples/samples
 import ../state/columns
 import ../state/opening
@@ -176,7 +177,7 @@ view UncheckedTotals() {
 
 // Nor is this, since a report may print a second line for only some items.
 view MissingSecondLines() {
-  lines = workspace.extracted.without_second_line()
+  lines = row_facts.without_second_line(workspace.extracted)
 
   <Remark
     title="{lines.size.with_noun("row has", "rows have")} no second line"
@@ -210,7 +211,8 @@ view Remark(title: Str, detail: Str, lines: List<Int>) {
 }
 
 view Assurances() {
-  live rejoined = workspace.extracted.rows.count(row => workspace.extracted.crosses_page(row))
+  live rejoined =
+    workspace.extracted.rows.count(row => row_facts.crosses_page(workspace.extracted, row))
   live agreeing = workspace.total_checks.count(check => check.agrees())
 
   if workspace.extracted.assembly.loose.is_empty() {

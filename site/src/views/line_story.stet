@@ -1,5 +1,6 @@
 // Says in words what became of the selected line.
 import ../rules/role { Role }
+import ../rules/row_facts { crosses_page, line_numbers }
 import ../rules/skipping
 import ../state/workspace
 
@@ -39,8 +40,8 @@ fn record_story(line: Int, kind: Role) -> Text {
   position = workspace.table_rows.partition_point(above => above.lines[0] < detail)
   if row.lines.size == 1 { return "is row {position + 1}." }
 
-  across = if found.crosses_page(row) { ", across a page break" } else { "" }
-  "is part of row {position + 1}, which is joined from lines {row.line_numbers()}{across}."
+  across = if crosses_page(found, row) { ", across a page break" } else { "" }
+  "is part of row {position + 1}, which is joined from lines {line_numbers(row)}{across}."
 }
 
 fn heading_story(line: Int) -> Text {

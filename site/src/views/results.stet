@@ -1,7 +1,8 @@
 // The table that the report becomes.
 import fields
 import extra/data_table
-import ../rules/extraction { Extraction, Row, sum_of }
+import ../rules/extraction { Extraction, Row }
+import ../rules/row_facts { line_numbers, sum_of }
 import ../rules/sorting { Sort }
 import ../state/workspace
 import ./export_buttons { ExportButtons }
@@ -19,7 +20,7 @@ pub Entry is fields.Fields
 fn Entry.new(row: Row) -> Entry {
   Entry {
     line: row.lines[0],
-    lines: row.line_numbers(),
+    lines: line_numbers(row),
     texts: row.cells.map(cell => cell.amount?.grouped() else copy cell.text),
     is_amount: row.cells.map(cell => cell.amount is not none),
     is_filled: row.cells.map(cell => cell.is_filled),
