@@ -1,8 +1,10 @@
 // What the tests of the rules share.
+import json
 import ./classify { classify }
 import ./extraction { Extraction, extract }
 import ./layout { Layout }
 import ./printout { Line }
+import ./problems
 import ./recipe { Recipe }
 import ./role { Example, Role }
 
@@ -83,4 +85,22 @@ pub table Codes | first: Str  | second: Str | third: Str {
   flush_right   | "   1001  " | "     12  " | "1000003  "
   full          | "A-100    " | "AB-20000 " | "AB-30000 "
   tight         | "00441701 " | "00441702 " | "00441703 "
+}
+
+// The recipe as Save leaves it, with its columns fixed where they are on these lines.
+pub fn saved_on(lines: [Line], marked: Recipe) -> Recipe {
+  json.decode<Recipe>(json.encode(marked.pinned(extract(lines, marked).layouts)))
+}
+
+// Marks every line, and saves the recipe.
+pub fn saved_from(report: [(Role, Text)]) -> Recipe {
+  lines = report.map(((_, text)) => Line(text))
+  saved_on(lines, recipe_marking(lines, report.map(((role, _)) => some(role))))
+}
+
+// Returns the table, and the lines that have any problem.
+pub fn read_with(saved: Recipe, report: [Text]) -> (Extraction, List<Int>) {
+  lines = report.map(text => Line(text))
+  found = extract(lines, saved)
+  (found, problems.find(lines, found, []).flat_map(problem => problem.lines))
 }

@@ -1,115 +1,8 @@
-// A saved recipe's edges stay where they were, however next month's text moves. Whatever that makes
-// wrong in the table is listed, and nothing else is.
 import json
-import ./extraction { Extraction, extract }
-import ./helpers { columns_at, extract_details, recipe_marking }
-import ./lost_text
-import ./printout { Line }
-import ./problems
+import ./extraction { extract }
+import ./helpers { read_with, recipe_marking, saved_from, saved_on }
 import ./recipe { Recipe }
 import ./role { Role }
-
-// Marks every line, and saves the recipe.
-fn saved_from(report: [(Role, Text)]) -> Recipe {
-  lines = report.map(((_, text)) => Line(text))
-  marked = recipe_marking(lines, report.map(((role, _)) => some(role)))
-  json.decode<Recipe>(json.encode(marked.pinned(extract(lines, marked).layouts)))
-}
-
-// Returns the table, and the lines that have any problem.
-fn read_with(saved: Recipe, report: [Text]) -> (Extraction, List<Int>) {
-  lines = report.map(text => Line(text))
-  found = extract(lines, saved)
-  (found, problems.find(lines, found, []).flat_map(problem => problem.lines))
-}
-
-table Ending | text: Str {
-  word       | "ZINC"
-  hyphen     | "HOT-"
-  dash       | "ZINC -"
-  size       | "X 40"
-  digit      | "X 4"
-  code       | "M10"
-  credit     | "GRADE CR"
-  bracket    | "(40)"
-  decimal    | "X 2.5"
-}
-
-// Its units are always in the same place.
-table Quantity | text: Str | amount: Str {
-  blank        | ""        | ""
-  small        | "   6"    | "6"
-  large        | "1200"    | "1200"
-  credit       | "   6-"   | "-6"
-  fraction     | "   6.25" | "6.25"
-}
-
-// A description of up to this length ends a space before the largest quantity.
-const longest = 21
-
-fn item(code: Str, description: Str, quantity: Quantity, last: Str = "9.00") -> Text {
-  code.pad_end(9) + description.pad_end(longest + 1) + quantity.text.pad_end(10) + last
-}
-
-fn vendor(name: Str, quantity: Quantity) -> Text {
-  item("    V1", name, quantity, last: "B-11   C-7")
-}
-
-type Place = detail | second_line | wrap
-
-test "a quantity is right or its line is listed, however long the text before it grows" (
-  ending: Ending,
-  quantity: Quantity,
-  place: Place,
-) {
-  first = item("A-100", "HEX BOLT", :small)
-  saved = saved_from([
-    (:detail, first),
-    (:wrap, "         PLATED"),
-    (:second_line, vendor("ACME CO", :small)),
-  ])
-  for length in ending.text.size + 2..=longest {
-    text = "B".repeat(length - ending.text.size - 1) + " " + ending.text
-    (found, listed) = read_with(saved, match place {
-      :detail => [item("A-200", text, quantity)]
-      :wrap => [item("A-200", "NUT", quantity), "         {text}"]
-      :second_line => [first, vendor(text, quantity)]
-    })
-
-    cells = found.rows[0].cells[if place == :second_line { 5 } else { 1 }..]
-    is_right = cells[0].text.trim_prefix("NUT ") == text
-      and (cells[1].amount?.plain() else cells[1].text) == quantity.amount
-    expect listed.is_empty() == is_right
-  }
-}
-
-// The lines that have a problem, in a report whose every line is marked as a detail. The second
-// column is one of numbers, and starts at position 5.
-fn listed_in(report: [Text]) -> List<Int> {
-  lines = report.map(text => Line(text))
-  found = extract_details(lines, columns_at([5], [1]))
-  problems.find(lines, found, []).flat_map(problem => problem.lines)
-}
-
-test "a figure that follows its text closely is no problem, however its column lines up" {
-  expect listed_in(
-    each(
-      ["NUT     12", "BOLT 1,200"],
-      ["NUT     12", "BOLT 1200-"],
-      ["NUT     12", "SCREW1,200"],
-      ["NUT   1.50", "BOLT 12.5"],
-      ["NUT  $   4", "BOLT $ 120"],
-      ["NUT      4", "BOLT $ 120"],
-      ["NUT  -   4", "BOLT -  12"],
-      ["NUT  4", "PIN  1200", "BOLT 12"],
-      ["BOLT 12", "RING 7"],
-    )
-  ).is_empty()
-}
-
-test "marking a line doesn't excuse the text that runs over its edge" {
-  expect listed_in(["NUT     12", each("BOLT 40", "BOLT -  12", "BOLTS-1200")]) == [1]
-}
 
 // What a heading says besides its labels and its page number.
 table Name | text: Str {
@@ -119,12 +12,12 @@ table Name | text: Str {
   longest  | "7 NORTH QUAY, SHEDS A TO F AND THE DOCK"
 }
 
-type Label = colon | word | starred
+type LabelStyle = colon | word | starred
 type Tail = nothing | page | later_page | manager
 type Shift = Int where -4 <= it <= 4
 
 // The tail keeps its place on the line, unless the name pushes it on.
-fn heading(label: Label, name: Name, tail: Tail, shift: Shift = 0) -> Text {
+fn heading(label: LabelStyle, name: Name, tail: Tail, shift: Shift = 0) -> Text {
   start = match label {
     :colon => "WAREHOUSE:"
     :word => "WAREHOUSE"
@@ -143,13 +36,13 @@ fn heading(label: Label, name: Name, tail: Tail, shift: Shift = 0) -> Text {
 fn squeezed(text: Str) -> Text { text.replace(" ", "") }
 
 test "a heading's text reaches the table or is listed, wherever next month prints it" (
-  label: Label,
+  label: LabelStyle,
   name: Name,
   tail: Tail,
   shift: Shift,
   is_continued: Bool,
 ) {
-  detail = item("A-100", "HEX BOLT", :small)
+  detail = "A-100    HEX BOLT                 6      9.00"
 
   // A page number may be printed only on the later headings, which she doesn't mark.
   january = [
@@ -157,8 +50,7 @@ test "a heading's text reaches the table or is listed, wherever next month print
     detail,
     heading(label, :short, tail),
   ].map(text => Line(text))
-  marked = recipe_marking(january, [:heading, :detail, none])
-  saved = json.decode<Recipe>(json.encode(marked.pinned(extract(january, marked).layouts)))
+  saved = saved_on(january, recipe_marking(january, [:heading, :detail, none]))
   printed = heading(label, name, tail, shift: shift)
     + if is_continued { "  (CONTINUED)" } else { "" }
   (found, listed) = read_with(saved, [printed, detail])
@@ -181,8 +73,7 @@ fn is_listed(saved: Recipe, text: Text) -> Bool { read_with(saved, [text, bolt])
 // Drags the headings' first edge, in a report with this heading.
 fn drag(edit saved: Recipe, text: Text, position: Size) {
   lines = [text, bolt].map(printed => Line(printed))
-  saved.layouts[:heading] =
-    lost_text.with_edge_moved(lines, extract(lines, saved), :heading, 1, position)
+  saved.layouts[:heading] = with_edge_moved(lines, extract(lines, saved), :heading, 1, position)
 }
 
 test "a column that she left out is no problem, and one that the guess did still is" (
