@@ -46,6 +46,14 @@ pub fn extract_details(lines: [Line], columns: Layout) -> Extraction {
   )
 }
 
+// The lines and the table of a report whose indented lines are wraps, and whose others are details.
+pub fn read_wrapped(report: Str, columns: Layout) -> (List<Line>, Extraction) {
+  lines = printout.read_lines(report)
+  roles = lines.map(line => some(if line.at(0) == ' ' { Role.wrap } else { Role.detail }))
+  found = extract(lines, recipe_marking(lines, roles, details: columns))
+  (lines, found)
+}
+
 // Each line is given with the role that it should have.
 pub type Printed = List<(Role, Text)>
 

@@ -9,7 +9,7 @@ import ./recipe { Band }
 import ./shape
 
 // The headings that have more than labels and a page number in a column that's left out, unless she
-// left it out herself. One that has nothing in the table is listed as empty instead.
+// left it out herself. One that has nothing in the table is in `left_empty` instead.
 pub fn in_column(lines: [Line], found: Extraction, band: Band, column: Int) -> List<Int> {
   layout = found.layouts.of(band)
   if not band.is_heading() or layout.columns[column].kind != :left_out { return [] }
@@ -24,8 +24,23 @@ pub fn in_column(lines: [Line], found: Extraction, band: Band, column: Int) -> L
 
   if is_her_choice { return [] }
 
-  with_text(lines, found, band, layout, column)
+  headings_with_text(lines, found, band, layout, column)
     .filter(i => layout.kept_cells(band.as_read(lines[i])).any(cell => not cell.is_empty()))
+}
+
+// The headings that have nothing in the table. One that's printed in a new way can fall wholly
+// under the label that's left out.
+pub fn left_empty(lines: [Line], found: Extraction) -> List<Int> {
+  var empty = List<Int>()
+  for i, line in lines {
+    band = found.bands[i] else continue
+    if not band.is_heading() or found.layouts.of(band).kept().is_empty() { continue }
+    if found.layouts.of(band).kept_cells(band.as_read(line)).all(cell => cell.is_empty()) {
+      empty.push(i)
+    }
+  }
+
+  empty
 }
 
 // The headings that have no row, since one with another label follows. Such a pair is two lines of
@@ -53,33 +68,8 @@ fn colon_label(heading: Line) -> Text? {
   if label.has_colon() { label.text } else { none }
 }
 
-// A band's columns, with one edge moved. Dragging a label's edge over a heading's text leaves that
-// out by choice, and dragging it clear of all such text takes the choice back.
-pub fn with_edge_moved(
-  lines: [Line],
-  found: Extraction,
-  band: Band,
-  column: Int,
-  position: Size,
-) -> Layout {
-  before = found.layouts.of(band)
-  var moved = copy before
-  moved.move_edge(column, position)
-  if not band.is_heading() or moved == before { return moved }
-
-  for side in [column - 1, column] {
-    if moved.columns[side].kind != :left_out { continue }
-    if with_text(lines, found, band, moved, side).is_empty() {
-      moved.leave_out(side, :guess)
-    } else if with_text(lines, found, band, before, side).is_empty() {
-      moved.leave_out(side, :clerk)
-    }
-  }
-
-  moved
-}
-
-fn with_text(
+// The band's headings that would have more than labels and a page number in a column of `layout`.
+pub fn headings_with_text(
   lines: [Line],
   found: Extraction,
   band: Band,

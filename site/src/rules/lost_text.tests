@@ -1,5 +1,4 @@
 import json
-import ./extraction { extract }
 import ./helpers { read_with, recipe_marking, saved_from, saved_on }
 import ./recipe { Recipe }
 import ./role { Role }
@@ -61,20 +60,14 @@ test "a heading's text reaches the table or is listed, wherever next month print
   if shift == 0 and name is :short | :numbered { expect listed.is_empty() }
 }
 
-const bolt = "A-100    HEX BOLT              10      25.00"
+pub const bolt = "A-100    HEX BOLT              10      25.00"
 
 // The recipe as a version that didn't record who left a column out would have saved it.
-fn as_earlier(saved: Recipe) -> Recipe {
+pub fn as_earlier(saved: Recipe) -> Recipe {
   json.decode<Recipe>(json.encode(saved).replace("left_out_by", "not_yet_recorded"))
 }
 
-fn is_listed(saved: Recipe, text: Text) -> Bool { read_with(saved, [text, bolt]).1.has(0) }
-
-// Drags the headings' first edge, in a report with this heading.
-fn drag(edit saved: Recipe, text: Text, position: Size) {
-  lines = [text, bolt].map(printed => Line(printed))
-  saved.layouts[:heading] = with_edge_moved(lines, extract(lines, saved), :heading, 1, position)
-}
+pub fn is_listed(saved: Recipe, text: Text) -> Bool { read_with(saved, [text, bolt]).1.has(0) }
 
 test "a column that she left out is no problem, and one that the guess did still is" (
   is_earlier: Bool,
@@ -103,23 +96,6 @@ test "a column that she left out stays her choice when it's joined to a label's"
   saved.layouts[:heading].set_kind(3, :left_out)
   saved.layouts[:heading].remove_edge(each(3, 4))
   expect not is_listed(saved, "DEPOT: 02 EAST    BY: JO    PAGE 2")
-}
-
-test "dragging a label's edge over a heading's number leaves it out by choice, until it's dragged back" {
-  marked = "   DEPOT: 01 MAIN"
-  var saved = saved_from([(:heading, marked), (:detail, bolt)])
-  drag(edit saved, marked, 12)
-  expect not is_listed(saved, marked) and not is_listed(as_earlier(saved), marked)
-  drag(edit saved, marked, 9)
-  expect is_listed(saved, "DEPOT: 02 EAST")
-}
-
-test "an edge that's dragged after a label, or the wrong way, is no choice to lose anything" {
-  marked = "   DEPOT: 01 MAIN"
-  var saved = saved_from([(:heading, marked), (:detail, bolt)])
-  (printed, position) = each(("      DEPOT: 2 BY", 12), ("DEPOT: 02 EAST", 10))
-  drag(edit saved, printed, position)
-  expect is_listed(saved, if position == 12 { marked } else { printed })
 }
 
 test "a first word that's left out as a label is listed once it changes" {

@@ -105,7 +105,7 @@ pub fn find(lines: [Line], found: Extraction, checks: [Check]) -> List<Problem> 
     loose_problem(found, :unrecognized),
     loose_problem(found, :stranded_second_line),
     loose_problem(found, :stranded),
-    Problem { fault: :empty_heading, lines: empty_headings(lines, found) },
+    Problem { fault: :empty_heading, lines: lost_text.left_empty(lines, found) },
     Problem { fault: :replaced_heading, lines: lost_text.replaced(lines, found) },
     Problem { fault: :overprinted, lines: overprinted(lines, found.verdicts) },
     Problem { fault: :nothing_to_fill_from, lines: filling.with_nothing_above(found) },
@@ -249,20 +249,6 @@ fn total_problems(checks: [Check]) -> List<Problem> {
     })
 }
 
-// A heading that's printed in a new way can fall wholly under the label that's left out.
-fn empty_headings(lines: [Line], found: Extraction) -> List<Int> {
-  var empty = List<Int>()
-  for i, line in lines {
-    band = found.bands[i] else continue
-    if not band.is_heading() or found.layouts.of(band).kept().is_empty() { continue }
-    if found.layouts.of(band).kept_cells(band.as_read(line)).all(cell => cell.is_empty()) {
-      empty.push(i)
-    }
-  }
-
-  empty
-}
-
 fn overprinted(lines: [Line], verdicts: [Verdict]) -> List<Int> {
   List
     .filled_by(lines.size, i => Int(i))
@@ -319,23 +305,4 @@ fn unreadable(found: Extraction, field: Int) -> List<Int> {
       none
     }
   })
-}
-
-// The nearest place between its neighbors where an edge would part no word or number, on any line.
-pub fn clear_position(lines: [Line], found: Extraction, band: Band, edge: Int) -> Int? {
-  chosen = found.layouts.of(band)
-  column = chosen.column_at(edge)
-  first = chosen.columns[max(column - 1, 0)].start + 1
-  var clear =
-    List.filled_by(max(chosen.end_of(column, printout.width_of(lines)) - first, 0), i => first + i)
-  for i, line in lines {
-    if found.bands[i] != band { continue }
-    as_read = band.as_read(line)
-    clear.retain(
-      at => (as_read.at(at - 1) == ' ' or as_read.at(at) == ' ')
-        and not cuts.splits_number(as_read, at)
-    )
-  }
-
-  clear.min_by(at => (at - edge).abs())
 }

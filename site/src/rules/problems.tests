@@ -1,6 +1,6 @@
 import ../samples/samples
-import ./amount
-import ./helpers { columns_at, extract_details, recipe_marking }
+import ./edges
+import ./helpers { columns_at, recipe_marking }
 import ./layout { Layout }
 import ./recipe { Recipe }
 import ./role { Role }
@@ -65,35 +65,6 @@ test "a number that's cut is listed on every kind of line that has edges" {
     == [Problem { fault: :cut(band, Cut { edge, through: :number }), lines: [1] }]
 }
 
-// Whether the table has the amount that's printed, and whether an edge is said to cut a number.
-// There's a column of numbers on each side of the edge.
-fn read_with_edge(printed: Str, edge: Int) -> (Bool, Bool) {
-  lines = printout.read_lines("  {printed}")
-  found = extract_details(lines, columns_at([edge], [0, 1]))
-  amounts = found.rows[0].cells.filter_map(cell => cell.amount)
-  is_flagged = is_listed_as_cut(find(lines, found, []), edge)
-  (amounts.size == 1 and amounts.first() == amount.parse(printed), is_flagged)
-}
-
-fn is_listed_as_cut(listed: [Problem], edge: Int) -> Bool {
-  listed.any(problem => problem.fault == :cut(:detail, Cut { edge, through: :number }))
-}
-
-test "an edge that changes an amount is flagged, and is moved to where it doesn't" {
-  size = each("", "$", "£ ") + each("7", "1,200", "4.50", ".50", "12.")
-  gap = each("", " ")
-  printed = each(size, "-{gap}{size}", "{size}{gap}-", "{size}{gap}CR", "({gap}{size}{gap})")
-  for edge in 1..printed.size + 4 {
-    (is_right, is_flagged) = read_with_edge(printed, edge)
-    expect is_right or is_flagged
-
-    lines = printout.read_lines("  {printed}")
-    found = extract_details(lines, columns_at([edge], [0, 1]))
-    clear = clear_position(lines, found, :detail, edge) else panic("the margin is clear")
-    expect read_with_edge(printed, clear) == (true, false)
-  }
-}
-
 // What's printed on each side of a credit, and before a debit.
 table Style    | before: Str | after: Str | debit: Str {
   dash_first   | "-"         | ""         | ""
@@ -141,7 +112,7 @@ fn join_values(lines: [Line], edit marked: Recipe, starts_at_right: Bool) {
     last = found.fields.size - 1
     if last == 2 { return }
     marked.layouts[:detail] =
-      signs.without_edge(lines, found, :detail, if starts_at_right { last } else { 3 })
+      edges.with_removed(lines, found, :detail, if starts_at_right { last } else { 3 })
   }
 }
 
@@ -205,13 +176,13 @@ test "an overprinted line is a problem just when it's a detail, a second line or
 }
 
 // A detail, its wrap, its second line and that line's wrap. Both kinds have a column of numbers.
-fn problems_with_second_line(second: Str, wrap: Str, edges: [Int]) -> List<Problem> {
+fn problems_with_second_line(second: Str, wrap: Str, positions: [Int]) -> List<Problem> {
   printed: List<Text> = ["BOLT        1200", "ZINC 45", second, wrap]
   marked = recipe_marking(
     printed.map(text => Line(text)),
     [:detail, :wrap, :second_line, :wrap],
     details: columns_at([8], [1]),
-    second_lines: columns_at(edges, [edges.size]),
+    second_lines: columns_at(positions, [positions.size]),
   )
   problems_of(printed.join("\n"), marked)
 }

@@ -1,8 +1,7 @@
 // Changes to the columns of the band that's on the ruler.
+import ../rules/edges
 import ../rules/layout { Kind, Layout }
-import ../rules/lost_text
 import ../rules/recipe { Band }
-import ../rules/signs
 import ./workspace
 
 // An edge that's being dragged. The recipe only changes when it's let go, so a drag is one step to
@@ -52,14 +51,14 @@ fn place_edge(band: Band, column: Int, position: Size) {
   change(
     band,
     it => it =
-      lost_text.with_edge_moved(workspace.lines, workspace.extracted, band, column, position),
+      edges.with_moved(workspace.lines, workspace.extracted, band, column, position),
   )
 }
 
 pub fn add_edge(band: Band, position: Int) { change(band, it => it.add_edge(position)) }
 
 pub fn remove_edge(band: Band, column: Int) {
-  change(band, it => it = signs.without_edge(workspace.lines, workspace.extracted, band, column))
+  change(band, it => it = edges.with_removed(workspace.lines, workspace.extracted, band, column))
 }
 
 pub fn rename(band: Band, column: Int, name: Str) { change(band, it => it.rename(column, name)) }

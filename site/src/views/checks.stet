@@ -1,5 +1,6 @@
 // Says whether the table can be trusted, and leads to each line that needs a look.
 import icons { Icon }
+import ../rules/edges
 import ../rules/extraction { column_name }
 import ../rules/problems { Fault, Problem }
 import ../rules/recipe { Band }
@@ -95,7 +96,7 @@ view LineLinks(lines: List<Int>) {
 }
 
 view MoveClear(band: Band, edge: Int) {
-  if problems.clear_position(workspace.lines, workspace.extracted, band, edge) is some(clear) {
+  if edges.clear_position(workspace.lines, workspace.extracted, band, edge) is some(clear) {
     <button class="small" on.click={columns.move_edge(band, edge, clear)}>
       "Move it {(clear - edge).abs()} {if clear < edge { "left" } else { "right" }}"
     </button>
