@@ -77,8 +77,8 @@ pub fn findings(tab: BrowserTab) -> List<Text> {
 pub fn downloaded(tab: BrowserTab) -> List<List<Text>> { csv.rows(tab.downloads()[0].text(), ',') }
 pub fn copied(tab: BrowserTab) -> List<List<Text>> { csv.rows(tab.copied() else "", '\t') }
 
-// Downloads and copies the table, and returns the names and the rows that both have. Each has to ask
-// first just if `asks` is true.
+// Downloads and copies the table, and returns the names and the rows that both have. Each has to
+// ask first just if `asks` is true.
 pub fn exported(tab: BrowserTab, asks: Bool = false) -> List<Text> {
   tab.click("Download CSV")
   if asks { tab.click("Download anyway") }

@@ -10,8 +10,13 @@ pub table Kind | label: Str {
   left_out     | "Left out"
 }
 
-// Who left a column out. Earlier versions didn't record it.
-pub type Chooser = unknown | guess | clerk
+// Whom a recipe records as having left a column out. It has no such record for a column that's
+// kept, nor for any if an earlier version saved it, so ask `Column.standing`, which tells those
+// apart.
+pub type Chooser = unrecorded | guess | clerk
+pub Chooser is Json { unrecorded as "unknown" }
+
+pub type Standing = kept | left_out_by_guess | left_out_by_clerk | left_out_in_earlier_version
 
 // A column runs from its `start` to the next one's, and the last runs to the end of the line.
 pub data Column {
@@ -19,7 +24,17 @@ pub data Column {
   name: Text = "",
   kind: Kind = :text,
   skips_zeros: Bool = false,
-  left_out_by: Chooser = :unknown,
+  left_out_by: Chooser = :unrecorded,
+}
+
+pub fn Column.standing(self) -> Standing {
+  if @kind != :left_out { return :kept }
+
+  match @left_out_by {
+    :guess => :left_out_by_guess
+    :clerk => :left_out_by_clerk
+    :unrecorded => :left_out_in_earlier_version
+  }
 }
 
 pub type Layout { pub readonly columns: List<Column> }
@@ -108,7 +123,7 @@ pub fn Layout.set_kind(edit self, column: Int, kind: Kind) {
   if not 0 <= column < @columns.size { return }
   if @columns[column].kind != kind { @columns[column].skips_zeros = false }
   @columns[column].kind = kind
-  @columns[column].left_out_by = if kind == :left_out { :clerk } else { :unknown }
+  @columns[column].left_out_by = if kind == :left_out { :clerk } else { :unrecorded }
 }
 
 pub fn Layout.leave_out(edit self, column: Int, chooser: Chooser) {

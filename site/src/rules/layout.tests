@@ -88,3 +88,11 @@ test "ticks are saved, and a layout that was saved before there were any has non
   expect ticks(json.decode<Layout>(`{"columns":[{"start":0,"name":"","kind":"number"}]}`))
     == [false]
 }
+
+test "a kept column is told from one that an earlier version left out, though both are saved alike" {
+  layout = json.decode<Layout>(
+    `{"columns":[{"start":0,"left_out_by":"unknown"},{"start":4,"kind":"left_out"}]}`
+  )
+  expect layout.columns.map(column => column.standing()) == [:kept, :left_out_in_earlier_version]
+  for column in layout.columns { expect json.encode(column.left_out_by) == `"unknown"` }
+}

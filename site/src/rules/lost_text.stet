@@ -12,13 +12,14 @@ import ./shape
 // left it out herself. One that has nothing in the table is in `left_empty` instead.
 pub fn in_column(lines: [Line], found: Extraction, band: Band, column: Int) -> List<Int> {
   layout = found.layouts.of(band)
-  if not band.is_heading() or layout.columns[column].kind != :left_out { return [] }
+  if not band.is_heading() { return [] }
 
-  is_her_choice = match layout.columns[column].left_out_by {
-    :clerk => true
-    :guess => false
+  is_her_choice = match layout.columns[column].standing() {
+    :kept => return []
+    :left_out_by_clerk => true
+    :left_out_by_guess => false
     // The guess never leaves out the text of the headings that she marked.
-    :unknown => marked_lines(found, band)
+    :left_out_in_earlier_version => marked_lines(found, band)
       .all(line => has_text(line, known_labels(found, band), layout, column))
   }
 

@@ -75,7 +75,8 @@ test "a column that she left out is no problem, and one that the guess did still
   var saved = saved_from([(:heading, "   DEPOT: 01 MAIN    MANAGER: AL"), (:detail, bolt)])
   saved.layouts[:heading].set_kind(3, :left_out)
   if is_earlier { saved = as_earlier(saved) }
-  expect (saved.layouts[:heading].columns[0].left_out_by == :unknown) == is_earlier
+  expect (saved.layouts[:heading].columns[0].standing() == :left_out_in_earlier_version)
+    == is_earlier
   expect not is_listed(saved, "   DEPOT: 02 EAST    MANAGER: JO SMITH")
   expect is_listed(saved, "DEPOT: 02 EAST       MANAGER: JO")
 

@@ -13,7 +13,7 @@ import ./classify { Verdict }
 pub type Fault =
   | unrecognized
   | stranded_second_line
-  | stranded
+  | stranded_wrap
   | empty_heading
   | lost_text(Band, column: Int)
   | replaced_heading
@@ -37,7 +37,7 @@ pub fn find(lines: [Line], found: Extraction, checks: [Check]) -> List<Problem> 
       match verdict {
         :unlike_any | :torn(_, _) => is_listed(result, :unrecognized, i)
         :known(:second_line, _) => is_listed(result, :stranded_second_line, i)
-        else => is_listed(result, :stranded, i)
+        else => is_listed(result, :stranded_wrap, i)
       }
     }
   }
@@ -104,7 +104,7 @@ pub fn find(lines: [Line], found: Extraction, checks: [Check]) -> List<Problem> 
   var problems: List<Problem> = [
     loose_problem(found, :unrecognized),
     loose_problem(found, :stranded_second_line),
-    loose_problem(found, :stranded),
+    loose_problem(found, :stranded_wrap),
     Problem { fault: :empty_heading, lines: lost_text.left_empty(lines, found) },
     Problem { fault: :replaced_heading, lines: lost_text.replaced(lines, found) },
     Problem { fault: :overprinted, lines: overprinted(lines, found.verdicts) },
@@ -183,7 +183,7 @@ fn loose_problem(found: Extraction, fault: Fault) -> Problem {
 fn why_loose(verdict: Verdict) -> Fault {
   if verdict.is_unrecognized() { return :unrecognized }
 
-  if verdict.role() == :second_line { :stranded_second_line } else { :stranded }
+  if verdict.role() == :second_line { :stranded_second_line } else { :stranded_wrap }
 }
 
 fn cut_problems(lines: [Line], found: Extraction, band: Band) -> List<Problem> {

@@ -39,7 +39,7 @@ test "a wrap is reported if its detail is unrecognized" {
     .map(line => if line.contains("FB-1040") { "???" } else { line })
     .join("\n")
   expect problems_of(report, samples.finished_recipe())[..2]
-    == [Problem { fault: :unrecognized, lines: [7] }, Problem { fault: :stranded, lines: [8] }]
+    == [Problem { fault: :unrecognized, lines: [7] }, Problem { fault: :stranded_wrap, lines: [8] }]
 }
 
 test "a heading that falls wholly in a column that's left out is reported" {

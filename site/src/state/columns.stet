@@ -50,8 +50,7 @@ pub fn move_edge(band: Band, from: Int, to: Int) {
 fn place_edge(band: Band, column: Int, position: Size) {
   change(
     band,
-    it => it =
-      edges.with_moved(workspace.lines, workspace.extracted, band, column, position),
+    it => it = edges.with_moved(workspace.lines, workspace.extracted, band, column, position),
   )
 }
 

@@ -58,7 +58,7 @@ view Guide() {
 view Finding(problem: Problem) {
   <li
     class="problem"
-    class.serious={problem.fault is not :unrecognized | :stranded_second_line | :stranded}
+    class.serious={problem.fault is not :unrecognized | :stranded_second_line | :stranded_wrap}
   >
     <Icon name={icons.triangle_alert}/>
     <div>
@@ -127,7 +127,7 @@ fn title_of(problem: Problem) -> Text {
   match problem.fault {
     :unrecognized => count.with_noun("line is unrecognized", "lines are unrecognized")
     :stranded_second_line => count.with_noun("second line has no row", "second lines have no row")
-    :stranded => count.with_noun("wrap has no row", "wraps have no row")
+    :stranded_wrap => count.with_noun("wrap has no row", "wraps have no row")
     :empty_heading => count.with_noun("heading has no text", "headings have no text")
     :lost_text(band, _) => "{count.with_noun("{band.role.noun()} loses", "{band.role.noun()}s lose")} text to a column that's left out"
     :replaced_heading =>
@@ -148,7 +148,7 @@ fn advice_for(fault: Fault) -> Text {
     :unrecognized => "An unrecognized line isn't in the table. Select it, and mark what it is."
     :stranded_second_line =>
       "Its text isn't in the table. It needs a detail above it that has no other second line."
-    :stranded =>
+    :stranded_wrap =>
       "Its text isn't in the table. Look above it for a line that's unrecognized or wrongly marked."
     :empty_heading => "All of it is in columns that are left out. Select it, and move its edges."
     :lost_text(_, _) => "That column was only meant for a label or a page number. Select the line and move the edge, or keep the column."

@@ -85,7 +85,7 @@ fn open_with_only(fault: Fault) -> (BrowserTab, Text) {
 
       (tab, "1 second line has no row")
     }
-    :stranded => (open_marked(two_pages + "\nDEPOT: EAST\n      STEEL"), "1 wrap has no row")
+    :stranded_wrap => (open_marked(two_pages + "\nDEPOT: EAST\n      STEEL"), "1 wrap has no row")
     :empty_heading => (open_marked(two_pages + "\nDEPOT:"), "1 heading has no text")
     :lost_text(_, _) => {
       save_as(open_marked(two_pages.replace("DEPOT", "    DEPOT")), "Stock")
@@ -150,7 +150,7 @@ test "Copy and Download each ask first, whatever kind of problem is the only one
     each(
       Fault.unrecognized,
       Fault.stranded_second_line,
-      Fault.stranded,
+      Fault.stranded_wrap,
       Fault.empty_heading,
       Fault.lost_text(:heading, 0),
       Fault.replaced_heading,
