@@ -1,5 +1,6 @@
 // Exact numbers, read as old systems print them: 1,234.50 or $12, and 12-, (12) or 12CR for a
 // credit.
+import ./currency
 
 const max_places = 6
 const max_whole_digits = 18
@@ -13,8 +14,8 @@ pub type Amount { pub readonly millionths: i128, places: Places }
 pub const zero = Amount { millionths: 0, places: 0 }
 
 pub fn parse(printed: Str) -> Amount? {
-  (unsigned, is_negative) = without_sign(without_currency(printed))
-  (whole, after_point) = without_currency(unsigned).cut('.')
+  (unsigned, is_negative) = without_sign(currency.stripped(printed))
+  (whole, after_point) = currency.stripped(unsigned).cut('.')
   fraction = after_point else ""
   if whole.is_empty() and fraction.is_empty() { return none }
 
@@ -22,10 +23,6 @@ pub fn parse(printed: Str) -> Amount? {
   units = try parse_whole(whole)
   size = i128(units) * million + try fraction.pad_end(max_places, fill: '0').parse_digits(10)
   Amount { millionths: if is_negative { -size } else { size }, places }
-}
-
-fn without_currency(text: Str) -> Str {
-  text.trim().trim_prefix("$").trim_prefix("£").trim_prefix("€").trim()
 }
 
 fn without_sign(text: Str) -> (Str, Bool) {

@@ -1,4 +1,5 @@
 // Finds the column edges that run through a number or a word.
+import ./currency
 import ./printout { Line, is_letter }
 
 // This much can be printed before a number's first digit.
@@ -121,7 +122,7 @@ fn digit_after(line: Line, sign: Int) -> Int? {
 
   // The dash in "BOLT - 12" is no sign.
   if line.at(at) == ' ' and line.at(sign - 2) == ' ' { at += 1 }
-  if is_currency(line.at(at)) {
+  if currency.is_readable(line.at(at)) {
     at += if line.at(at + 1) == ' ' { 2 } else { 1 }
   }
 
@@ -129,6 +130,5 @@ fn digit_after(line: Line, sign: Int) -> Int? {
   if line.at(at).is_digit() { at } else { none }
 }
 
-fn is_currency(c: Char) -> Bool { c is '$' | '£' | '€' }
 fn is_separator(c: Char) -> Bool { c is ',' | '.' | '/' | ':' | '-' }
-fn is_prefix(c: Char) -> Bool { c is '-' | '+' | '(' | '.' or is_currency(c) }
+fn is_prefix(c: Char) -> Bool { c is '-' | '+' | '(' | '.' or currency.is_readable(c) }

@@ -1,6 +1,6 @@
 // A sign that's printed far from its digits is guessed into a column of its own. It may also be a
 // dash that stands for "none", so only the clerk can say whether it belongs to a figure.
-import unicode
+import ./currency
 import ./extraction { Extraction }
 import ./printout { Line }
 import ./recipe { Band }
@@ -25,4 +25,4 @@ pub fn bare_lines(lines: [Line], found: Extraction, band: Band, column: Int) -> 
 }
 
 fn marks_credit(c: Char) -> Bool { c is '-' | '(' | ')' }
-fn is_neutral(c: Char) -> Bool { c is ' ' | '+' or unicode.category(c) == :currency_symbol }
+fn is_neutral(c: Char) -> Bool { c is ' ' | '+' or currency.is_any_mark(c) }

@@ -1,6 +1,6 @@
 // A saved recipe's edges stay where they were, so a longer description can run into the numbers
 // beside it. Its end may then read as a figure, or as a figure's sign.
-import unicode
+import ./currency
 import ./cuts
 import ./extraction { Extraction, lines_in }
 import ./printout { Line, text_of }
@@ -76,11 +76,7 @@ fn Spot.lines_up_with(self, usual: Spot) -> Bool {
 fn spots_in(line: Line, edge: Int, end: Int) -> List<Spot> {
   piece = Line(text_of(line.chars[min(edge, line.chars.size)..min(end, line.chars.size)]))
   shape.words_of(piece)
-    .filter(
-      word => not piece.chars[word.start..word.end].all(
-        c => unicode.category(c) == :currency_symbol
-      )
-    )
+    .filter(word => not piece.chars[word.start..word.end].all(currency.is_any_mark))
     .map(word => Spot {
       is_number: word.texture == :number,
       start: word.start,
