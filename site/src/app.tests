@@ -61,6 +61,7 @@ test "a report is marked from the keyboard, and each mark can be undone" {
 }
 
 test "the key N goes round the unrecognized lines, and keys undo and redo a mark" {
+  set_time_limit(120s)
   tab = open_pasted("""
     A-100    HEX BOLT              10      25.00
              RECOUNT

@@ -88,6 +88,15 @@ pub fn exported(tab: BrowserTab, asks: Bool = false) -> List<Text> {
   downloaded(tab).map(row => row.join("|"))
 }
 
+// Presses Download, and returns whether it asked first.
+pub fn download_asks(tab: BrowserTab) -> Bool {
+  tab.click("Download CSV")
+  asks = tab.downloads().is_empty()
+  if asks { tab.click("Cancel") }
+
+  asks
+}
+
 pub fn save_as(tab: BrowserTab, name: Str) {
   tab.click("Save recipe")
   tab.type(css("dialog input"), name)

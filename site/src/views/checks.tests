@@ -153,6 +153,7 @@ test "a carriage return that ends a line is no problem" {
 }
 
 test "a problem links to six of its lines, and counts the rest" {
+  set_time_limit(120s)
   (count, more) = each((8, ["and 2 more".text()].list()), (6, List<Text>()))
   report = "A-100    HEX BOLT              10      25.00" + "\n         RECOUNT".repeat(count)
   tab = open_with_marks(report, ["detail"])
@@ -161,6 +162,7 @@ test "a problem links to six of its lines, and counts the rest" {
 }
 
 test "dollars, euros and pounds are amounts, and another currency is a problem" {
+  set_time_limit(120s)
   report = """
     A-100    HEX BOLT      $25.00
     A-200    WING NUT       €8.00

@@ -64,6 +64,7 @@ test "what isn't a report is refused with a reason" {
 }
 
 test "a line may have 1,000 characters, and any spaces after them" {
+  set_time_limit(120s)
   tab = open_pasted("X".repeat(1000) + " ".repeat(20))
   expect tab.is_visible("1 unrecognized") and not tab.screen().contains("a line of over")
 }

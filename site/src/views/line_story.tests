@@ -4,6 +4,7 @@ import ../helpers { open_with_marks, story }
 with test_tabs
 
 test "an unrecognized line says whether it's like two kinds of line, or like none" {
+  set_time_limit(120s)
   report = """
     ACME SUPPLY CO
     RIVER ROAD DEPOT

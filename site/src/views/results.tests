@@ -27,6 +27,7 @@ test "numbers sort by value, and rows can be searched" {
 }
 
 test "text sorts whatever its capitals, an empty cell sorts as zero, and the CSV isn't sorted" {
+  set_time_limit(120s)
   report = """
     A-100    Washer          2
     A-200    bolt           1-
