@@ -112,7 +112,7 @@ pub fn find(lines: [Line], found: Extraction, checks: [Check]) -> List<Problem> 
   ]
   by_band = Band.all.map(band => cut_problems(lines, found, band))
   problems.append(by_band.flat_map(band_problems => band_problems))
-  problems.append(Band.all.flat_map(band => lost_text_problems(lines, found, band)))
+  problems.append(lost_text_problems(lines, found))
   problems.append(sign_problems(lines, found))
   problems.append(spill_problems(lines, found))
   problems.append(number_problems(found))
@@ -194,11 +194,19 @@ fn cut_problems(lines: [Line], found: Extraction, band: Band) -> List<Problem> {
     .map((cut, cut_lines) => Problem { fault: :cut(band, cut), lines: cut_lines })
 }
 
-fn lost_text_problems(lines: [Line], found: Extraction, band: Band) -> List<Problem> {
-  List.filled_by(found.layouts.of(band).columns.size, column => Problem {
+fn lost_text_problems(lines: [Line], found: Extraction) -> List<Problem> {
+  claim every band in Band.all {
+    every column in 0..found.layouts.of(band).columns.size {
+      every line in lost_text.in_column(lines, found, band, column) {
+        is_listed(result, :lost_text(band, column), line)
+      }
+    }
+  }
+
+  Band.all.flat_map(band => List.filled_by(found.layouts.of(band).columns.size, column => Problem {
     fault: :lost_text(band, column),
     lines: lost_text.in_column(lines, found, band, column),
-  })
+  }))
 }
 
 fn sign_problems(lines: [Line], found: Extraction) -> List<Problem> {
