@@ -1,5 +1,5 @@
 // Gives each line the role of the mark that it's most like, or says that it can't. The steps are in
-// this order, and each rule that's named has a file in classify/, with its tests beside it.
+// this order, and each name is that of a file in classify/.
 //
 // 1. An empty line is blank, and a marked line keeps its mark whatever follows.
 // 2. The line is scored against each mark, by scores.
@@ -82,6 +82,8 @@ fn verdict_for(line: Line, examples: [Example], marks: [Mark]) -> Verdict {
 // A mark counts for nothing if another shows that the line isn't of its kind.
 fn score_among(line: Outline, mark: Mark, marks: [Mark]) -> Int {
   points = score(line, mark)
+
+  // This is too low to win, or to come near a mark that does.
   if points < least_score - too_close { return 0 }
 
   is_ruled_out = marks.any(

@@ -1,5 +1,4 @@
-// A currency mark means one of two things, by whether the mark is to be dropped or only looked
-// past.
+// Which characters are currency marks. That depends on whether one is dropped or only looked past.
 import unicode
 
 // Reading an amount drops its mark, so only these few are read. A figure with another, such as ¥4,

@@ -10,9 +10,8 @@ pub table Kind | label: Str {
   left_out     | "Left out"
 }
 
-// Whom a recipe records as having left a column out. It has no such record for a column that's
-// kept, nor for any if an earlier version saved it, so ask `Column.standing`, which tells those
-// apart.
+// Who is on record as having left a column out. Nobody is if the column is kept, or if an earlier
+// version saved the recipe. `Column.standing` tells those two apart.
 pub type Chooser = unrecorded | guess | clerk
 pub Chooser is Json { unrecorded as "unknown" }
 

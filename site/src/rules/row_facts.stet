@@ -1,5 +1,4 @@
-// What the views say about the table's rows. Neither the table nor its problems depend on any of
-// it.
+// What the views say about the table's rows. Neither the table nor its problems depend on it.
 import ./amount { Amount }
 import ./extraction { Extraction, Row }
 

@@ -1,4 +1,5 @@
-// How like a marked line another line is, going by that one mark alone.
+// How like a marked line another line is, going by that one mark alone. This is tested through
+// `classify`, in classify.tests.
 import ../headings { without_continued }
 import ../labels { Label }
 import ../printout { Line }
